@@ -1,0 +1,38 @@
+import ./aid { Running }
+import ./settings { Choices, Ear, EarChoices, Paired }
+
+fn fitted() -> Pair { Pair.new(Settings.new(12, 8)) }
+
+// Points the microphones forward, turns the left ear up and lowers the right ear's ceiling.
+fn staged() -> Pair {
+  choices = Choices {
+    microphone: :front,
+    left: EarChoices { volume: 10 },
+    right: EarChoices { ceiling: 3 },
+  }
+
+  fitted().staging(Settings.new(12, 8).changed(:set(choices)))
+}
+
+test "an aid in doubt runs standalone, at the lower volume and under the lower ceiling" {
+  expect staged().left.running()
+    == Running { mode: :standalone, ear: Ear { ceiling: 12, volume: 6 } }
+  expect staged().right.running()
+    == Running { mode: :standalone, ear: Ear { ceiling: 3, volume: 3 } }
+}
+
+test "a change that reached both aids is finished" {
+  done = staged().settled()
+  expect done.left.running() == Running {
+    mode: :paired(Paired { microphone: :front }),
+    ear: Ear { ceiling: 12, volume: 10 },
+  }
+
+  expect Pair { ..staged(), left: done.left }.settled() == done
+  expect Pair { ..staged(), right: done.right }.settled() == done
+}
+
+test "a change that reached only one aid is undone" {
+  expect Pair { ..fitted(), left: staged().left }.settled() == fitted()
+  expect Pair { ..fitted(), right: staged().right }.settled() == fitted()
+}
