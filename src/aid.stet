@@ -1,31 +1,62 @@
 // What one aid remembers, and what it runs when that's all it has to go by.
 must only panic explicitly
 
-import ./settings { Ear, Paired, Settings, Side }
+import ./settings { Choices, Ear, Level, Paired, Request, Settings, Side, Steps, Tone, max_level }
 
 // Settings for the whole pair, of which each aid keeps a copy. Each change takes the next number.
 pub data Agreement { number: Int, settings: Settings }
 
-// `staged` is a change that this aid has been given, without yet hearing how the save ended.
-pub data Aid { side: Side, current: Agreement, staged: Agreement? = none }
-  where if staged is some(next) { next.number > current.number }
+// What the wearer has adjusted on this aid alone. `steps` are for the partner to follow.
+pub data Solo { volume: Level? = none, steps: Steps = 0, tone: Tone? = none }
+
+// An agreement, and the solo adjustments that aren't part of it yet.
+pub data Version { agreed: Agreement, solo: Solo = Solo {} }
+
+// `staged` is a change that this aid has been given, without yet hearing how the save ended. It
+// already includes the solo adjustments in `current`. Those made since then go into both versions,
+// so they count exactly once, whichever version is kept.
+pub data Aid { side: Side, current: Version, staged: Version? = none }
+  where current.fits(side)
+    and if staged is some(next) {
+      next.fits(side) and next.agreed.number > current.agreed.number
+    }
 
 pub type Mode = standalone | paired(Paired)
 
 pub data Running { mode: Mode, ear: Ear }
 
+// Why an aid won't carry out a request without its partner.
+pub table NeedsPartner | reason: Str {
+  paired_setting       | "the program, microphone and noise reduction have to match in both ears"
+  ceiling              | "each aid keeps a copy of both ceilings"
+  other_ear            | "that setting belongs to the other ear"
+}
+
+pub fn Version.ceiling(self, side: Side) -> Level { @agreed.settings.ear(side).ceiling }
+
+fn Version.fits(self, side: Side) -> Bool {
+  if @solo.volume is some(volume) { volume <= @ceiling(side) } else { true }
+}
+
+fn Version.ear(self, side: Side) -> Ear {
+  require @fits(side)
+
+  ear = @agreed.settings.ear(side)
+  Ear { ..ear, volume: @solo.volume else ear.volume, tone: @solo.tone else ear.tone }
+}
+
 pub fn Aid.running(self) -> Running {
   // An aid runs its standalone program exactly when it has a change whose outcome it doesn't know.
   claim (result.mode is :standalone) == (@staged is not none)
-  claim if result.mode is :paired(paired) { paired == @current.settings.paired }
+  claim if result.mode is :paired(paired) { paired == @current.agreed.settings.paired }
 
   // It stays under its ceiling, whichever way that change ended.
-  claim result.ear.volume <= @current.settings.ear(@side).ceiling
-  claim if @staged is some(next) { result.ear.volume <= next.settings.ear(@side).ceiling }
+  claim result.ear.volume <= @current.ceiling(@side)
+  claim if @staged is some(next) { result.ear.volume <= next.ceiling(@side) }
 
-  ear = @current.settings.ear(@side)
-  staged = @staged else return Running { mode: :paired(@current.settings.paired), ear }
-  staged_ear = staged.settings.ear(@side)
+  ear = @current.ear(@side)
+  staged = @staged else return Running { mode: :paired(@current.agreed.settings.paired), ear }
+  staged_ear = staged.ear(@side)
   Running {
     mode: :standalone,
     ear: Ear {
@@ -37,16 +68,73 @@ pub fn Aid.running(self) -> Running {
 }
 
 pub fn Aid.staging(self, next: Agreement) -> Aid {
-  require next.number > @current.number
+  require next.number > @current.agreed.number
 
-  Aid { ..self, staged: next }
+  Aid { ..self, staged: Version { agreed: next } }
 }
 
+pub fn Aid.staged_change(self) -> Agreement? { @staged?.agreed }
+
 // Whether this aid was ever given the change, as far as its memory shows.
-pub fn Aid.has_received(self, change: Agreement) -> Bool { @current == change or @staged == change }
+pub fn Aid.has_received(self, change: Agreement) -> Bool {
+  @current.agreed == change or @staged_change() == change
+}
 
 // Ends any doubt. A change that reached both aids is finished, and any other is undone.
 pub fn Aid.settled(self, partner: Aid) -> Aid {
   staged = @staged else return self
-  Aid { side: @side, current: if partner.has_received(staged) { staged } else { @current } }
+  Aid { side: @side, current: if partner.has_received(staged.agreed) { staged } else { @current } }
+}
+
+// Carries out a request on this aid alone, even if it's in doubt.
+pub fn Aid.adjusted(self, request: Request) -> Aid {
+  // Nothing that the partner relies on can change.
+  claim if succeeds {
+    result.side == @side
+      and result.current.agreed == @current.agreed
+      and result.staged_change() == @staged_change()
+  }
+
+  // The volume buttons always work, from the volume that the wearer hears.
+  claim if request is :step(steps) {
+    succeeds and result.running().ear == @running().ear.stepped(steps)
+  }
+
+  if request is :set(choices) and partner_need(@side, choices) is some(need) { fail need }
+  heard = @running().ear
+  Aid {
+    side: @side,
+    current: Version { ..@current, solo: @current.solo.adjusted(@side, heard, request) },
+    staged: @staged.map(next => Version {
+      ..next,
+      solo: next.solo.adjusted(@side, heard, request),
+    }),
+  }
+}
+
+fn partner_need(side: Side, choices: Choices) -> NeedsPartner? {
+  if choices.has_paired() { return :paired_setting }
+  if choices.left.ceiling is not none or choices.right.ceiling is not none { return :ceiling }
+  other = choices.ear(side.other())
+  if other.volume is not none or other.tone is not none { :other_ear } else { none }
+}
+
+fn Solo.adjusted(self, side: Side, heard: Ear, request: Request) -> Solo {
+  match request {
+    :step(steps) => {
+      volume = heard.stepped(steps).volume
+
+      // No partner can follow further than the length of the scale.
+      total = (@steps + volume - heard.volume).clamp(-max_level, max_level)
+      Solo { ..self, volume, steps: total }
+    }
+    :set(choices) => {
+      own = choices.ear(side)
+      tone = own.tone else @tone
+      if own.volume is none { return Solo { ..self, tone } }
+
+      // A volume that's set outright replaces any earlier steps, so the partner won't follow them.
+      Solo { volume: heard.chosen(side, own).volume, steps: 0, tone }
+    }
+  }
 }

@@ -2,15 +2,15 @@
 // Either write may be lost, so every mix of the two Pairs has to be safe.
 must only panic explicitly
 
-import ./aid { Agreement, Aid }
-import ./settings { Settings, Side }
+import ./aid { Agreement, Aid, Version }
+import ./settings { Request, Settings, Side }
 
 pub data Pair { left: Aid, right: Aid } where left.side is :left and right.side is :right
 
 pub fn Pair.new(settings: Settings) -> Pair {
   claim result.is_agreed()
 
-  current = Agreement { number: 1, settings }
+  current = Version { agreed: Agreement { number: 1, settings } }
   Pair { left: Aid { side: :left, current }, right: Aid { side: :right, current } }
 }
 
@@ -20,14 +20,16 @@ pub fn Pair.aid(self, side: Side) -> Aid {
 
 pub fn Pair.is_settled(self) -> Bool { @left.staged is none and @right.staged is none }
 
-pub fn Pair.is_agreed(self) -> Bool { @is_settled() and @left.current == @right.current }
+pub fn Pair.is_agreed(self) -> Bool {
+  @is_settled() and @left.current.agreed == @right.current.agreed
+}
 
 // The first round of a save.
 pub fn Pair.staging(self, settings: Settings) -> Pair {
   claim if @is_settled() { can_be_cut(self, result) }
-  claim result.settled().is_agreed() and result.settled().left.current.settings == settings
+  claim result.settled().is_agreed() and result.settled().left.current.agreed.settings == settings
 
-  latest = max(@left.current.number, @right.current.number)
+  latest = max(@left.current.agreed.number, @right.current.agreed.number)
   number = latest.checked_add(1) else panic("no pair is changed 2^63 times")
   next = Agreement { number, settings }
   Pair { left: @left.staging(next), right: @right.staging(next) }
@@ -45,11 +47,12 @@ pub fn Pair.settled(self) -> Pair {
 // The states that saves can leave two aids in, however they're interrupted. Only something outside
 // this program, such as a folder restored from a backup, puts them out of step.
 pub spec fn are_in_step(one: Aid, other: Aid) -> Bool {
-  match (one.staged, other.staged) {
-    (none, none) => one.current == other.current
-    (some(next), none) => other.current == one.current or other.current == next
-    (none, some(next)) => one.current == other.current or one.current == next
-    (some(next), some(others_next)) => one.current == other.current and next == others_next
+  match (one.staged_change(), other.staged_change()) {
+    (none, none) => one.current.agreed == other.current.agreed
+    (some(next), none) => other.current.agreed == one.current.agreed or other.current.agreed == next
+    (none, some(next)) => one.current.agreed == other.current.agreed or one.current.agreed == next
+    (some(next), some(others_next)) =>
+      one.current.agreed == other.current.agreed and next == others_next
   }
 }
 
@@ -59,6 +62,14 @@ pub spec fn can_be_cut(before: Pair, after: Pair) -> Bool {
     or (are_in_step(after.left, before.right)
       and are_in_step(before.left, after.right)
       and are_in_step(after.left, after.right))
+}
+
+pub proof fn solo_adjustments_keep_step(one: Aid, other: Aid, request: Request) {
+  require are_in_step(one, other)
+
+  claim if one.adjusted(request) succeeds {
+    are_in_step(one.adjusted(request), other) and are_in_step(other, one.adjusted(request))
+  }
 }
 
 // The harm that the rounds are there to prevent, for two aids that can't hear each other.
@@ -81,16 +92,11 @@ pub proof fn a_sure_aid_is_right(pair: Pair, side: Side) {
 }
 
 // Once both aids have staged a change, no cut in the second round can lose it.
-pub proof fn a_staged_change_lasts(before: Pair, settings: Settings, side: Side) {
-  claim {
-    staged = before.staging(settings)
-    done = staged.settled()
-    cut = if side is :left {
-      Pair { ..staged, left: done.left }
-    } else {
-      Pair { ..staged, right: done.right }
-    }
+pub proof fn a_staged_change_lasts(pair: Pair, change: Agreement) {
+  require pair.left.staged_change() == change and pair.right.staged_change() == change
 
-    cut.settled() == done
-  }
+  claim pair.settled().left.current.agreed == change
+    and pair.settled().right.current.agreed == change
+  claim Pair { ..pair, left: pair.settled().left }.settled() == pair.settled()
+  claim Pair { ..pair, right: pair.settled().right }.settled() == pair.settled()
 }

@@ -62,6 +62,10 @@ pub fn Choices.ear(self, side: Side) -> EarChoices {
   if side is :left { @left } else { @right }
 }
 
+pub fn Choices.has_paired(self) -> Bool {
+  @program is not none or @microphone is not none or @noise_reduction is not none
+}
+
 pub fn Settings.changed(self, request: Request) -> Settings {
   match request {
     :step(steps) => Settings { ..self, left: @left.stepped(steps), right: @right.stepped(steps) }
