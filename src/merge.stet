@@ -1,0 +1,73 @@
+// Turns what two aids did apart into one set of settings, which is then saved like any change.
+must only panic explicitly
+
+import ./aid { Agreement, Aid, Solo }
+import ./pair { Pair }
+import ./settings { Ear, Settings, Side, Steps }
+
+pub fn is_needed(pair: Pair) -> Bool {
+  not pair.is_agreed() or pair.left.current.solo != Solo {} or pair.right.current.solo != Solo {}
+}
+
+// Whose paired settings to use. The copies only differ if the aids are out of step.
+pub fn newer_side(pair: Pair) -> Side {
+  if pair.right.current.agreed.number > pair.left.current.agreed.number { :right } else { :left }
+}
+
+pub fn settings(pair: Pair) -> Settings {
+  // Each ear ends up at or under the ceiling that it had, and no ceiling is raised.
+  claim result.left.volume <= result.left.ceiling <= pair.left.current.agreed.settings.left.ceiling
+  claim result.right.volume
+    <= result.right.ceiling
+    <= pair.right.current.agreed.settings.right.ceiling
+
+  Settings {
+    paired: pair.aid(newer_side(pair)).current.agreed.settings.paired,
+    left: merged_ear(pair.left, pair.right),
+    right: merged_ear(pair.right, pair.left),
+  }
+}
+
+// An aid whose own volume was adjusted doesn't follow. The wearer probably pressed both aids for
+// the same reason, and the sum would be twice what they wanted. Nor does one that's out of step,
+// since steps from an old copy may have been followed already.
+pub fn steps_to_follow(own: Aid, partner: Aid) -> Steps {
+  follows = own.current.solo.volume is none and own.current.agreed == partner.current.agreed
+  if follows { partner.current.solo.steps } else { 0 }
+}
+
+fn merged_ear(own: Aid, partner: Aid) -> Ear {
+  heard = own.running().ear
+  ceiling = min(heard.ceiling, partner.current.ceiling(own.side))
+  heard.with_ceiling(ceiling).stepped(steps_to_follow(own, partner))
+}
+
+// An ear never gets louder at a reunion, except by as much as the wearer turned up the other.
+pub proof fn no_ear_gets_louder_unasked(pair: Pair, side: Side) {
+  claim settings(pair).ear(side).volume
+    <= pair.aid(side).running().ear.volume + max(pair.aid(side.other()).current.solo.steps, 0)
+}
+
+// A reunion keeps what the wearer set on either aid, and an ear that was left alone follows.
+pub proof fn solo_adjustments_are_kept(pair: Pair, side: Side) {
+  require pair.is_agreed()
+
+  claim if pair.aid(side).current.solo.tone is some(tone) { settings(pair).ear(side).tone == tone }
+  claim settings(pair).ear(side).volume == match pair.aid(side).current.solo.volume {
+    some(volume) => volume
+    none => {
+      before = pair.left.current.agreed.settings.ear(side)
+      max(0, min(before.volume + pair.aid(side.other()).current.solo.steps, before.ceiling))
+    }
+  }
+}
+
+// A merge that has been saved leaves no step to count again.
+pub proof fn nothing_is_merged_twice(pair: Pair, change: Agreement) {
+  require change.number > pair.left.current.agreed.number
+  require change.number > pair.right.current.agreed.number
+
+  claim not is_needed(
+    Pair { left: pair.left.staging(change), right: pair.right.staging(change) }.settled()
+  )
+}
