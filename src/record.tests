@@ -1,0 +1,32 @@
+import ./pair { Pair }
+import ./settings { Settings }
+
+fn sample() -> Record {
+  staged = Pair.new(Settings.new(12, 8)).staging(Settings.new(10, 8))
+  Record { pair_id: "a pair", aid: staged.left.adjusted(:step(-2)) }
+}
+
+test "a record reads back" { expect decode(encode(sample())) == sample() }
+
+test "a change to any byte, or a cut at any byte, is damage" {
+  file = encode(sample()).into_bytes()
+  for at in 0..file.size {
+    var changed = copy file
+    changed[at] = changed[at] ^ 1
+    expect decode(changed) fails :damaged
+    expect decode(file[..at]) fails :damaged
+  }
+}
+
+test "a whole file with contents that this version wouldn't write is unknown" {
+  (from, to) = each(
+    (`"pair_id"`, `"colour":"beige","pair_id"`),
+    (`"volume":3`, `"volume":11`),  // This is above the staged ceiling.
+    (`"number":2`, `"number":1`),
+    (`"number":2`, `"number":9223372036854775807`),
+  )
+
+  body = json.encode(sample())
+  expect body.contains(from)
+  expect decode(with_checksum(body.replace(from, to))) fails :unknown
+}
