@@ -23,6 +23,10 @@ pub data Aid { side: Side, current: Version, staged: Version? = none }
 
 pub type Mode = standalone | paired(Paired)
 
+// The standalone program uses nothing that depends on the other ear.
+pub const standalone_microphone: settings.Microphone = :surround
+pub const standalone_noise_reduction: settings.NoiseReduction = :off
+
 pub data Running { mode: Mode, ear: Ear }
 
 // Why an aid won't carry out a request without its partner.

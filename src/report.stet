@@ -1,0 +1,33 @@
+// What a run prints.
+import ./aid { Running }
+import ./saver { Saver }
+import ./settings { Side }
+import ./slot { Slot }
+
+pub fn story(saver: Saver) -> Text { saver.story.map(line => "{line}\n").join("") }
+
+// A line for each ear, with the settings that it runs.
+pub fn status(saver: Saver) -> Text {
+  Side.all.map(side => "{"{side}:".pad_end(6)} {slot_status(saver.slot(side))}\n").join("")
+}
+
+fn slot_status(slot: Slot) -> Text {
+  match slot {
+    :away(cause) => "away ({cause})"
+    :here(_, :blank) => "away (its folder holds no aid)"
+    :here(_, :unknown) => "away (this version can't read its file)"
+    :here(_, :damaged) => "damaged"
+    :here(_, :fitted(record)) => running_status(record.aid.running())
+  }
+}
+
+fn running_status(running: Running) -> Text {
+  (program, microphone, noise_reduction) = match running.mode {
+    :standalone => ("standalone", aid.standalone_microphone, aid.standalone_noise_reduction)
+    :paired(paired) => (paired.program.name, paired.microphone, paired.noise_reduction)
+  }
+
+  ear = running.ear
+  "{program} program, microphone {microphone}, noise reduction {noise_reduction}; "
+    + "volume {ear.volume} of {ear.ceiling}, tone {ear.tone}"
+}

@@ -1,0 +1,67 @@
+// The place where one aid should be, and what's there now.
+import io
+import ./aid { Aid }
+import ./device { Contents, Device }
+import ./record { Record }
+
+pub data Places { left: Path, right: Path }
+
+// An aid that fails a read or a write counts as away for the rest of the run.
+pub type Slot = here(Device, Contents) | away(io.Error)
+
+pub data SameFolder {}
+
+// Locks and reads whichever folders are present. Returns the left slot, and then the right.
+pub fn open_both(places: Places) -> (Slot, Slot) {
+  var left = open(places.left), right = open(places.right)
+  var is_right_first = false
+  if left is :here(one, _) and right is :here(other, _) {
+    if one.lock_order() == other.lock_order() { fail SameFolder {} }
+    is_right_first = other.lock_order() < one.lock_order()
+  }
+
+  if is_right_first { right.lock_and_read() }
+  left.lock_and_read()
+  if not is_right_first { right.lock_and_read() }
+  (left, right)
+}
+
+fn open(path: Path) -> Slot {
+  Slot.here(Device.open(path), :unknown) catch e { :away(e) }
+}
+
+fn Slot.lock_and_read(edit self) {
+  if edit self is :here(device, contents) {
+    contents = device.lock_and_read() catch e {
+      self = :away(e)
+      return
+    }
+  }
+}
+
+pub fn Slot.record(self) -> Record? {
+  if self is :here(_, :fitted(found)) { found } else { none }
+}
+
+pub fn Slot.aid(self) -> Aid? { @record()?.aid }
+
+// Whether the folder is present, and holds nothing that a write would destroy.
+pub fn Slot.is_vacant(self) -> Bool { self is :here(_, :blank | :damaged) }
+
+// Returns true once the record is durable. Otherwise the aid is away, with the old record or the
+// new.
+pub fn Slot.write(edit self, next: Record) -> Bool {
+  claim @record() == if result { some(next) } else { none }
+
+  if self is not :here(..) { return false }
+  if edit self is :here(device, contents) {
+    device.write(next) catch e {
+      self = :away(e)
+      return false
+    }
+
+    contents = :fitted(next)
+  }
+
+  true
+}
