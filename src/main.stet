@@ -1,9 +1,10 @@
 // twoears [--left FOLDER] [--right FOLDER] COMMAND
 import cli
 import io
+import ./failure { Failure }
 import ./report
 import ./saver { Problem, Saver }
-import ./settings { Level }
+import ./settings { AboveCeiling, Choices, EarChoices, Level }
 import ./slot { Places, SameFolder }
 
 // Saves the settings of a pair of hearing aids, either of which may vanish at any moment.
@@ -22,40 +23,57 @@ Options is cli.Cli {
 }
 
 type Command =
-  | pair(Fitting)  // make a pair of two blank aids
-  | status         // show what each aid runs
+  | pair(Fitting)             // make a pair of two blank aids
+  | status                    // reunite the aids if both are present, and show what each runs
+  | set(Changes)              // change settings, all of them or none
+  | louder(steps: Presses?)   // turn the volume up, by one step or more
+  | quieter(steps: Presses?)  // turn the volume down, by one step or more
+
+type Presses = Int where 1 <= it <= settings.max_level
 
 data Fitting {
   left_ceiling: Level,   // the left ear's highest volume
   right_ceiling: Level,  // the right ear's highest volume
 }
 
-// Why a command didn't do its work.
-data Failure { exit_code: u8, message: Text }
+data Changes {
+  program: settings.Program?,                 // both ears
+  microphone: settings.Microphone?,           // both ears
+  noise_reduction: settings.NoiseReduction?,  // both ears
+  left_volume: Level?,
+  right_volume: Level?,
+  left_tone: settings.Tone?,
+  right_tone: settings.Tone?,
+  left_ceiling: Level?,
+  right_ceiling: Level?,
+}
 
-const nothing_done: u8 = 1
-const outcome_unknown: u8 = 3
+Changes is cli.Cli {
+  program as "--program"
+  microphone as "--microphone"
+  noise_reduction as "--noise-reduction"
+  left_tone as "--left-tone"
+  right_tone as "--right-tone"
+}
 
-fn failure_of(problem: Problem) -> Failure {
-  message = match problem {
-    :wrong_side(side) => "the folder for the {side} aid holds a {side.other()} aid"
-    :strangers => "these two aids belong to different pairs"
-    :no_aid => "there's no working aid in either folder"
-    :pairing_needs_both => "pairing needs both folders"
-    :already_paired => "these aids are already paired"
-    :pairing_unfinished => "pairing was interrupted, so run it again with both aids present"
-  }
-
-  Failure {
-    exit_code: if problem is :pairing_unfinished { outcome_unknown } else { nothing_done },
-    message,
+fn Changes.choices(self) -> Choices {
+  Choices {
+    program: @program,
+    microphone: @microphone,
+    noise_reduction: @noise_reduction,
+    left: EarChoices { ceiling: @left_ceiling, volume: @left_volume, tone: @left_tone },
+    right: EarChoices { ceiling: @right_ceiling, volume: @right_volume, tone: @right_tone },
   }
 }
 
 fn perform(edit saver: Saver, command: Command) {
+  saver.recover()
   match command {
     :pair(fitting) => saver.fit(fitting.left_ceiling, fitting.right_ceiling)
     :status => saver.check_any_aid()
+    :set(changes) => saver.apply(:set(changes.choices()))
+    :louder(steps) => saver.apply(:step(steps else 1))
+    :quieter(steps) => saver.apply(:step(-(steps else 1)))
   }
 }
 
@@ -64,20 +82,21 @@ data Visit { story: Text = "", status: Text = "", failure: Failure? = none }
 // This returns its text and prints nothing, so that a slow reader can't keep the aids locked.
 fn visit(places: Places, command: Command) -> Visit {
   var saver = Saver.open(places) catch e {
-    return Visit {
-      failure: match e {
-        Problem(problem) => failure_of(problem)
-        SameFolder(_) => Failure {
-          exit_code: nothing_done,
-          message: "the two aids can't share a folder",
-        }
-      },
+    return match e {
+      Problem(problem) => Visit { failure: failure.of_problem(problem) }
+      SameFolder(_) => Visit { failure: failure.refusal("the two aids can't share a folder") }
     }
   }
 
-  var failure: Failure? = none
-  perform(edit saver, command) catch problem { failure = failure_of(problem) }
-  Visit { story: report.story(saver), status: report.status(saver), failure }
+  var failed: Failure? = none
+  perform(edit saver, command) catch e {
+    failed = match e {
+      Problem(problem) => failure.of_problem(problem)
+      AboveCeiling(limit) => failure.refusal("the {limit.side} ear's ceiling is {limit.ceiling}")
+    }
+  }
+
+  Visit { story: report.story(saver), status: report.status(saver), failure: failed }
 }
 
 fn main() -> u8 {
@@ -90,7 +109,7 @@ fn main() -> u8 {
   done = visit(places, options.command)
   output = if options.quiet { done.status } else { done.story + done.status }
   for line in output.lines() { Console.print(line) }
-  failure = done.failure else return 0
-  io.print_error("twoears: {failure.message}")
-  failure.exit_code
+  failed = done.failure else return 0
+  io.print_error("twoears: {failed.message}")
+  failed.exit_code
 }

@@ -70,3 +70,35 @@ test "a number that's off the scale is a usage error" with scenarios {
     expect run_command("pair --left-ceiling 21 --right-ceiling 8").exit_code == 2
   })
 }
+
+test "a change reaches both aids" with scenarios {
+  with_paired_aids(() => {
+    expect succeed("set --program music --microphone front --noise-reduction off --right-tone soft")
+      == """
+        Saved change 2 (program from everyday to music, microphone from surround to front, noise reduction from mild to off, right tone from neutral to soft).
+        left:  music program, microphone front, noise reduction off; volume 6 of 12, tone neutral
+        right: music program, microphone front, noise reduction off; volume 4 of 8, tone soft
+
+        """
+    expect succeed("set --program music").starts_with("Nothing needed changing.\n")
+  })
+}
+
+test "each ear has its own volume and ceiling" with scenarios {
+  with_paired_aids(() => {
+    expect succeed("louder 5")
+      .starts_with("Saved change 2 (left volume from 6 to 11, right volume from 4 to 8).")
+    expect succeed("quieter")
+      .starts_with("Saved change 3 (left volume from 11 to 10, right volume from 8 to 7).")
+    expect succeed(
+      "-q set --left-ceiling 9 --left-tone bright --right-ceiling 15 --right-volume 14"
+    ) == """
+      left:  {everyday}; volume 9 of 9, tone bright
+      right: {everyday}; volume 14 of 15, tone neutral
+
+      """
+    before = files()
+    expect refusal("set --program music --left-volume 10") == "the left ear's ceiling is 9"
+    expect files() == before
+  })
+}

@@ -1,10 +1,15 @@
 // What a run prints.
 import ./aid { Running }
+import ./explain
 import ./saver { Saver }
 import ./settings { Side }
 import ./slot { Slot }
 
-pub fn story(saver: Saver) -> Text { saver.story.map(line => "{line}\n").join("") }
+// What happened in this run, and why an aid is in doubt if it is.
+pub fn story(saver: Saver) -> Text {
+  doubts = Side.all.filter_map(side => explain.doubt(try saver.slot(side).aid()))
+  (saver.story + doubts).map(line => "{line}\n").join("")
+}
 
 // A line for each ear, with the settings that it runs.
 pub fn status(saver: Saver) -> Text {

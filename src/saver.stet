@@ -1,8 +1,10 @@
 // One run's work on whichever aids are present. It holds their locks for as long as it lasts.
 import uuid
-import ./pair { Pair }
+import ./aid { Aid }
+import ./explain
+import ./pair { Pair, can_be_cut }
 import ./record { Record }
-import ./settings { Level, Settings, Side }
+import ./settings { Level, Request, Settings, Side }
 import ./slot { Places, Slot }
 
 // `story` has a sentence for each thing that has happened in this run.
@@ -20,6 +22,8 @@ pub type Problem =
   | pairing_needs_both
   | already_paired
   | pairing_unfinished
+  | not_saved
+  | maybe_saved
 
 pub fn Saver.open(places: Places) -> Saver {
   // The work only begins on aids that belong where they are, and together.
@@ -60,4 +64,60 @@ pub fn Saver.fit(edit self, left_ceiling: Level, right_ceiling: Level) {
     and @right.write(Record { pair_id, aid: fitted.right })
   if not is_done { fail Problem.pairing_unfinished }
   @story.push("Paired the two aids.")
+}
+
+// Both aids, if both are present and can be read.
+pub fn Saver.pair(self) -> Pair? { Pair { left: try @left.aid(), right: try @right.aid() } }
+
+// Every run begins with this. An aid that fails on the way is left out from then on.
+pub fn Saver.recover(edit self) {
+  if @pair() is some(found) { @settle(found, explain.settled(found)) }
+}
+
+pub fn Saver.apply(edit self, request: Request) {
+  both = @pair() else fail Problem.no_aid
+  if not both.is_settled() { panic("recovery comes before a request") }
+  before = both.left.current.agreed.settings
+  after = before.changed(request)
+  if after == before { return @story.push("Nothing needed changing.") }
+  @save(both, after)
+}
+
+// The change is certain from the moment that `stage` returns, even if both aids then vanish.
+fn Saver.save(edit self, before: Pair, next: Settings) {
+  proved require @pair() == before and before.is_settled()
+
+  staged = before.staging(next)
+  @stage(before, staged)
+  @settle(staged, explain.saved(staged))
+}
+
+fn Saver.stage(edit self, before: Pair, staged: Pair) {
+  proved require @pair() == before and can_be_cut(before, staged)
+  claim if succeeds { @pair() == staged }
+
+  if not write(edit @left, staged.left) { fail Problem.not_saved }
+  if write(edit @right, staged.right) { return }
+
+  // The right aid may have staged the change as it left, but it can't commit alone. So taking the
+  // change back from the left aid decides the outcome, and spares that aid its standalone program.
+  fail if write(edit @left, before.left) { Problem.not_saved } else { Problem.maybe_saved }
+}
+
+// The outcome is already decided, so each aid that's still here is told, even if the other has
+// gone.
+fn Saver.settle(edit self, before: Pair, lines: [Text]) {
+  proved require @pair() == before
+
+  after = before.settled()
+  if after.left != before.left { _ = write(edit @left, after.left) }
+  if after.right != before.right { _ = write(edit @right, after.right) }
+  @story.extend(lines)
+}
+
+fn write(edit target: Slot, next: Aid) -> Bool {
+  claim target.aid() == if result { some(next) } else { none }
+
+  held = target.record() else return false
+  target.write(Record { ..held, aid: next })
 }

@@ -1,0 +1,69 @@
+// The sentences that tell the wearer what happened.
+import ./aid { Agreement, Aid }
+import ./pair { Pair }
+import ./settings { Settings, Side }
+
+// For example, "change 3 (microphone from surround to front)".
+fn change_name(before: Settings, change: Agreement) -> Text {
+  after = change.settings
+  var parts = List<Text>()
+  add_difference(edit parts, "program", before.paired.program, after.paired.program)
+  add_difference(edit parts, "microphone", before.paired.microphone, after.paired.microphone)
+  add_difference(
+    edit parts,
+    "noise reduction",
+    before.paired.noise_reduction,
+    after.paired.noise_reduction,
+  )
+  for side in Side.all {
+    (was, now) = (before.ear(side), after.ear(side))
+    add_difference(edit parts, "{side} ceiling", was.ceiling, now.ceiling)
+    add_difference(edit parts, "{side} volume", was.volume, now.volume)
+    add_difference(edit parts, "{side} tone", was.tone, now.tone)
+  }
+
+  if parts.is_empty() {
+    "change {change.number}"
+  } else {
+    "change {change.number} ({parts.join(", ")})"
+  }
+}
+
+fn add_difference<T: Equal + Shown>(edit parts: List<Text>, name: Str, was: T, now: T) {
+  if was != now { parts.push("{name} from {was} to {now}") }
+}
+
+fn staged_name(aid: Aid) -> Text? {
+  change_name(aid.current.agreed.settings, try aid.staged_change())
+}
+
+pub fn saved(staged: Pair) -> List<Text> {
+  name = staged_name(staged.left) else panic("a change is staged before it's saved")
+  ["Saved {name}."]
+}
+
+// What becomes of a save that was interrupted.
+pub fn settled(pair: Pair) -> List<Text> {
+  var lines = List<Text>()
+  for side in Side.all {
+    (aid, partner) = (pair.aid(side), pair.aid(side.other()))
+    change = aid.staged_change() else continue
+    name = change_name(aid.current.agreed.settings, change)
+    lines.push_unique(
+      if partner.current.agreed == change {
+        "Finished {name} on the {side} aid, since the {side.other()} aid had committed it."
+      } else if partner.has_received(change) {
+        "Finished {name}, since both aids had staged it."
+      } else {
+        "Undid {name} on the {side} aid, since the {side.other()} aid didn't have it."
+      }
+    )
+  }
+
+  lines
+}
+
+pub fn doubt(aid: Aid) -> Text? {
+  "The {aid.side} aid can't tell whether {try staged_name(aid)} committed, "
+    + "so it runs its standalone program until its partner returns."
+}

@@ -1,0 +1,24 @@
+// Why a command didn't do its work, as a message and an exit code.
+import ./saver { Problem }
+
+pub data Failure { exit_code: u8, message: Text }
+
+// The request had no effect, and never will.
+pub fn refusal(message: Str) -> Failure { Failure { exit_code: 1, message } }
+
+// The request may have taken effect, or a part of it that running it again will finish.
+fn uncertain(message: Str) -> Failure { Failure { exit_code: 3, message } }
+
+pub fn of_problem(problem: Problem) -> Failure {
+  match problem {
+    :wrong_side(side) => refusal("the folder for the {side} aid holds a {side.other()} aid")
+    :strangers => refusal("these two aids belong to different pairs")
+    :no_aid => refusal("there's no working aid in either folder")
+    :pairing_needs_both => refusal("pairing needs both folders")
+    :already_paired => refusal("these aids are already paired")
+    :pairing_unfinished =>
+      uncertain("pairing was interrupted, so run it again with both aids present")
+    :not_saved => refusal("the change wasn't saved, because an aid was lost during the save")
+    :maybe_saved => uncertain("the change may or may not be saved, so check when the aids are back")
+  }
+}

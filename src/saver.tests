@@ -1,0 +1,70 @@
+// Saves that are cut off, by an aid that leaves or by a machine that fails.
+import sim
+import server/scenarios { CommandResult, check_all_or_nothing, run_command }
+import ./scenes { bring_back, succeed, take_away, with_paired_aids }
+
+const change = "set --microphone front --right-volume 2"
+
+// More file operations than any one command makes.
+const last_operation = 120
+
+// Runs the command, and takes those aids away just before its nth file operation.
+fn run_losing(sides: [Str], operation: Int, command: Str) -> CommandResult {
+  (done, removal) = sim.pause_at_file_operation(
+    operation,
+    1m,
+    () => run_command(command),
+    _ => {
+      for side in sides { take_away(side) }
+    },
+  )
+
+  if operation == last_operation { expect removal is none }
+  if removal is none {
+    for side in sides { take_away(side) }
+  }
+
+  done
+}
+
+// The microphone that this aid runs when it's alone, or none for its standalone program.
+fn microphone_alone(side: Str) -> Text? {
+  other = if side == "left" { "right" } else { "left" }
+  status = succeed("--{other} nowhere status")
+  is_standalone = status.contains("standalone program, microphone surround, noise reduction off")
+  expect is_standalone == status.contains("can't tell whether change 2")
+  if is_standalone {
+    none
+  } else if status.contains("microphone front") {
+    "front"
+  } else {
+    "surround"
+  }
+}
+
+test "wherever aids vanish in a save, each is right or standalone, and the exit code is true"
+    with scenarios {
+  with_paired_aids(() => {
+    sides: List<Str> = each(["left"], ["right"], ["left", "right"])
+    before = succeed("-q status")
+    done = run_losing(sides, each(1..=last_operation), change)
+    for side in sides { bring_back(side) }
+    alone = [microphone_alone("left"), microphone_alone("right")]
+
+    after = succeed("-q status")
+    is_saved = after != before
+    expect not is_saved or after == before.replace("surround", "front").replace("4 of 8", "2 of 8")
+    expect alone.all(heard => heard is none or (heard == "front") == is_saved)
+    expect done.exit_code == (if is_saved { 0 } else { 1 })
+      or (done.exit_code == 3 and sides.size == 2)
+
+    // An aid that stayed isn't left in doubt.
+    if sides == ["left"] { expect alone[1] is not none }
+    if sides == ["right"] { expect alone[0] is not none }
+  })
+}
+
+test "after a kill, a power cut or a disk error, a change is all there or not at all"
+    with scenarios {
+  with_paired_aids(() => check_all_or_nothing(change, reads: ["-q status"]))
+}
