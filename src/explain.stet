@@ -1,5 +1,6 @@
 // The sentences that tell the wearer what happened.
 import ./aid { Agreement, Aid }
+import ./merge
 import ./pair { Pair }
 import ./settings { Settings, Side }
 
@@ -37,9 +38,9 @@ fn staged_name(aid: Aid) -> Text? {
   change_name(aid.current.agreed.settings, try aid.staged_change())
 }
 
-pub fn saved(staged: Pair) -> List<Text> {
+pub fn saved(staged: Pair) -> Text {
   name = staged_name(staged.left) else panic("a change is staged before it's saved")
-  ["Saved {name}."]
+  "Saved {name}."
 }
 
 // What becomes of a save that was interrupted.
@@ -66,4 +67,63 @@ pub fn settled(pair: Pair) -> List<Text> {
 pub fn doubt(aid: Aid) -> Text? {
   "The {aid.side} aid can't tell whether {try staged_name(aid)} committed, "
     + "so it runs its standalone program until its partner returns."
+}
+
+pub fn adjusted(before: Aid, after: Aid) -> Text {
+  (was, now) = (before.running().ear, after.running().ear)
+  var parts = List<Text>()
+  add_difference(edit parts, "volume", was.volume, now.volume)
+  add_difference(edit parts, "tone", was.tone, now.tone)
+  if parts.is_empty() {
+    return "The {after.side} aid stays at volume {now.volume}, tone {now.tone}."
+  }
+
+  "Adjusted the {after.side} aid alone ({parts.join(", ")})."
+}
+
+// What each aid did while they were apart, and what the other makes of it.
+pub fn merged(pair: Pair) -> List<Text> {
+  var lines = List<Text>()
+  if not pair.is_agreed() {
+    lines.push(
+      "The aids' memories don't match, as if one had been restored from an old copy. "
+        + "Using the {merge.newer_side(pair)} aid's paired settings, and the lower of any two ceilings."
+    )
+  }
+
+  for side in Side.all {
+    solo = pair.aid(side).current.solo
+    if solo.tone is some(tone) {
+      lines.push("While alone, the {side} aid's tone was set to {tone}.")
+    }
+
+    if solo.volume is some(volume) {
+      lines.push("While alone, the {side} aid's volume went to {volume}.")
+    }
+
+    if solo.steps != 0 { lines.push(following(pair, side.other(), solo.steps)) }
+  }
+
+  lines
+}
+
+fn following(pair: Pair, side: Side, steps: Int) -> Text {
+  own = pair.aid(side)
+  if merge.steps_to_follow(own, pair.aid(side.other())) == 0 {
+    why = if pair.is_agreed() { "it was adjusted too" } else { "those steps may be old" }
+    return "The {side} aid doesn't follow, since {why}."
+  }
+
+  wanted = own.running().ear.volume + steps
+  ceiling = own.running().ear.ceiling
+  limit = if wanted > ceiling {
+    ", but stops at its ceiling of {ceiling}"
+  } else if wanted < 0 {
+    ", but stops at 0"
+  } else {
+    ""
+  }
+
+  direction = if steps > 0 { "up" } else { "down" }
+  "The {side} aid follows it {steps.abs().with_noun("step", "steps")} {direction}{limit}."
 }

@@ -1,6 +1,7 @@
 // twoears [--left FOLDER] [--right FOLDER] COMMAND
 import cli
 import io
+import ./aid { NeedsPartner }
 import ./failure { Failure }
 import ./report
 import ./saver { Problem, Saver }
@@ -92,6 +93,7 @@ fn visit(places: Places, command: Command) -> Visit {
   perform(edit saver, command) catch e {
     failed = match e {
       Problem(problem) => failure.of_problem(problem)
+      NeedsPartner(need) => failure.refusal("that needs both aids, because {need.reason}")
       AboveCeiling(limit) => failure.refusal("the {limit.side} ear's ceiling is {limit.ceiling}")
     }
   }

@@ -1,7 +1,7 @@
 // What each command does and prints.
-import server/scenarios { CommandResult, read_file, run_command }
+import server/scenarios { CommandResult, read_file, run_command, write_file }
 import ./scenes {
-  everyday, make_folder, pair_command, refusal, succeed, take_away, with_blank_aids,
+  bring_back, everyday, make_folder, pair_command, refusal, succeed, take_away, with_blank_aids,
   with_paired_aids,
 }
 
@@ -100,5 +100,66 @@ test "each ear has its own volume and ceiling" with scenarios {
     before = files()
     expect refusal("set --program music --left-volume 10") == "the left ear's ceiling is 9"
     expect files() == before
+  })
+}
+
+test "a returning aid follows the other's steps as far as its own ceiling, and only once"
+    with scenarios {
+  with_paired_aids(() => {
+    take_away("right")
+    expect succeed("louder 5").starts_with("Adjusted the left aid alone (volume from 6 to 11).\n")
+    _ = succeed("set --left-tone soft")
+    bring_back("right")
+    expect succeed("status") == """
+      While alone, the left aid's tone was set to soft.
+      While alone, the left aid's volume went to 11.
+      The right aid follows it 5 steps up, but stops at its ceiling of 8.
+      Saved change 2 (left volume from 6 to 11, left tone from neutral to soft, right volume from 4 to 8).
+      left:  {everyday}; volume 11 of 12, tone soft
+      right: {everyday}; volume 8 of 8, tone neutral
+
+      """
+    expect succeed("status").starts_with("left:")
+  })
+}
+
+test "aids that were both adjusted keep their own volumes" with scenarios {
+  with_paired_aids(() => {
+    _ = succeed("--right nowhere louder 2")
+    _ = succeed("--left nowhere quieter")
+    expect succeed("status").lines().first_items(5) == [
+      "While alone, the left aid's volume went to 8.",
+      "The right aid doesn't follow, since it was adjusted too.",
+      "While alone, the right aid's volume went to 3.",
+      "The left aid doesn't follow, since it was adjusted too.",
+      "Saved change 2 (left volume from 6 to 8, right volume from 4 to 3).",
+    ]
+  })
+}
+
+test "a request that isn't safe alone is refused whole" with scenarios {
+  with_paired_aids(() => {
+    before = files()
+    expect refusal("--right nowhere set --left-volume 2 --microphone front")
+      == "that needs both aids, because the program, microphone and noise reduction have to match in both ears"
+    expect refusal("--right nowhere set --left-ceiling 20")
+      == "that needs both aids, because each aid keeps a copy of both ceilings"
+    expect refusal("--left nowhere set --left-tone soft")
+      == "that needs both aids, because that setting belongs to the other ear"
+    expect refusal("--left nowhere set --right-volume 9") == "the right ear's ceiling is 8"
+    expect refusal("--left nowhere --right gone louder")
+      == "there's no working aid in either folder"
+    expect files() == before
+  })
+}
+
+test "an aid that's restored from a backup catches up" with scenarios {
+  with_paired_aids(() => {
+    path = "{each("left", "right")}/twoears.aid"
+    backup = read_file(path) else panic("it's paired")
+    latest = succeed("-q set --program outdoors --left-ceiling 7 --right-ceiling 5")
+    write_file(path, backup)
+    recovery = succeed("status")
+    expect recovery.starts_with("The aids' memories don't match") and recovery.ends_with(latest)
   })
 }

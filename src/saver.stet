@@ -2,6 +2,7 @@
 import uuid
 import ./aid { Aid }
 import ./explain
+import ./merge
 import ./pair { Pair, can_be_cut }
 import ./record { Record }
 import ./settings { Level, Request, Settings, Side }
@@ -71,25 +72,48 @@ pub fn Saver.pair(self) -> Pair? { Pair { left: try @left.aid(), right: try @rig
 
 // Every run begins with this. An aid that fails on the way is left out from then on.
 pub fn Saver.recover(edit self) {
-  if @pair() is some(found) { @settle(found, explain.settled(found)) }
+  // If both aids are still present, they run the same paired settings, and neither is in doubt.
+  claim if @pair() is some(both) {
+    both.is_agreed()
+      and both.left.running().mode is :paired(_)
+      and both.left.running().mode == both.right.running().mode
+  }
+
+  found = @pair() else return
+  @settle(found, explain.settled(found))
+
+  apart = @pair() else return
+  if not merge.is_needed(apart) { return }
+  @save(apart, merge.settings(apart), explain.merged(apart)) catch _ {
+    @story.push("An aid was lost during the merge, so that waits until both are back.")
+  }
 }
 
 pub fn Saver.apply(edit self, request: Request) {
-  both = @pair() else fail Problem.no_aid
+  both = @pair() else return @apply_alone(request)
   if not both.is_settled() { panic("recovery comes before a request") }
   before = both.left.current.agreed.settings
   after = before.changed(request)
   if after == before { return @story.push("Nothing needed changing.") }
-  @save(both, after)
+  @save(both, after, [])
+}
+
+fn Saver.apply_alone(edit self, request: Request) {
+  before = (@left.aid() else @right.aid()) else fail Problem.no_aid
+  after = before.adjusted(request)
+  if after == before { return @story.push("Nothing needed changing.") }
+  edit target = if before.side is :left { @left } else { @right }
+  if not write(edit target, after) { fail Problem.maybe_saved }
+  @story.push(explain.adjusted(before, after))
 }
 
 // The change is certain from the moment that `stage` returns, even if both aids then vanish.
-fn Saver.save(edit self, before: Pair, next: Settings) {
+fn Saver.save(edit self, before: Pair, next: Settings, reasons: [Text]) {
   proved require @pair() == before and before.is_settled()
 
   staged = before.staging(next)
   @stage(before, staged)
-  @settle(staged, explain.saved(staged))
+  @settle(staged, reasons + [explain.saved(staged)])
 }
 
 fn Saver.stage(edit self, before: Pair, staged: Pair) {

@@ -68,3 +68,14 @@ test "after a kill, a power cut or a disk error, a change is all there or not at
     with scenarios {
   with_paired_aids(() => check_all_or_nothing(change, reads: ["-q status"]))
 }
+
+test "wherever an aid vanishes in a merge, the steps are counted once" with scenarios {
+  with_paired_aids(() => {
+    _ = succeed("--right nowhere louder 2")
+    side = each("left", "right")
+    expect run_losing([side], each(1..=last_operation), "status").exit_code == 0
+    bring_back(side)
+    status = succeed("-q status")
+    expect status.contains("volume 8 of 12") and status.contains("volume 6 of 8")
+  })
+}
