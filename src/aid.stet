@@ -90,6 +90,19 @@ pub fn Aid.settled(self, partner: Aid) -> Aid {
   Aid { side: @side, current: if partner.has_received(staged.agreed) { staged } else { @current } }
 }
 
+// A memory for a partner that has lost its own. The lost one may have committed a change that's
+// staged here, so the new one gets that too, and recovery then finishes it.
+pub fn Aid.partner_copy(self) -> Aid {
+  Aid {
+    side: @side.other(),
+    current: Version { agreed: @current.agreed },
+    staged: @staged.map(next => Version { agreed: next.agreed }),
+  }
+}
+
+// The newest agreement that this aid knows of, committed or not.
+pub fn Aid.latest(self) -> Agreement { @staged_change() else @current.agreed }
+
 // Carries out a request on this aid alone, even if it's in doubt.
 pub fn Aid.adjusted(self, request: Request) -> Aid {
   // Nothing that the partner relies on can change.

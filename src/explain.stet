@@ -127,3 +127,7 @@ fn following(pair: Pair, side: Side, steps: Int) -> Text {
   direction = if steps > 0 { "up" } else { "down" }
   "The {side} aid follows it {steps.abs().with_noun("step", "steps")} {direction}{limit}."
 }
+
+pub fn repaired(side: Side) -> Text {
+  "Rebuilt the {side} aid's damaged memory from its partner. Anything adjusted on it alone is lost."
+}

@@ -14,8 +14,11 @@ pub fn of_problem(problem: Problem) -> Failure {
     :wrong_side(side) => refusal("the folder for the {side} aid holds a {side.other()} aid")
     :strangers => refusal("these two aids belong to different pairs")
     :no_aid => refusal("there's no working aid in either folder")
-    :pairing_needs_both => refusal("pairing needs both folders")
+    :pairing_needs_both => refusal("pairing needs both folders, each blank or with a readable aid")
     :already_paired => refusal("these aids are already paired")
+    :other_ceilings(left, right) => refusal(
+      "a new aid joins with the pair's own ceilings, {left} on the left and {right} on the right"
+    )
     :pairing_unfinished =>
       uncertain("pairing was interrupted, so run it again with both aids present")
     :not_saved => refusal("the change wasn't saved, because an aid was lost during the save")

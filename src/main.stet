@@ -24,7 +24,7 @@ Options is cli.Cli {
 }
 
 type Command =
-  | pair(Fitting)             // make a pair of two blank aids
+  | pair(Fitting)             // pair two blank aids, or a blank one with a fitted one
   | status                    // reunite the aids if both are present, and show what each runs
   | set(Changes)              // change settings, all of them or none
   | louder(steps: Presses?)   // turn the volume up, by one step or more

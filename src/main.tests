@@ -1,4 +1,5 @@
 // What each command does and prints.
+import crc
 import server/scenarios { CommandResult, read_file, run_command, write_file }
 import ./scenes {
   bring_back, everyday, make_folder, pair_command, refusal, succeed, take_away, with_blank_aids,
@@ -22,7 +23,8 @@ test "pairing fits both aids" with scenarios {
 
 test "pairing needs both folders, and doesn't replace a pair" with scenarios {
   with_blank_aids(() => {
-    expect refusal("--right nowhere {pair_command}") == "pairing needs both folders"
+    expect refusal("--right nowhere {pair_command}")
+      == "pairing needs both folders, each blank or with a readable aid"
     expect files() == [none, none]
     _ = succeed(pair_command)
     expect refusal("pair --left-ceiling 20 --right-ceiling 20") == "these aids are already paired"
@@ -161,5 +163,45 @@ test "an aid that's restored from a backup catches up" with scenarios {
     write_file(path, backup)
     recovery = succeed("status")
     expect recovery.starts_with("The aids' memories don't match") and recovery.ends_with(latest)
+  })
+}
+
+test "a damaged aid runs standalone at the lowest volume, until its partner rebuilds it"
+    with scenarios {
+  with_paired_aids(() => {
+    (side, other) = each(("left", "right"), ("right", "left"))
+    latest = succeed("-q set --microphone back --left-ceiling 7 --right-ceiling 5")
+    path = "{side}/twoears.aid"
+    write_file(path, (read_file(path) else panic("it's paired")).replace("back", "front"))
+
+    alone = run_command("--{other} nowhere louder")
+    expect alone.exit_code == 1
+      and alone.stdout.contains(
+        "standalone program, microphone surround, noise reduction off; volume 0,"
+      )
+    expect succeed("status")
+      == "Rebuilt the {side} aid's damaged memory from its partner. Anything adjusted on it alone is lost.\n{latest}"
+  })
+}
+
+test "a file from a later version is left alone" with scenarios {
+  with_paired_aids(() => {
+    body = `{"version":2}`
+    file = "twoears crc32 {Int(crc.crc32(0, body)).hex(8)}\n{body}"
+    write_file("left/twoears.aid", file)
+    expect succeed("-q louder").starts_with("left:  away (this version can't read its file)\n")
+    expect refusal(pair_command) == "pairing needs both folders, each blank or with a readable aid"
+    expect read_file("left/twoears.aid") == file
+  })
+}
+
+test "a blank aid replaces a lost one, under the same ceiling" with scenarios {
+  with_paired_aids(() => {
+    latest = succeed("-q set --program music")
+    take_away("left")
+    make_folder("left")
+    expect refusal("pair --left-ceiling 20 --right-ceiling 8")
+      == "a new aid joins with the pair's own ceilings, 12 on the left and 8 on the right"
+    expect succeed(pair_command) == "Paired a new left aid with the right aid.\n{latest}"
   })
 }

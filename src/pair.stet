@@ -72,6 +72,15 @@ pub proof fn solo_adjustments_keep_step(one: Aid, other: Aid, request: Request) 
   }
 }
 
+// Rebuilding an aid from its partner loses no change that it had committed.
+pub proof fn a_rebuilt_aid_is_in_step(survivor: Aid, lost: Aid) {
+  require are_in_step(survivor, lost)
+
+  claim are_in_step(survivor, survivor.partner_copy())
+  claim survivor.partner_copy().settled(survivor).current.agreed.number
+    >= lost.current.agreed.number
+}
+
 // The harm that the rounds are there to prevent, for two aids that can't hear each other.
 pub proof fn ears_never_run_different_programs(left: Aid, right: Aid) {
   require are_in_step(left, right)

@@ -21,8 +21,7 @@ pub fn decode(file: [u8]) -> Record {
   (first_line, some(body)) = file.cut('\n') else fail Unreadable.damaged
   if first_line != checksum_line(body).bytes { fail Unreadable.damaged }
   record = json.decode_saved<Record>(body) catch _ { fail Unreadable.unknown }
-  latest = record.aid.staged_change() else record.aid.current.agreed
-  if latest.number > max_change_number { fail Unreadable.unknown }
+  if record.aid.latest().number > max_change_number { fail Unreadable.unknown }
   record
 }
 

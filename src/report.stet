@@ -1,5 +1,5 @@
 // What a run prints.
-import ./aid { Running }
+import ./aid { Mode, Running }
 import ./explain
 import ./saver { Saver }
 import ./settings { Side }
@@ -21,18 +21,22 @@ fn slot_status(slot: Slot) -> Text {
     :away(cause) => "away ({cause})"
     :here(_, :blank) => "away (its folder holds no aid)"
     :here(_, :unknown) => "away (this version can't read its file)"
-    :here(_, :damaged) => "damaged"
+    // It knows neither what was committed nor its own ceiling, so only the lowest volume is safe.
+    :here(_, :damaged) => "{mode_status(:standalone)}; volume 0, since its memory is damaged"
     :here(_, :fitted(record)) => running_status(record.aid.running())
   }
 }
 
 fn running_status(running: Running) -> Text {
-  (program, microphone, noise_reduction) = match running.mode {
+  ear = running.ear
+  "{mode_status(running.mode)}; volume {ear.volume} of {ear.ceiling}, tone {ear.tone}"
+}
+
+fn mode_status(mode: Mode) -> Text {
+  (program, microphone, noise_reduction) = match mode {
     :standalone => ("standalone", aid.standalone_microphone, aid.standalone_noise_reduction)
     :paired(paired) => (paired.program.name, paired.microphone, paired.noise_reduction)
   }
 
-  ear = running.ear
-  "{program} program, microphone {microphone}, noise reduction {noise_reduction}; "
-    + "volume {ear.volume} of {ear.ceiling}, tone {ear.tone}"
+  "{program} program, microphone {microphone}, noise reduction {noise_reduction}"
 }

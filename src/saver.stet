@@ -22,6 +22,7 @@ pub type Problem =
   | no_aid
   | pairing_needs_both
   | already_paired
+  | other_ceilings(left: Level, right: Level)
   | pairing_unfinished
   | not_saved
   | maybe_saved
@@ -54,10 +55,23 @@ pub fn Saver.check_any_aid(self) {
   if @left.aid() is none and @right.aid() is none { fail Problem.no_aid }
 }
 
-// Makes a pair of two blank aids.
+// Makes a pair of two blank aids. If only one is blank, because pairing was interrupted or it
+// replaces an aid that was lost, it joins the other.
 pub fn Saver.fit(edit self, left_ceiling: Level, right_ceiling: Level) {
-  if @left.aid() is not none or @right.aid() is not none { fail Problem.already_paired }
-  if not (@left.is_vacant() and @right.is_vacant()) { fail Problem.pairing_needs_both }
+  if @pair() is not none { fail Problem.already_paired }
+  if not (@left.can_be_paired() and @right.can_be_paired()) { fail Problem.pairing_needs_both }
+  if (@left.record() else @right.record()) is some(survivor) {
+    known = survivor.aid.latest().settings
+    if (known.left.ceiling, known.right.ceiling) != (left_ceiling, right_ceiling) {
+      fail Problem.other_ceilings(known.left.ceiling, known.right.ceiling)
+    }
+
+    side = survivor.aid.side
+    @rebuild_partner(survivor, "Paired a new {side.other()} aid with the {side} aid.")
+    @recover()
+    if @pair() is none { fail Problem.pairing_unfinished }
+    return
+  }
 
   pair_id = "{uuid.v4(Random.bytes(16))}"
   fitted = Pair.new(Settings.new(left_ceiling, right_ceiling))
@@ -79,6 +93,7 @@ pub fn Saver.recover(edit self) {
       and both.left.running().mode == both.right.running().mode
   }
 
+  @repair()
   found = @pair() else return
   @settle(found, explain.settled(found))
 
@@ -87,6 +102,19 @@ pub fn Saver.recover(edit self) {
   @save(apart, merge.settings(apart), explain.merged(apart)) catch _ {
     @story.push("An aid was lost during the merge, so that waits until both are back.")
   }
+}
+
+// The partner holds the only other copy of what a damaged aid knew.
+fn Saver.repair(edit self) {
+  survivor = (@left.record() else @right.record()) else return
+  side = survivor.aid.side.other()
+  if @slot(side).is_damaged() { @rebuild_partner(survivor, explain.repaired(side)) }
+}
+
+fn Saver.rebuild_partner(edit self, survivor: Record, line: Str) {
+  partner = survivor.aid.partner_copy()
+  edit target = if partner.side is :left { @left } else { @right }
+  if target.write(Record { pair_id: survivor.pair_id, aid: partner }) { @story.push(line) }
 }
 
 pub fn Saver.apply(edit self, request: Request) {

@@ -1,7 +1,7 @@
 // Saves that are cut off, by an aid that leaves or by a machine that fails.
 import sim
 import server/scenarios { CommandResult, check_all_or_nothing, run_command }
-import ./scenes { bring_back, succeed, take_away, with_paired_aids }
+import ./scenes { bring_back, pair_command, succeed, take_away, with_blank_aids, with_paired_aids }
 
 const change = "set --microphone front --right-volume 2"
 
@@ -77,5 +77,16 @@ test "wherever an aid vanishes in a merge, the steps are counted once" with scen
     bring_back(side)
     status = succeed("-q status")
     expect status.contains("volume 8 of 12") and status.contains("volume 6 of 8")
+  })
+}
+
+test "pairing that was interrupted is finished by running it again" with scenarios {
+  with_blank_aids(() => {
+    first = simulate(() => run_command(pair_command))
+    again = run_command(pair_command)
+    expect again.exit_code == 0 or again.stderr == "twoears: these aids are already paired\n"
+    if first.exit_code == 0 { expect again.exit_code == 1 }
+    status = succeed("status")
+    expect status.contains("volume 6 of 12") and status.contains("volume 4 of 8")
   })
 }

@@ -45,8 +45,9 @@ pub fn Slot.record(self) -> Record? {
 
 pub fn Slot.aid(self) -> Aid? { @record()?.aid }
 
-// Whether the folder is present, and holds nothing that a write would destroy.
-pub fn Slot.is_vacant(self) -> Bool { self is :here(_, :blank | :damaged) }
+pub fn Slot.is_damaged(self) -> Bool { self is :here(_, :damaged) }
+
+pub fn Slot.can_be_paired(self) -> Bool { self is :here(_, :blank | :damaged | :fitted(_)) }
 
 // Returns true once the record is durable. Otherwise the aid is away, with the old record or the
 // new.
