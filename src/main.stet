@@ -1,18 +1,15 @@
 // twoears [--left FOLDER] [--right FOLDER] COMMAND
 import cli
-import io
-import ./aid { NeedsPartner }
-import ./failure { Failure }
-import ./report
-import ./saver { Problem, Saver }
-import ./settings { AboveCeiling, Choices, EarChoices, Level }
-import ./slot { Places, SameFolder }
+import ./settings { Choices, EarChoices, Level }
+import ./slot { Places }
+import ./visit { Action }
+import ./watch
 
 // Saves the settings of a pair of hearing aids, either of which may vanish at any moment.
 data Options {
   left: cli.File?,   // the left aid's folder (default: left)
   right: cli.File?,  // the right aid's folder (default: right)
-  quiet: Bool,       // print the settings without the explanation
+  quiet: Bool,       // leave out the explanation of what happened
   command: Command,
 }
 
@@ -29,6 +26,8 @@ type Command =
   | set(Changes)              // change settings, all of them or none
   | louder(steps: Presses?)   // turn the volume up, by one step or more
   | quieter(steps: Presses?)  // turn the volume down, by one step or more
+  | history                   // show what each aid remembers
+  | watch                     // keep running, and reunite the aids whenever one returns
 
 type Presses = Int where 1 <= it <= settings.max_level
 
@@ -67,40 +66,6 @@ fn Changes.choices(self) -> Choices {
   }
 }
 
-fn perform(edit saver: Saver, command: Command) {
-  saver.recover()
-  match command {
-    :pair(fitting) => saver.fit(fitting.left_ceiling, fitting.right_ceiling)
-    :status => saver.check_any_aid()
-    :set(changes) => saver.apply(:set(changes.choices()))
-    :louder(steps) => saver.apply(:step(steps else 1))
-    :quieter(steps) => saver.apply(:step(-(steps else 1)))
-  }
-}
-
-data Visit { story: Text = "", status: Text = "", failure: Failure? = none }
-
-// This returns its text and prints nothing, so that a slow reader can't keep the aids locked.
-fn visit(places: Places, command: Command) -> Visit {
-  var saver = Saver.open(places) catch e {
-    return match e {
-      Problem(problem) => Visit { failure: failure.of_problem(problem) }
-      SameFolder(_) => Visit { failure: failure.refusal("the two aids can't share a folder") }
-    }
-  }
-
-  var failed: Failure? = none
-  perform(edit saver, command) catch e {
-    failed = match e {
-      Problem(problem) => failure.of_problem(problem)
-      NeedsPartner(need) => failure.refusal("that needs both aids, because {need.reason}")
-      AboveCeiling(limit) => failure.refusal("the {limit.side} ear's ceiling is {limit.ceiling}")
-    }
-  }
-
-  Visit { story: report.story(saver), status: report.status(saver), failure: failed }
-}
-
 fn main() -> u8 {
   options = cli.read<Options>("twoears") catch e { return cli.report(e) }
   places = Places {
@@ -108,10 +73,20 @@ fn main() -> u8 {
     right: options.right?.path() else "right",
   }
 
-  done = visit(places, options.command)
-  output = if options.quiet { done.status } else { done.story + done.status }
-  for line in output.lines() { Console.print(line) }
-  failed = done.failure else return 0
-  io.print_error("twoears: {failed.message}")
-  failed.exit_code
+  action: Action = match options.command {
+    :pair(fitting) => :fit(fitting.left_ceiling, fitting.right_ceiling)
+    :status => :status
+    :set(changes) => :apply(:set(changes.choices()))
+    :louder(steps) => :apply(:step(steps else 1))
+    :quieter(steps) => :apply(:step(-(steps else 1)))
+    :history => :history
+    :watch => {
+      watch.run(places, options.quiet)
+      return 0
+    }
+  }
+
+  done = visit.run(places, action)
+  done.print(options.quiet)
+  done.failure?.exit_code else 0
 }

@@ -205,3 +205,19 @@ test "a blank aid replaces a lost one, under the same ceiling" with scenarios {
     expect succeed(pair_command) == "Paired a new left aid with the right aid.\n{latest}"
   })
 }
+
+test "the history keeps an explanation that nobody read" with scenarios {
+  with_paired_aids(() => {
+    _ = succeed("--right nowhere quieter")
+    _ = succeed("-q status")
+    lines = succeed("--left nowhere history").lines().map(line => copy line)
+    expect lines[0] == "The right aid remembers:"
+    expect lines[1..].map(line => copy line["  2027-03-01T09:00:00.000Z  ".size..]) == [
+      "Paired the two aids.",
+      "While alone, the left aid's volume went to 5.",
+      "The right aid follows it 1 step down.",
+      "Saved change 2 (left volume from 6 to 5, right volume from 4 to 3).",
+    ]
+    expect succeed("history").contains("Z  Adjusted the left aid alone (volume from 6 to 5).\n")
+  })
+}

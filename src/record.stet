@@ -4,7 +4,10 @@ import json { Json }
 import ./aid { Aid }
 
 // `pair_id` is the same in two aids that were fitted together.
-pub data Record { pair_id: Text, aid: Aid }
+// `history` is for people to read, oldest first. Recovery depends on neither it nor the clock.
+pub data Record { pair_id: Text, aid: Aid, history: List<Entry> = [] }
+
+pub data Entry { at: Moment, text: Text }
 
 pub Record is Json { is_saved = true }
 
@@ -14,6 +17,15 @@ pub type Unreadable = damaged | unknown
 
 // No pair gets this far, and refusing more leaves room to count on.
 const max_change_number = 1 << 62
+
+// The whole file is written at every save, so it mustn't keep growing.
+const max_entries = 100
+
+// The lines go into the same write as the change that they describe, so a crash can't part them.
+pub fn Record.updated(self, next: Aid, lines: [Text], now: Moment) -> Record {
+  history = @history + lines.map(text => Entry { at: now, text })
+  Record { ..self, aid: next, history: history.last_items(max_entries) }
+}
 
 pub fn encode(record: Record) -> Text { with_checksum(json.pretty(json.encode(record)) + "\n") }
 

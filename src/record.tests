@@ -30,3 +30,9 @@ test "a whole file with contents that this version wouldn't write is unknown" {
   expect body.contains(from)
   expect decode(with_checksum(body.replace(from, to))) fails :unknown
 }
+
+test "the history keeps its latest hundred entries" {
+  full = sample().updated(sample().aid, List.filled_by(103, i => "line {i}"), Moment.epoch())
+  expect full.history.size == 100 and full.history[0].text == "line 3"
+  expect decode(encode(full)) == full
+}

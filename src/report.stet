@@ -1,4 +1,6 @@
 // What a run prints.
+import printf
+import time
 import ./aid { Mode, Running }
 import ./explain
 import ./saver { Saver }
@@ -14,6 +16,20 @@ pub fn story(saver: Saver) -> Text {
 // A line for each ear, with the settings that it runs.
 pub fn status(saver: Saver) -> Text {
   Side.all.map(side => "{"{side}:".pad_end(6)} {slot_status(saver.slot(side))}\n").join("")
+}
+
+// What each aid that's present remembers.
+pub fn history(saver: Saver) -> Text {
+  var text = ""
+  for side in Side.all {
+    held = saver.slot(side).record() else continue
+    text.add("The {side} aid remembers:\n")
+    for entry in held.history {
+      text.add("  {time.format_ms(entry.at)}  {printf.replace_control_chars(entry.text)}\n")
+    }
+  }
+
+  text
 }
 
 fn slot_status(slot: Slot) -> Text {

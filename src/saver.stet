@@ -75,10 +75,11 @@ pub fn Saver.fit(edit self, left_ceiling: Level, right_ceiling: Level) {
 
   pair_id = "{uuid.v4(Random.bytes(16))}"
   fitted = Pair.new(Settings.new(left_ceiling, right_ceiling))
-  is_done = @left.write(Record { pair_id, aid: fitted.left })
-    and @right.write(Record { pair_id, aid: fitted.right })
+  line = "Paired the two aids."
+  is_done = @left.write(first_record(pair_id, fitted.left, line))
+    and @right.write(first_record(pair_id, fitted.right, line))
   if not is_done { fail Problem.pairing_unfinished }
-  @story.push("Paired the two aids.")
+  @story.push(line)
 }
 
 // Both aids, if both are present and can be read.
@@ -114,7 +115,7 @@ fn Saver.repair(edit self) {
 fn Saver.rebuild_partner(edit self, survivor: Record, line: Str) {
   partner = survivor.aid.partner_copy()
   edit target = if partner.side is :left { @left } else { @right }
-  if target.write(Record { pair_id: survivor.pair_id, aid: partner }) { @story.push(line) }
+  if target.write(first_record(survivor.pair_id, partner, line)) { @story.push(line) }
 }
 
 pub fn Saver.apply(edit self, request: Request) {
@@ -131,8 +132,9 @@ fn Saver.apply_alone(edit self, request: Request) {
   after = before.adjusted(request)
   if after == before { return @story.push("Nothing needed changing.") }
   edit target = if before.side is :left { @left } else { @right }
-  if not write(edit target, after) { fail Problem.maybe_saved }
-  @story.push(explain.adjusted(before, after))
+  line = explain.adjusted(before, after)
+  if not write(edit target, after, [line]) { fail Problem.maybe_saved }
+  @story.push(line)
 }
 
 // The change is certain from the moment that `stage` returns, even if both aids then vanish.
@@ -162,14 +164,18 @@ fn Saver.settle(edit self, before: Pair, lines: [Text]) {
   proved require @pair() == before
 
   after = before.settled()
-  if after.left != before.left { _ = write(edit @left, after.left) }
-  if after.right != before.right { _ = write(edit @right, after.right) }
+  if after.left != before.left { _ = write(edit @left, after.left, lines) }
+  if after.right != before.right { _ = write(edit @right, after.right, lines) }
   @story.extend(lines)
 }
 
-fn write(edit target: Slot, next: Aid) -> Bool {
+fn write(edit target: Slot, next: Aid, lines: [Text] = []) -> Bool {
   claim target.aid() == if result { some(next) } else { none }
 
   held = target.record() else return false
-  target.write(Record { ..held, aid: next })
+  target.write(held.updated(next, lines, Clock.now()))
+}
+
+fn first_record(pair_id: Str, first: Aid, line: Str) -> Record {
+  Record { pair_id, aid: first, history: [record.Entry { at: Clock.now(), text: line }] }
 }

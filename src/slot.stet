@@ -45,6 +45,9 @@ pub fn Slot.record(self) -> Record? {
 
 pub fn Slot.aid(self) -> Aid? { @record()?.aid }
 
+// Whether the aid is out of use for some other cause than having left, such as a full disk.
+pub fn Slot.is_failing(self) -> Bool { self is :away(cause) and cause.reason is not :missing }
+
 pub fn Slot.is_damaged(self) -> Bool { self is :here(_, :damaged) }
 
 pub fn Slot.can_be_paired(self) -> Bool { self is :here(_, :blank | :damaged | :fitted(_)) }

@@ -1,0 +1,60 @@
+// One visit to the aids: lock them, recover, do one thing, and say how it went.
+import io
+import ./aid { NeedsPartner }
+import ./failure { Failure }
+import ./report
+import ./saver { Problem, Saver }
+import ./settings { AboveCeiling, Level, Request, Side }
+import ./slot { Places, SameFolder }
+
+pub type Action = fit(left_ceiling: Level, right_ceiling: Level) | apply(Request) | status | history
+
+pub data Visit {
+  story: Text = "",
+  answer: Text = "",
+  failure: Failure? = none,
+  present: List<Side> = [],
+  has_failing_aid: Bool = false,
+}
+
+// This prints nothing, so that a slow reader can't keep the aids locked.
+pub fn run(places: Places, action: Action) -> Visit {
+  var saver = Saver.open(places) catch e {
+    return match e {
+      Problem(problem) => Visit { failure: failure.of_problem(problem) }
+      SameFolder(_) => Visit { failure: failure.refusal("the two aids can't share a folder") }
+    }
+  }
+
+  var failed: Failure? = none
+  perform(edit saver, action) catch e {
+    failed = match e {
+      Problem(problem) => failure.of_problem(problem)
+      NeedsPartner(need) => failure.refusal("that needs both aids, because {need.reason}")
+      AboveCeiling(limit) => failure.refusal("the {limit.side} ear's ceiling is {limit.ceiling}")
+    }
+  }
+
+  Visit {
+    story: report.story(saver),
+    answer: if action is :history { report.history(saver) } else { report.status(saver) },
+    failure: failed,
+    present: Side.all.filter(side => saver.slot(side).aid() is not none),
+    has_failing_aid: saver.left.is_failing() or saver.right.is_failing(),
+  }
+}
+
+fn perform(edit saver: Saver, action: Action) {
+  saver.recover()
+  match action {
+    :fit(left_ceiling, right_ceiling) => saver.fit(left_ceiling, right_ceiling)
+    :apply(request) => saver.apply(request)
+    :status | :history => saver.check_any_aid()
+  }
+}
+
+pub fn Visit.print(self, is_quiet: Bool) {
+  output = if is_quiet { @answer } else { @story + @answer }
+  for line in output.lines() { Console.print(line) }
+  if @failure is some(failed) { io.print_error("twoears: {failed.message}") }
+}
