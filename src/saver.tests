@@ -1,6 +1,6 @@
 // Saves that are cut off, by an aid that leaves or by a machine that fails.
 import sim
-import server/scenarios { CommandResult, check_all_or_nothing, run_command }
+import server/scenarios { CommandResult, check_all_or_nothing, check_concurrent, run_command }
 import ./scenes { bring_back, pair_command, succeed, take_away, with_blank_aids, with_paired_aids }
 
 const change = "set --microphone front --right-volume 2"
@@ -89,4 +89,67 @@ test "pairing that was interrupted is finished by running it again" with scenari
     status = succeed("status")
     expect status.contains("volume 6 of 12") and status.contains("volume 4 of 8")
   })
+}
+
+test "whatever fault hits a save, each aid alone is right or standalone" with scenarios {
+  with_paired_aids(() => {
+    done = simulate(() => run_command(change))
+    alone = [microphone_alone("left"), microphone_alone("right")]
+    scenarios.power_loss()
+    is_saved = succeed("-q status").contains("microphone front")
+    expect alone.all(heard => heard is none or (heard == "front") == is_saved)
+    if done.exit_code == 0 { expect is_saved }
+    if done.exit_code == 1 { expect not is_saved }
+  })
+}
+
+test "whatever fault hits a merge, the steps are counted once" with scenarios {
+  with_paired_aids(() => {
+    _ = succeed("--left nowhere louder 3")
+    _ = simulate(() => run_command("status"))
+    status = succeed("-q status")
+    expect status.contains("volume 9 of 12") and status.contains("volume 7 of 8")
+  })
+}
+
+test "a solo adjustment is all there or not at all" with scenarios {
+  with_paired_aids(() => {
+    check_all_or_nothing("--right nowhere set --left-volume 2 --left-tone soft", reads: [
+      "-q --right nowhere status",
+    ])
+  })
+}
+
+// The kill can leave a file that's visible but not durable, which the next run mustn't build on.
+test "a kill, and then a power cut during the recovery, leave no aid sure of the wrong program"
+    with scenarios {
+  set_time_limit(300s)
+  with_paired_aids(() => {
+    killed_at = each(1..=last_operation)
+    (_, kill) =
+      sim.pause_at_file_operation(killed_at, 1m, () => run_command(change), _ => scenarios.kill())
+
+    // Unless a change was left staged, recovery writes nothing.
+    files = ["left", "right"].filter_map(side => scenarios.read_file("{side}/twoears.aid"))
+    if kill is none or not files.any(file => file.contains(`"staged"`)) { return }
+    _ = simulate(only: [:crash, :power_loss], () => run_command("status"))
+    alone = [microphone_alone("left"), microphone_alone("right")]
+    is_saved = succeed("-q status").contains("microphone front")
+    expect alone.all(heard => heard is none or (heard == "front") == is_saved)
+  })
+}
+
+table Concurrent | arguments: Str {
+  status         | "-q status"
+  both_louder    | "-q louder"
+  program        | "-q set --program music"
+  left_alone     | "-q --right nowhere quieter 2"
+  right_alone    | "-q --left nowhere louder 3"
+  swapped        | "-q --left right --right left status"
+}
+
+test "two commands at once act as if one ran after the other" with scenarios {
+  set_time_limit(120s)
+  (first, second) = (each(Concurrent.all), each(Concurrent.all))
+  with_paired_aids(() => check_concurrent(first.arguments, second.arguments, reads: ["-q status"]))
 }
