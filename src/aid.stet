@@ -50,8 +50,9 @@ fn Version.ear(self, side: Side) -> Ear {
 }
 
 pub fn Aid.running(self) -> Running {
-  // An aid runs its standalone program exactly when it has a change whose outcome it doesn't know.
-  claim (result.mode is :standalone) == (@staged is not none)
+  // An aid runs its standalone program exactly when it doesn't know how a paired change ended.
+  claim (result.mode is :standalone)
+    == (@staged is some(next) and next.agreed.settings.paired != @current.agreed.settings.paired)
   claim if result.mode is :paired(paired) { paired == @current.agreed.settings.paired }
 
   // It stays under its ceiling, whichever way that change ended.
@@ -59,10 +60,11 @@ pub fn Aid.running(self) -> Running {
   claim if @staged is some(next) { result.ear.volume <= next.ceiling(@side) }
 
   ear = @current.ear(@side)
-  staged = @staged else return Running { mode: :paired(@current.agreed.settings.paired), ear }
+  paired = @current.agreed.settings.paired
+  staged = @staged else return Running { mode: :paired(paired), ear }
   staged_ear = staged.ear(@side)
   Running {
-    mode: :standalone,
+    mode: if staged.agreed.settings.paired == paired { :paired(paired) } else { :standalone },
     ear: Ear {
       ceiling: min(ear.ceiling, staged_ear.ceiling),
       volume: min(ear.volume, staged_ear.volume),

@@ -65,8 +65,13 @@ pub fn settled(pair: Pair) -> List<Text> {
 }
 
 pub fn doubt(aid: Aid) -> Text? {
-  "The {aid.side} aid can't tell whether {try staged_name(aid)} committed, "
-    + "so it runs its standalone program until its partner returns."
+  name = try staged_name(aid)
+  caution = match aid.running().mode {
+    :standalone => "runs its standalone program"
+    :paired(_) => "takes the lower volume and ceiling"
+  }
+
+  "The {aid.side} aid can't tell whether {name} committed, so it {caution} until its partner returns."
 }
 
 pub fn adjusted(before: Aid, after: Aid) -> Text {

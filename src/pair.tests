@@ -36,3 +36,9 @@ test "a change that reached only one aid is undone" {
   expect Pair { ..fitted(), left: staged().left }.settled() == fitted()
   expect Pair { ..fitted(), right: staged().right }.settled() == fitted()
 }
+
+test "doubt about the volume alone doesn't cost an aid its paired program" {
+  quieter = fitted().staging(Settings.new(12, 8).changed(:step(-2)))
+  expect quieter.left.running()
+    == Running { mode: :paired(Paired {}), ear: Ear { ceiling: 12, volume: 4 } }
+}
