@@ -27,5 +27,45 @@ expect_text out 'volume 6 of 12'
 expect_text out 'right: away'
 mv pocket right
 
+# A watch sees an aid return, though its folder wasn't there at the start.
+wait_for() {
+  for _ in $(seq 300); do
+    if grep -qF -- "$1" watched; then return; fi
+    sleep 0.1
+  done
+  expect_text watched "$1"
+}
+
+mv right pocket
+: > watched
+timeout 100 "$PROGRAM" watch > watched &
+watch=$!
+trap 'kill $watch' EXIT
+wait_for 'right: away'
+expect_exit 0 "$PROGRAM" louder 20
+expect_exit 1 "$PROGRAM" set --microphone front
+wait_for 'volume 12 of 12'
+mv pocket right
+wait_for 'The right aid follows it 6 steps up, but stops at its ceiling of 8.'
+wait_for 'volume 8 of 8'
+
+# Runs that race each other lose no step.
+expect_exit 0 "$PROGRAM" set --left-ceiling 20 --right-ceiling 20 --left-volume 0 --right-volume 2
+runs=
+for _ in $(seq 16); do
+  "$PROGRAM" louder > /dev/null &
+  runs="$runs $!"
+done
+for run in $runs; do wait "$run"; done
+expect_exit 0 "$PROGRAM" status
+expect_text out 'volume 16 of 20'
+expect_text out 'volume 18 of 20'
+
+# The history stops growing.
+for _ in $(seq 60); do "$PROGRAM" quieter > /dev/null; "$PROGRAM" louder > /dev/null; done
+expect_exit 0 "$PROGRAM" history
+test "$(wc -l < out)" = 202
+
+expect_exit 2 "$PROGRAM" louder 21
 expect_exit 0 "$PROGRAM" --help
 expect_text out usage
