@@ -9,6 +9,11 @@
   ceilings need both aids.
 - **What are the settings?** The spec names only microphone direction and volume. The rest, and the
   volume scale of 0 to 20, are this program's choice.
+- **Should a damaged aid be rebuilt without asking?** Here it is, so that the ears agree again. But
+  a damaged file can't say whose it was, so a stranger's damaged aid would be rebuilt too. And if the
+  partner still holds a staged change, that's finished, even one that was reported as not saved,
+  since the only record of its outcome is gone. The same goes for a blank aid that joins a pair.
+  These are the exceptions to rules 4 and 6.
 
 ## Rules that must always hold
 1. When both aids are present, their paired settings agree after recovery.
@@ -18,3 +23,27 @@
 4. A change that I was told is saved stays saved, and one that I was told isn't saved never appears.
 5. A reunion doesn't undo what I set on one aid alone, or count a step twice.
 6. Somebody else's aid, or an aid on the wrong side, is never written to.
+
+## Other rules
+- A new pair starts on the everyday program, with each ear at half its ceiling, rounded down.
+- The standalone program has the microphone on surround and noise reduction off. An aid that's alone
+  but in no doubt keeps its paired program, and so does one whose doubt is only about per-ear settings.
+- An aid in doubt takes the lower of its two possible volumes and ceilings, and keeps its old tone. It
+  can still be adjusted, and the adjustment lasts however the save ended.
+- If an aid leaves before both have staged a change, the change is taken back from the other, which
+  isn't left in doubt. If it leaves later, the change is saved, and it catches up when it returns.
+- A volume above the ceiling is refused. A lowered ceiling takes the volume down with it.
+- A partner follows only steps that really moved the volume. A volume that's set outright stays in
+  its ear, and cancels that aid's earlier steps.
+- A folder that's missing or empty counts as an aid that's away, and only `pair` writes to an empty
+  one. An aid that can't be read or written, as on a full disk, is away for the rest of that run.
+- A damaged aid that's alone runs standalone at volume 0 and can't be adjusted. Rebuilding it loses
+  its solo adjustments and its history. If both are damaged, `pair` starts afresh.
+- A file with a good checksum that this version can't read is never replaced.
+- If an aid comes back from an old backup, the pair takes the paired settings with the higher change
+  number (the left's on a tie). Each ear keeps its own volume and tone, under the lower of its two
+  ceilings, and neither follows the other's steps.
+- A blank aid joins a pair only with the ceilings that the pair already has.
+- Each aid keeps its latest 100 lines of history.
+- `watch` sees a returning aid within about a second. While an aid is present but failing, it looks
+  only every 30 seconds, to spare the other's flash.
