@@ -46,7 +46,7 @@ Every command recovers first, and explains what it found unless you pass `-q`. `
 tone, and nothing else.
 
 The exit code is 0 if the work is done, 1 if it's refused or not saved, 2 for a wrong command line,
-and 3 if the aids vanished before the outcome was known.
+and 3 if an aid was lost before the outcome was known.
 
 ## How it works
 
@@ -60,10 +60,11 @@ src/saver.stet makes the writes.
 
 - If both aids can still be read and written at the end of recovery, they run the same paired
   settings, whatever their files held before.
-- An aid runs its standalone program exactly when it holds a staged change to the paired settings.
-- Losing either write of a round of a save, or adjusting an aid alone, leaves the aids in step. Two
-  aids that are in step never run different paired programs, and one that runs a paired program
-  alone has the one that recovery will choose.
+- An aid with a readable file runs its standalone program exactly when it holds a staged change to
+  the paired settings.
+- A new pair is *in step*, and stays so if either write of a round of a save is lost, or an aid is
+  adjusted alone. Two aids that are in step never run different paired programs, and one that runs a
+  paired program alone has the one that recovery settles on.
 - Recovery finishes a change that both aids have staged, even if it's cut off and run again.
 - The volume chosen for an aid is never above its ceiling, nor above one that it has staged. A merge
   raises no ceiling, and makes an ear louder by no more than the steps that its partner recorded.
@@ -74,8 +75,8 @@ src/saver.stet makes the writes.
 ## What's only tested
 
 The proofs are about what the program decides. That it makes the writes in the right order, that
-they're durable, that the exit code is true, that button presses are recorded correctly, and all
-that's printed are tested. So are the locks, the file format, the repair of a damaged file and
+they're durable, that the exit code is true, that solo adjustments are recorded correctly, and
+all that's printed are tested. So are the locks, the file format, the repair of a damaged file and
 `watch`. The tests take either aid or both away before each file operation, simulate kills, power
 cuts and disk errors, run commands side by side, and compare whole days with a plain model. Scripts
 put the built program through real kills and kernel errors. Real unmounts and power cuts aren't
