@@ -41,6 +41,12 @@ pub fn Device.lock_and_read(edit self) -> Contents {
 
 // Once this returns, the record survives a power cut. After a failure it may be there or not.
 pub fn Device.write(self, contents: Record) {
+  claim before io.Folder.save(_, name, file, _, is_durable) {
+    name == file_name and file == record.encode(contents).bytes and is_durable
+  }
+
+  claim if succeeds { io.Folder.save returned _ }
+
   @check_is_in_place()
   @folder.save(file_name, record.encode(contents))
 }

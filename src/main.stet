@@ -1,9 +1,24 @@
 // twoears [--left FOLDER] [--right FOLDER] COMMAND
 import cli
+import io
+import ./device { Device }
+import ./saver { Saver }
 import ./settings { Choices, EarChoices, Level }
-import ./slot { Places }
+import ./slot { Places, Slot }
 import ./visit { Action }
 import ./watch
+
+// There's one way to change a file, so what's proved of it covers every command.
+claim never uses files except [
+  files.read,
+  io.Folder.open_to_edit,
+  io.Folder.lock,
+  io.Folder.sync,
+  Device.write,
+]
+
+claim never uses Device.write except [Slot.write]
+claim never uses Slot.write except [Saver.write]
 
 // Saves the settings of a pair of hearing aids, either of which may vanish at any moment.
 data Options {

@@ -67,6 +67,34 @@ test "aids that don't belong together, or where they are, are refused" with scen
   })
 }
 
+test "no command writes to a stranger's aid or a misplaced one, even with a merge waiting"
+    with scenarios {
+  with_paired_aids(() => {
+    for name in ["other-left", "other-right"] { make_folder("./{name}") }
+    _ = succeed("--left other-left --right other-right {pair_command}")
+    _ = succeed("--left nowhere --right other-right louder")
+    _ = succeed("--right nowhere quieter")
+    make_folder("blank")
+
+    places = each(
+      "--right other-right",
+      "--left other-left",
+      "--left right --right left",
+      "--right other-left",
+      "--left right --right nowhere",
+      "--left right --right blank",
+      "--left blank --right left",
+    )
+
+    folders = ["left", "right", "other-left", "other-right", "blank"]
+    before = folders.map(name => read_file("{name}/twoears.aid"))
+    _ = refusal(
+      "{places} {each("status", "history", "louder", "set --program music", pair_command)}"
+    )
+    expect folders.map(name => read_file("{name}/twoears.aid")) == before
+  })
+}
+
 test "a number that's off the scale is a usage error" with scenarios {
   with_blank_aids(() => {
     expect run_command("pair --left-ceiling 21 --right-ceiling 8").exit_code == 2

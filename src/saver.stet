@@ -14,6 +14,16 @@ pub type Saver {
   pub readonly right: Slot,
   pub readonly story: List<Text> = [],
 }
+  // From the first read to the last write, the aids belong where they are, and together.
+  claim belong_together(@left, @right)
+
+spec fn belong_together(left: Slot, right: Slot) -> Bool {
+  (if left.record() is some(one) { one.aid.side is :left })
+    and (if right.record() is some(other) { other.aid.side is :right })
+    and (if left.record() is some(one) and right.record() is some(other) {
+      one.pair_id == other.pair_id
+    })
+}
 
 // The ways that a request can end without being carried out.
 pub type Problem =
@@ -28,13 +38,10 @@ pub type Problem =
   | maybe_saved
 
 pub fn Saver.open(places: Places) -> Saver {
-  // The work only begins on aids that belong where they are, and together.
+  // The work begins exactly when the aids that were read belong where they are, and together.
+  claim every slot.open_both returned found { succeeds == belong_together(found.0, found.1) }
   claim if succeeds {
-    (if result.left.record() is some(left) { left.aid.side is :left })
-      and (if result.right.record() is some(right) { right.aid.side is :right })
-      and (if result.left.record() is some(left) and result.right.record() is some(right) {
-        left.pair_id == right.pair_id
-      })
+    any slot.open_both returned found { identical((result.left, result.right), found) }
   }
 
   (left, right) = slot.open_both(places)
@@ -76,8 +83,8 @@ pub fn Saver.fit(edit self, left_ceiling: Level, right_ceiling: Level) {
   pair_id = "{uuid.v4(Random.bytes(16))}"
   fitted = Pair.new(Settings.new(left_ceiling, right_ceiling))
   line = "Paired the two aids."
-  is_done = @left.write(first_record(pair_id, fitted.left, line))
-    and @right.write(first_record(pair_id, fitted.right, line))
+  is_done = @write(first_record(pair_id, fitted.left, line))
+    and @write(first_record(pair_id, fitted.right, line))
   if not is_done { fail Problem.pairing_unfinished }
   @story.push(line)
 }
@@ -113,9 +120,11 @@ fn Saver.repair(edit self) {
 }
 
 fn Saver.rebuild_partner(edit self, survivor: Record, line: Str) {
+  proved require @slot(survivor.aid.side).record() == survivor
+  proved require @slot(survivor.aid.side.other()) is :here(_, :blank | :damaged)
+
   partner = survivor.aid.partner_copy()
-  edit target = if partner.side is :left { @left } else { @right }
-  if target.write(first_record(survivor.pair_id, partner, line)) { @story.push(line) }
+  if @write(first_record(survivor.pair_id, partner, line)) { @story.push(line) }
 }
 
 pub fn Saver.apply(edit self, request: Request) {
@@ -131,9 +140,8 @@ fn Saver.apply_alone(edit self, request: Request) {
   before = (@left.aid() else @right.aid()) else fail Problem.no_aid
   after = before.adjusted(request)
   if after == before { return @story.push("Nothing needed changing.") }
-  edit target = if before.side is :left { @left } else { @right }
   line = explain.adjusted(before, after)
-  if not write(edit target, after, [line]) { fail Problem.maybe_saved }
+  if not @update(after, [line]) { fail Problem.maybe_saved }
   @story.push(line)
 }
 
@@ -150,12 +158,12 @@ fn Saver.stage(edit self, before: Pair, staged: Pair) {
   proved require @pair() == before and can_be_cut(before, staged)
   claim if succeeds { @pair() == staged }
 
-  if not write(edit @left, staged.left) { fail Problem.not_saved }
-  if write(edit @right, staged.right) { return }
+  if not @update(staged.left) { fail Problem.not_saved }
+  if @update(staged.right) { return }
 
   // The right aid may have staged the change as it left, but it can't commit alone. So taking the
   // change back from the left aid decides the outcome, and spares that aid its standalone program.
-  fail if write(edit @left, before.left) { Problem.not_saved } else { Problem.maybe_saved }
+  fail if @update(before.left) { Problem.not_saved } else { Problem.maybe_saved }
 }
 
 // The outcome is already decided, so each aid that's still here is told, even if the other has
@@ -164,16 +172,27 @@ fn Saver.settle(edit self, before: Pair, lines: [Text]) {
   proved require @pair() == before
 
   after = before.settled()
-  if after.left != before.left { _ = write(edit @left, after.left, lines) }
-  if after.right != before.right { _ = write(edit @right, after.right, lines) }
+  if after.left != before.left { _ = @update(after.left, lines) }
+  if after.right != before.right { _ = @update(after.right, lines) }
   @story.extend(lines)
 }
 
-fn write(edit target: Slot, next: Aid, lines: [Text] = []) -> Bool {
-  claim target.aid() == if result { some(next) } else { none }
+fn Saver.update(edit self, next: Aid, lines: [Text] = []) -> Bool {
+  claim @slot(next.side).aid() == if result { some(next) } else { none }
+  claim identical(@slot(next.side.other()), (old self).slot(next.side.other()))
 
-  held = target.record() else return false
-  target.write(held.updated(next, lines, Clock.now()))
+  held = @slot(next.side).record() else return false
+  @write(held.updated(next, lines, Clock.now()))
+}
+
+// Every write goes through here, to the side that its record names.
+fn Saver.write(edit self, next: Record) -> Bool {
+  proved require @slot(next.aid.side).may_take(next)
+  proved require if @slot(next.aid.side.other()).record() is some(partner) {
+    partner.pair_id == next.pair_id
+  }
+
+  if next.aid.side is :left { @left.write(next) } else { @right.write(next) }
 }
 
 fn first_record(pair_id: Str, first: Aid, line: Str) -> Record {

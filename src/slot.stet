@@ -52,10 +52,24 @@ pub fn Slot.is_damaged(self) -> Bool { self is :here(_, :damaged) }
 
 pub fn Slot.can_be_paired(self) -> Bool { self is :here(_, :blank | :damaged | :fitted(_)) }
 
+// A record never replaces another pair's, the other side's, or a file from a later version.
+pub spec fn Slot.may_take(self, next: Record) -> Bool {
+  match self {
+    :here(_, :fitted(held)) => held.pair_id == next.pair_id and held.aid.side == next.aid.side
+    :here(_, :unknown) => false
+    :here(_, :blank | :damaged) | :away(_) => true
+  }
+}
+
 // Returns true once the record is durable. Otherwise the aid is away, with the old record or the
 // new.
 pub fn Slot.write(edit self, next: Record) -> Bool {
+  proved require @may_take(next)
   claim @record() == if result { some(next) } else { none }
+
+  // It writes that record and no other, and doesn't hide a failure.
+  claim before Device.write(_, written) { written == next }
+  claim result == (Device.write returned _)
 
   if self is not :here(..) { return false }
   if edit self is :here(device, contents) {
