@@ -34,7 +34,7 @@ pub fn history(saver: Saver) -> Text {
 
 fn slot_status(slot: Slot) -> Text {
   match slot {
-    :away(cause) => "away ({cause})"
+    :away(cause, _) => "away ({cause})"
     :here(_, :blank) => "away (its folder holds no aid)"
     :here(_, :unknown) => "away (this version can't read its file)"
     // It knows neither what was committed nor its own ceiling, so only the lowest volume is safe.

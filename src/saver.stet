@@ -3,10 +3,11 @@ import uuid
 import ./aid { Aid }
 import ./explain
 import ./merge
-import ./pair { Pair, can_be_cut }
+import ./pair { Pair, are_in_step, can_be_cut }
 import ./record { Record }
+import ./rules { belong_together, is_in_step }
 import ./settings { Level, Request, Settings, Side }
-import ./slot { Places, Slot }
+import ./slot { Places, Slot, Stored }
 
 // `story` has a sentence for each thing that has happened in this run.
 pub type Saver {
@@ -16,14 +17,6 @@ pub type Saver {
 }
   // From the first read to the last write, the aids belong where they are, and together.
   claim belong_together(@left, @right)
-
-spec fn belong_together(left: Slot, right: Slot) -> Bool {
-  (if left.record() is some(one) { one.aid.side is :left })
-    and (if right.record() is some(other) { other.aid.side is :right })
-    and (if left.record() is some(one) and right.record() is some(other) {
-      one.pair_id == other.pair_id
-    })
-}
 
 // The ways that a request can end without being carried out.
 pub type Problem =
@@ -65,6 +58,10 @@ pub fn Saver.check_any_aid(self) {
 // Makes a pair of two blank aids. If only one is blank, because pairing was interrupted or it
 // replaces an aid that was lost, it joins the other.
 pub fn Saver.fit(edit self, left_ceiling: Level, right_ceiling: Level) {
+  claim if is_in_step(old self) { is_in_step(self) }
+
+  claim if (old @left).is_out_of_use() or (old @right).is_out_of_use() { identical(self, old self) }
+
   if @pair() is not none { fail Problem.already_paired }
   if not (@left.can_be_paired() and @right.can_be_paired()) { fail Problem.pairing_needs_both }
   if (@left.record() else @right.record()) is some(survivor) {
@@ -101,6 +98,14 @@ pub fn Saver.recover(edit self) {
       and both.left.running().mode == both.right.running().mode
   }
 
+  claim if is_in_step(old self) { is_in_step(self) }
+
+  claim if (old self).pair() is none
+      and not (old @left).is_damaged()
+      and not (old @right).is_damaged() {
+    identical(self, old self)
+  }
+
   @repair()
   found = @pair() else return
   @settle(found, explain.settled(found))
@@ -114,6 +119,8 @@ pub fn Saver.recover(edit self) {
 
 // The partner holds the only other copy of what a damaged aid knew.
 fn Saver.repair(edit self) {
+  claim if is_in_step(old self) { is_in_step(self) }
+
   survivor = (@left.record() else @right.record()) else return
   side = survivor.aid.side.other()
   if @slot(side).is_damaged() { @rebuild_partner(survivor, explain.repaired(side)) }
@@ -128,6 +135,8 @@ fn Saver.rebuild_partner(edit self, survivor: Record, line: Str) {
 }
 
 pub fn Saver.apply(edit self, request: Request) {
+  claim if is_in_step(old self) { is_in_step(self) }
+
   both = @pair() else return @apply_alone(request)
   if not both.is_settled() { panic("recovery comes before a request") }
   before = both.left.current.agreed.settings
@@ -137,6 +146,8 @@ pub fn Saver.apply(edit self, request: Request) {
 }
 
 fn Saver.apply_alone(edit self, request: Request) {
+  claim if is_in_step(old self) { is_in_step(self) }
+
   before = (@left.aid() else @right.aid()) else fail Problem.no_aid
   after = before.adjusted(request)
   if after == before { return @story.push("Nothing needed changing.") }
@@ -148,6 +159,8 @@ fn Saver.apply_alone(edit self, request: Request) {
 // The change is certain from the moment that `stage` returns, even if both aids then vanish.
 fn Saver.save(edit self, before: Pair, next: Settings, reasons: [Text]) {
   proved require @pair() == before and before.is_settled()
+  claim if are_in_step(before.left, before.right) { is_in_step(self) }
+  claim if @pair() is some(both) { both == before.staging(next).settled() }
 
   staged = before.staging(next)
   @stage(before, staged)
@@ -156,7 +169,8 @@ fn Saver.save(edit self, before: Pair, next: Settings, reasons: [Text]) {
 
 fn Saver.stage(edit self, before: Pair, staged: Pair) {
   proved require @pair() == before and can_be_cut(before, staged)
-  claim if succeeds { @pair() == staged }
+  claim if succeeds { @pair() == staged } else { @pair() is none }
+  claim if are_in_step(before.left, before.right) { is_in_step(self) }
 
   if not @update(staged.left) { fail Problem.not_saved }
   if @update(staged.right) { return }
@@ -170,6 +184,8 @@ fn Saver.stage(edit self, before: Pair, staged: Pair) {
 // gone.
 fn Saver.settle(edit self, before: Pair, lines: [Text]) {
   proved require @pair() == before
+  claim if are_in_step(before.left, before.right) { is_in_step(self) }
+  claim if @pair() is some(both) { both == before.settled() }
 
   after = before.settled()
   if after.left != before.left { _ = @update(after.left, lines) }
@@ -179,6 +195,13 @@ fn Saver.settle(edit self, before: Pair, lines: [Text]) {
 
 fn Saver.update(edit self, next: Aid, lines: [Text] = []) -> Bool {
   claim @slot(next.side).aid() == if result { some(next) } else { none }
+  claim if (old self).slot(next.side).aid() is some(held) {
+    @slot(next.side).stored()
+      == Stored { if_lost: if result { next } else { held }, if_landed: next }
+  } else {
+    identical(self, old self)
+  }
+
   claim identical(@slot(next.side.other()), (old self).slot(next.side.other()))
 
   held = @slot(next.side).record() else return false

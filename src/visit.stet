@@ -3,6 +3,7 @@ import io
 import ./aid { NeedsPartner }
 import ./failure { Failure }
 import ./report
+import ./rules { is_in_step, keeps_step_with_absent }
 import ./saver { Problem, Saver }
 import ./settings { AboveCeiling, Level, Request, Side }
 import ./slot { Places, SameFolder }
@@ -45,6 +46,10 @@ pub fn run(places: Places, action: Action) -> Visit {
 }
 
 fn perform(edit saver: Saver, action: Action) {
+  // A whole command leaves the aids in step, wherever it's cut off.
+  claim if is_in_step(old saver) { is_in_step(saver) }
+  claim keeps_step_with_absent(old saver, saver)
+
   saver.recover()
   match action {
     :fit(left_ceiling, right_ceiling) => saver.fit(left_ceiling, right_ceiling)
