@@ -95,6 +95,11 @@ pub fn Aid.settled(self, partner: Aid) -> Aid {
 // A memory for a partner that has lost its own. The lost one may have committed a change that's
 // staged here, so the new one gets that too, and recovery then finishes it.
 pub fn Aid.partner_copy(self) -> Aid {
+  // It has this aid's agreements, and so its ceilings, but none of its solo adjustments.
+  claim result.side != @side and result.current == Version { agreed: @current.agreed }
+  claim result.staged_change() == @staged_change()
+  claim if result.staged is some(next) { next.solo == Solo {} }
+
   Aid {
     side: @side.other(),
     current: Version { agreed: @current.agreed },

@@ -2,8 +2,8 @@
 //
 // A run's claims hold whichever of its writes fail, and whether or not those land. That covers a
 // kill or a power cut too, which leaves what a failure of one write and of every later one would.
-import ./aid { Aid }
-import ./pair { are_in_step }
+import ./aid { Aid, Version }
+import ./pair { Pair, are_in_step }
 import ./saver { Saver }
 import ./slot { Slot }
 
@@ -35,5 +35,49 @@ spec fn keeps_agreements(before: Slot, after: Slot) -> Bool {
     if before.aid() is some(was) and after.may_hold(now) {
       now.current.agreed == was.current.agreed and now.staged_change() == was.staged_change()
     }
+  }
+}
+
+// Each folder holds its aid of one Pair or the other.
+pub spec fn is_between(saver: Saver, from: Pair, to: Pair) -> Bool {
+  every now: Aid {
+    (if saver.left.may_hold(now) { now == from.left or now == to.left })
+      and (if saver.right.may_hold(now) { now == from.right or now == to.right })
+  }
+}
+
+// The aids that a recovery has to bring together: both, or one and the copy that rebuilds the
+// other.
+pub spec fn to_reunite(saver: Saver) -> Pair? {
+  match (saver.left.aid(), saver.right.aid()) {
+    (some(left), some(right)) => Pair { left, right }
+    (some(left), none) if saver.right.is_damaged() => Pair { left, right: left.partner_copy() }
+    (none, some(right)) if saver.left.is_damaged() => Pair { left: right.partner_copy(), right }
+    else => none
+  }
+}
+
+// The version that an aid has to go by. A staged one only counts if the partner had it too.
+spec fn decided(own: Aid, partner: Aid) -> Version {
+  next = own.staged else return own.current
+  counts = partner.current.agreed == next.agreed or partner.staged_change() == next.agreed
+  if counts { next } else { own.current }
+}
+
+// `now` runs under the ceiling that had been decided for `own`. Nor is it louder than had been
+// decided, but for steps that were made on the partner.
+spec fn spares_ear(own: Aid, partner: Aid, now: Aid) -> Bool {
+  version = decided(own, partner)
+  agreed = version.agreed.settings.ear(own.side)
+  steps = decided(partner, own).solo.steps
+  ear = now.running().ear
+  ear.volume <= ear.ceiling <= agreed.ceiling
+    and ear.volume <= (version.solo.volume else agreed.volume) + max(steps, 0)
+}
+
+pub spec fn spares_ears(saver: Saver, found: Pair) -> Bool {
+  every now: Aid {
+    (if saver.left.may_hold(now) { spares_ear(found.left, found.right, now) })
+      and (if saver.right.may_hold(now) { spares_ear(found.right, found.left, now) })
   }
 }

@@ -5,7 +5,7 @@ import ./explain
 import ./merge
 import ./pair { Pair, are_in_step, can_be_cut }
 import ./record { Record }
-import ./rules { belong_together, is_in_step }
+import ./rules { belong_together, is_between, is_in_step, spares_ears, to_reunite }
 import ./settings { Level, Request, Settings, Side }
 import ./slot { Places, Slot, Stored }
 
@@ -100,18 +100,34 @@ pub fn Saver.recover(edit self) {
 
   claim if is_in_step(old self) { is_in_step(self) }
 
-  claim if (old self).pair() is none
-      and not (old @left).is_damaged()
-      and not (old @right).is_damaged() {
+  // It raises no ceiling, and makes no ear louder unasked. With nobody to reunite, it does nothing.
+  claim if to_reunite(old self) is some(found) {
+    spares_ears(self, found)
+  } else {
     identical(self, old self)
   }
 
   @repair()
-  found = @pair() else return
-  @settle(found, explain.settled(found))
+  if @pair() is some(found) { @reunite(found) }
+}
 
+fn Saver.reunite(edit self, found: Pair) {
+  proved require @pair() == found
+  claim if @pair() is some(both) { both.is_agreed() }
+  claim if are_in_step(found.left, found.right) { is_in_step(self) }
+  claim spares_ears(self, found)
+
+  @settle(found, explain.settled(found))
   apart = @pair() else return
-  if not merge.is_needed(apart) { return }
+  if merge.is_needed(apart) { @save_merge(apart) }
+}
+
+fn Saver.save_merge(edit self, apart: Pair) {
+  proved require @pair() == apart and apart.is_settled()
+  claim if @pair() is some(both) { both.is_agreed() }
+  claim if are_in_step(apart.left, apart.right) { is_in_step(self) }
+  claim spares_ears(self, apart)
+
   @save(apart, merge.settings(apart), explain.merged(apart)) catch _ {
     @story.push("An aid was lost during the merge, so that waits until both are back.")
   }
@@ -120,6 +136,11 @@ pub fn Saver.recover(edit self) {
 // The partner holds the only other copy of what a damaged aid knew.
 fn Saver.repair(edit self) {
   claim if is_in_step(old self) { is_in_step(self) }
+  claim if to_reunite(old self) is some(found) {
+    is_between(self, found, found) and (@pair() is none or @pair() == found)
+  } else {
+    identical(self, old self)
+  }
 
   survivor = (@left.record() else @right.record()) else return
   side = survivor.aid.side.other()
@@ -161,6 +182,11 @@ fn Saver.save(edit self, before: Pair, next: Settings, reasons: [Text]) {
   proved require @pair() == before and before.is_settled()
   claim if are_in_step(before.left, before.right) { is_in_step(self) }
   claim if @pair() is some(both) { both == before.staging(next).settled() }
+  claim if succeeds {
+    is_between(self, before.staging(next), before.staging(next).settled())
+  } else {
+    is_between(self, before, before.staging(next))
+  }
 
   staged = before.staging(next)
   @stage(before, staged)
@@ -170,6 +196,7 @@ fn Saver.save(edit self, before: Pair, next: Settings, reasons: [Text]) {
 fn Saver.stage(edit self, before: Pair, staged: Pair) {
   proved require @pair() == before and can_be_cut(before, staged)
   claim if succeeds { @pair() == staged } else { @pair() is none }
+  claim is_between(self, before, staged)
   claim if are_in_step(before.left, before.right) { is_in_step(self) }
 
   if not @update(staged.left) { fail Problem.not_saved }
@@ -186,6 +213,7 @@ fn Saver.settle(edit self, before: Pair, lines: [Text]) {
   proved require @pair() == before
   claim if are_in_step(before.left, before.right) { is_in_step(self) }
   claim if @pair() is some(both) { both == before.settled() }
+  claim is_between(self, before, before.settled())
 
   after = before.settled()
   if after.left != before.left { _ = @update(after.left, lines) }
