@@ -2,6 +2,8 @@
 import cli
 import io
 import ./device { Device }
+import ./report
+import ./rules
 import ./saver { Saver }
 import ./settings { Choices, EarChoices, Level }
 import ./slot { Places, Slot }
@@ -19,6 +21,9 @@ claim never uses files except [
 
 claim never uses Device.write except [Slot.write]
 claim never uses Slot.write except [Saver.write]
+
+// Whatever the command, two aids whose settings are shown have been reunited.
+claim before report.status(saver) { rules.is_recovered(saver) }
 
 // Saves the settings of a pair of hearing aids, either of which may vanish at any moment.
 data Options {

@@ -42,6 +42,9 @@ fn merged_ear(own: Aid, partner: Aid) -> Ear {
   heard.with_ceiling(ceiling).stepped(steps_to_follow(own, partner))
 }
 
+// The settings that two aids come to, once a recovery runs to its end.
+pub spec fn outcome(pair: Pair) -> Settings { settings(pair.settled()) }
+
 // An ear never gets louder at a reunion, except by as much as the wearer turned up the other.
 pub proof fn no_ear_gets_louder_unasked(pair: Pair, side: Side) {
   claim settings(pair).ear(side).volume

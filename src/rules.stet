@@ -2,9 +2,11 @@
 //
 // A run's claims hold whichever of its writes fail, and whether or not those land. That covers a
 // kill or a power cut too, which leaves what a failure of one write and of every later one would.
-import ./aid { Aid, Version }
+import ./aid { Aid, Solo, Version }
+import ./merge
 import ./pair { Pair, are_in_step }
 import ./saver { Saver }
+import ./settings { Settings }
 import ./slot { Slot }
 
 pub spec fn belong_together(left: Slot, right: Slot) -> Bool {
@@ -80,4 +82,29 @@ pub spec fn spares_ears(saver: Saver, found: Pair) -> Bool {
     (if saver.left.may_hold(now) { spares_ear(found.left, found.right, now) })
       and (if saver.right.may_hold(now) { spares_ear(found.right, found.left, now) })
   }
+}
+
+// Whatever the two folders hold, the next recovery that runs to its end comes to `one` or `other`.
+pub spec fn leads_to_either(saver: Saver, one: Settings, other: Settings) -> Bool {
+  every both: Pair {
+    if saver.left.may_hold(both.left) and saver.right.may_hold(both.right) {
+      merge.outcome(both) == one or merge.outcome(both) == other
+    }
+  }
+}
+
+pub spec fn leads_to(saver: Saver, settings: Settings) -> Bool {
+  leads_to_either(saver, settings, settings)
+}
+
+// If both aids are present, they hold one agreement, with no doubt and nothing left to merge.
+pub spec fn is_recovered(saver: Saver) -> Bool {
+  if saver.pair() is some(both) {
+    both.is_agreed() and both.left.current.solo == Solo {} and both.right.current.solo == Solo {}
+  }
+}
+
+// Both aids are still present, unless a write has failed.
+pub spec fn is_whole_unless_cut(saver: Saver) -> Bool {
+  saver.pair() is not none or Slot.write returned false
 }

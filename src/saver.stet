@@ -5,8 +5,11 @@ import ./explain
 import ./merge
 import ./pair { Pair, are_in_step, can_be_cut }
 import ./record { Record }
-import ./rules { belong_together, is_between, is_in_step, spares_ears, to_reunite }
-import ./settings { Level, Request, Settings, Side }
+import ./rules {
+  belong_together, is_between, is_in_step, is_recovered, is_whole_unless_cut, leads_to,
+  leads_to_either, spares_ears, to_reunite,
+}
+import ./settings { AboveCeiling, Level, Request, Settings, Side }
 import ./slot { Places, Slot, Stored }
 
 // `story` has a sentence for each thing that has happened in this run.
@@ -60,6 +63,7 @@ pub fn Saver.check_any_aid(self) {
 pub fn Saver.fit(edit self, left_ceiling: Level, right_ceiling: Level) {
   claim if is_in_step(old self) { is_in_step(self) }
 
+  claim if is_recovered(old self) { is_recovered(self) }
   claim if (old @left).is_out_of_use() or (old @right).is_out_of_use() { identical(self, old self) }
 
   if @pair() is not none { fail Problem.already_paired }
@@ -107,15 +111,24 @@ pub fn Saver.recover(edit self) {
     identical(self, old self)
   }
 
+  // A cut changes nothing about the outcome, so no adjustment is lost and no step counts twice.
+  claim if to_reunite(old self) is some(found) { leads_to(self, merge.outcome(found)) }
+  claim is_recovered(self)
+
+  // An aid is only left out if a write to it failed.
+  claim if to_reunite(old self) is not none { is_whole_unless_cut(self) }
+
   @repair()
   if @pair() is some(found) { @reunite(found) }
 }
 
 fn Saver.reunite(edit self, found: Pair) {
   proved require @pair() == found
-  claim if @pair() is some(both) { both.is_agreed() }
+  claim is_recovered(self)
   claim if are_in_step(found.left, found.right) { is_in_step(self) }
   claim spares_ears(self, found)
+  claim leads_to(self, merge.outcome(found))
+  claim is_whole_unless_cut(self)
 
   @settle(found, explain.settled(found))
   apart = @pair() else return
@@ -124,9 +137,11 @@ fn Saver.reunite(edit self, found: Pair) {
 
 fn Saver.save_merge(edit self, apart: Pair) {
   proved require @pair() == apart and apart.is_settled()
-  claim if @pair() is some(both) { both.is_agreed() }
+  claim is_recovered(self)
   claim if are_in_step(apart.left, apart.right) { is_in_step(self) }
   claim spares_ears(self, apart)
+  claim leads_to(self, merge.outcome(apart))
+  claim is_whole_unless_cut(self)
 
   @save(apart, merge.settings(apart), explain.merged(apart)) catch _ {
     @story.push("An aid was lost during the merge, so that waits until both are back.")
@@ -137,7 +152,9 @@ fn Saver.save_merge(edit self, apart: Pair) {
 fn Saver.repair(edit self) {
   claim if is_in_step(old self) { is_in_step(self) }
   claim if to_reunite(old self) is some(found) {
-    is_between(self, found, found) and (@pair() is none or @pair() == found)
+    is_between(self, found, found)
+      and (@pair() is none or @pair() == found)
+      and is_whole_unless_cut(self)
   } else {
     identical(self, old self)
   }
@@ -156,6 +173,31 @@ fn Saver.rebuild_partner(edit self, survivor: Record, line: Str) {
 }
 
 pub fn Saver.apply(edit self, request: Request) {
+  proved require is_recovered(self)
+  claim is_recovered(self)
+
+  // With both aids, a change that's reported as saved is what the next recovery comes to, and one
+  // that's refused or reported as not saved isn't.
+  claim if (old self).pair() is some(both) {
+    was = both.left.current.agreed.settings
+    if was.changed(request) returns wanted {
+      if succeeds {
+        leads_to(self, wanted)
+      } else if fails Problem.not_saved {
+        leads_to(self, was)
+      } else {
+        fails Problem.maybe_saved and leads_to_either(self, was, wanted)
+      }
+    } else {
+      fails AboveCeiling and identical(self, old self)
+    }
+  }
+
+  // A request that's within the ceilings is carried out, unless a write fails.
+  claim if (old self).pair() is not none {
+    succeeds or fails AboveCeiling or Slot.write returned false
+  }
+
   claim if is_in_step(old self) { is_in_step(self) }
 
   both = @pair() else return @apply_alone(request)
@@ -181,11 +223,20 @@ fn Saver.apply_alone(edit self, request: Request) {
 fn Saver.save(edit self, before: Pair, next: Settings, reasons: [Text]) {
   proved require @pair() == before and before.is_settled()
   claim if are_in_step(before.left, before.right) { is_in_step(self) }
+  claim is_whole_unless_cut(self) and (succeeds or Slot.write returned false)
   claim if @pair() is some(both) { both == before.staging(next).settled() }
   claim if succeeds {
     is_between(self, before.staging(next), before.staging(next).settled())
   } else {
     is_between(self, before, before.staging(next))
+  }
+
+  claim if succeeds {
+    leads_to(self, next)
+  } else if fails :not_saved {
+    leads_to(self, merge.outcome(before))
+  } else {
+    fails :maybe_saved and leads_to_either(self, merge.outcome(before), next)
   }
 
   staged = before.staging(next)
@@ -197,6 +248,12 @@ fn Saver.stage(edit self, before: Pair, staged: Pair) {
   proved require @pair() == before and can_be_cut(before, staged)
   claim if succeeds { @pair() == staged } else { @pair() is none }
   claim is_between(self, before, staged)
+  claim succeeds or Slot.write returned false
+  claim if fails :not_saved {
+    @left.stored() == (old @left).stored() or @right.stored() == (old @right).stored()
+  }
+
+  claim succeeds or fails :not_saved or fails :maybe_saved
   claim if are_in_step(before.left, before.right) { is_in_step(self) }
 
   if not @update(staged.left) { fail Problem.not_saved }
@@ -214,6 +271,7 @@ fn Saver.settle(edit self, before: Pair, lines: [Text]) {
   claim if are_in_step(before.left, before.right) { is_in_step(self) }
   claim if @pair() is some(both) { both == before.settled() }
   claim is_between(self, before, before.settled())
+  claim is_whole_unless_cut(self)
 
   after = before.settled()
   if after.left != before.left { _ = @update(after.left, lines) }
@@ -231,6 +289,7 @@ fn Saver.update(edit self, next: Aid, lines: [Text] = []) -> Bool {
   }
 
   claim identical(@slot(next.side.other()), (old self).slot(next.side.other()))
+  claim if (old self).slot(next.side).aid() is not none { result or Slot.write returned false }
 
   held = @slot(next.side).record() else return false
   @write(held.updated(next, lines, Clock.now()))

@@ -3,7 +3,7 @@ import io
 import ./aid { NeedsPartner }
 import ./failure { Failure }
 import ./report
-import ./rules { is_in_step, keeps_step_with_absent, spares_ears, to_reunite }
+import ./rules { is_in_step, is_recovered, keeps_step_with_absent, spares_ears, to_reunite }
 import ./saver { Problem, Saver }
 import ./settings { AboveCeiling, Level, Request, Side }
 import ./slot { Places, SameFolder }
@@ -49,6 +49,8 @@ fn perform(edit saver: Saver, action: Action) {
   // A whole command leaves the aids in step, wherever it's cut off.
   claim if is_in_step(old saver) { is_in_step(saver) }
   claim keeps_step_with_absent(old saver, saver)
+
+  claim is_recovered(saver)
 
   // A command that only looks, as each of `watch`'s visits does, raises no ceiling.
   claim if action is :status | :history and to_reunite(old saver) is some(found) {
