@@ -1,7 +1,10 @@
 // What one aid remembers, and what it runs when that's all it has to go by.
 must only panic explicitly
 
-import ./settings { Choices, Ear, Level, Paired, Request, Settings, Side, Steps, Tone, max_level }
+import ./settings {
+  Choices, Ear, EarChoices, Level, Paired, Request, Settings, Side, Steps, Tone, is_as_chosen,
+  is_too_loud, max_level,
+}
 
 // Settings for the whole pair, of which each aid keeps a copy. Each change takes the next number.
 pub data Agreement { number: Int, settings: Settings }
@@ -124,6 +127,26 @@ pub fn Aid.adjusted(self, request: Request) -> Aid {
     succeeds and result.running().ear == @running().ear.stepped(steps)
   }
 
+  // Its own tone can be set, and its own volume up to the ceiling that it runs under.
+  claim if request is :set(choices) {
+    own = choices.ear(@side)
+    is_own_only = choices.program is none
+      and choices.microphone is none
+      and choices.noise_reduction is none
+      and choices.ear(@side.other()) == EarChoices {}
+      and own.ceiling is none
+    succeeds == (is_own_only and not is_too_loud(@running().ear, own))
+      and (if succeeds { is_as_chosen(@running().ear, own, result.running().ear) })
+  }
+
+  // The adjustment goes into both versions, so it lasts however a save in doubt has ended.
+  claim if succeeds {
+    is_recorded(@side, @running().ear, request, @current.solo, result.current.solo)
+      and (if @staged is some(before) and result.staged is some(after) {
+        is_recorded(@side, @running().ear, request, before.solo, after.solo)
+      })
+  }
+
   if request is :set(choices) and partner_need(@side, choices) is some(need) { fail need }
   heard = @running().ear
   Aid {
@@ -133,6 +156,26 @@ pub fn Aid.adjusted(self, request: Request) -> Aid {
       ..next,
       solo: next.solo.adjusted(@side, heard, request),
     }),
+  }
+}
+
+// The partner is to follow just the steps that moved the volume, since it was last set outright.
+spec fn is_recorded(side: Side, heard: Ear, request: Request, before: Solo, after: Solo) -> Bool {
+  match request {
+    :step(steps) => {
+      volume = max(0, min(heard.volume + steps, heard.ceiling))
+      total = before.steps + (volume - heard.volume)
+      after.volume is some(now)
+        and now == volume
+        and after.steps == max(-max_level, min(total, max_level))
+        and after.tone == before.tone
+    }
+    :set(choices) => {
+      own = choices.ear(side)
+      after.volume == (own.volume else before.volume)
+        and after.steps == (if own.volume is none { before.steps } else { 0 })
+        and after.tone == (own.tone else before.tone)
+    }
   }
 }
 

@@ -1,4 +1,4 @@
-import ./settings { AboveCeiling, EarChoices }
+import ./settings { AboveCeiling }
 
 fn left_aid() -> Aid {
   Aid {

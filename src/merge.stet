@@ -2,8 +2,8 @@
 must only panic explicitly
 
 import ./aid { Agreement, Aid, Solo }
-import ./pair { Pair }
-import ./settings { Ear, Settings, Side, Steps }
+import ./pair { Pair, are_in_step }
+import ./settings { Ear, Request, Settings, Side, Steps }
 
 pub fn is_needed(pair: Pair) -> Bool {
   not pair.is_agreed() or pair.left.current.solo != Solo {} or pair.right.current.solo != Solo {}
@@ -61,6 +61,26 @@ pub proof fn solo_adjustments_are_kept(pair: Pair, side: Side) {
     none => {
       before = pair.left.current.agreed.settings.ear(side)
       max(0, min(before.volume + pair.aid(side.other()).current.solo.steps, before.ceiling))
+    }
+  }
+}
+
+// What the wearer sets on one aid is what it runs after the reunion, even if it was in doubt.
+pub proof fn what_is_set_alone_lasts(pair: Pair, side: Side, request: Request) {
+  require are_in_step(pair.left, pair.right)
+
+  claim if pair.aid(side).adjusted(request) returns adjusted {
+    apart = if side is :left {
+      Pair { ..pair, left: adjusted }
+    } else {
+      Pair { ..pair, right: adjusted }
+    }
+
+    after = outcome(apart).ear(side)
+    match request {
+      :step(_) => after.volume == adjusted.running().ear.volume
+      :set(choices) => (if choices.ear(side).volume is some(volume) { after.volume == volume })
+        and (if choices.ear(side).tone is some(tone) { after.tone == tone })
     }
   }
 }

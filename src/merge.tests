@@ -1,4 +1,4 @@
-import ./settings { Choices, EarChoices, Request }
+import ./settings { Choices, EarChoices }
 
 // The left ear is at 6 of 12, and the right at 4 of 8.
 fn fitted() -> Pair { Pair.new(Settings.new(12, 8)) }

@@ -200,6 +200,21 @@ pub fn Saver.apply(edit self, request: Request) {
 
   claim if is_in_step(old self) { is_in_step(self) }
 
+  // With one aid, an adjustment that's reported as made is stored, and one that's refused isn't.
+  claim if (old self).pair() is none and ((old @left).aid() else (old @right).aid()) is some(was) {
+    if was.adjusted(request) returns wanted {
+      if succeeds {
+        @slot(was.side).aid() == wanted
+      } else {
+        fails Problem.maybe_saved
+          and @slot(was.side).stored() == Stored { if_lost: was, if_landed: wanted }
+          and Slot.write returned false
+      }
+    } else {
+      fails and not (fails Problem) and identical(self, old self)
+    }
+  }
+
   both = @pair() else return @apply_alone(request)
   if not both.is_settled() { panic("recovery comes before a request") }
   before = both.left.current.agreed.settings

@@ -67,6 +67,26 @@ pub fn Choices.has_paired(self) -> Bool {
 }
 
 pub fn Settings.changed(self, request: Request) -> Settings {
+  // The volume buttons always work, and move nothing but the two volumes.
+  claim if request is :step(steps) {
+    succeeds
+      and result == Settings { ..self, left: @left.stepped(steps), right: @right.stepped(steps) }
+  }
+
+  // Each setting becomes what was chosen, or else stays. Only a volume above its ceiling is
+  // refused.
+  claim if request is :set(choices) {
+    fails == (is_too_loud(@left, choices.left) or is_too_loud(@right, choices.right))
+  }
+
+  claim if request is :set(choices) and succeeds {
+    result.paired.program == (choices.program else @paired.program)
+      and result.paired.microphone == (choices.microphone else @paired.microphone)
+      and result.paired.noise_reduction == (choices.noise_reduction else @paired.noise_reduction)
+      and is_as_chosen(@left, choices.left, result.left)
+      and is_as_chosen(@right, choices.right, result.right)
+  }
+
   match request {
     :step(steps) => Settings { ..self, left: @left.stepped(steps), right: @right.stepped(steps) }
     :set(choices) => Settings {
@@ -81,8 +101,20 @@ pub fn Settings.changed(self, request: Request) -> Settings {
   }
 }
 
+pub spec fn is_too_loud(before: Ear, choices: EarChoices) -> Bool {
+  choices.volume is some(volume) and volume > (choices.ceiling else before.ceiling)
+}
+
+pub spec fn is_as_chosen(before: Ear, choices: EarChoices, after: Ear) -> Bool {
+  after.ceiling == (choices.ceiling else before.ceiling)
+    and after.volume == (choices.volume else min(before.volume, after.ceiling))
+    and after.tone == (choices.tone else before.tone)
+}
+
 // Like a volume button, this stops at either end of the ear's range.
 pub fn Ear.stepped(self, steps: Steps) -> Ear {
+  claim result == Ear { ..self, volume: max(0, min(@volume + steps, @ceiling)) }
+
   Ear { ..self, volume: (@volume + steps).clamp(0, @ceiling) }
 }
 
