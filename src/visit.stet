@@ -20,6 +20,17 @@ pub data Visit {
 
 // This prints nothing, so that a slow reader can't keep the aids locked.
 pub fn run(places: Places, action: Action) -> Visit {
+  // The exit code is 0 for work that's done, 3 if its outcome isn't known, and otherwise 1.
+  claim (result.failure is none) == (perform returned _)
+  claim if result.failure is some(failed) {
+    failed.exit_code
+      == if perform failed Problem.maybe_saved or perform failed Problem.pairing_unfinished {
+        3
+      } else {
+        1
+      }
+  }
+
   var saver = Saver.open(places) catch e {
     return match e {
       Problem(problem) => Visit { failure: failure.of_problem(problem) }
@@ -55,6 +66,13 @@ fn perform(edit saver: Saver, action: Action) {
   // A command that only looks, as each of `watch`'s visits does, raises no ceiling.
   claim if action is :status | :history and to_reunite(old saver) is some(found) {
     spares_ears(saver, found)
+  }
+
+  // A request is carried out once, and ends as the saver says that it did.
+  claim before Saver.apply(_, request) { action == :apply(request) and not Saver.apply called }
+  claim if action is :apply(_) {
+    succeeds == (Saver.apply returned _)
+      and (fails Problem.maybe_saved) == (Saver.apply failed Problem.maybe_saved)
   }
 
   saver.recover()
