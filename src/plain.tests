@@ -1,0 +1,157 @@
+// A plain model of a pair, written from NOTES.md, and the words for driving the real one beside it.
+// It shares no code with the program.
+
+pub table Reach | options: Str {
+  both          | ""
+  left_only     | "--right nowhere"
+  right_only    | "--left nowhere"
+}
+
+pub table Reach.ears(self) -> List<Int> {
+  :both       => [0, 1]
+  :left_only  => [0]
+  :right_only => [1]
+}
+
+// A value for one of the three paired settings.
+pub table Choice | setting: Int | option: Str {
+  everyday       | 0            | "--program"
+  conversation   | 0            | "--program"
+  music          | 0            | "--program"
+  outdoors       | 0            | "--program"
+  surround       | 1            | "--microphone"
+  front          | 1            | "--microphone"
+  back           | 1            | "--microphone"
+  off            | 2            | "--noise-reduction"
+  mild           | 2            | "--noise-reduction"
+  strong         | 2            | "--noise-reduction"
+}
+
+pub type Tone = soft | neutral | bright
+pub type Amount = Int where 1 <= it <= 12
+pub type Ear = Int where 0 <= it <= 1
+
+pub type Wish =
+  | look
+  | up(Amount)
+  | down(Amount)
+  | choose(Choice)
+  | volume(Ear, Amount)
+  | tone(Ear, Tone)
+  | ceiling(Ear, Amount)
+
+pub const names: List<Text> = ["left", "right"]
+
+pub fn command(reach: Reach, wish: Wish) -> Text {
+  words = match wish {
+    :look => "status"
+    :up(amount) => "louder {amount}"
+    :down(amount) => "quieter {amount}"
+    :choose(choice) => "set {choice.option} {choice.name}"
+    :volume(ear, amount) => "set --{names[ear]}-volume {amount}"
+    :tone(ear, tone) => "set --{names[ear]}-tone {tone}"
+    :ceiling(ear, amount) => "set --{names[ear]}-ceiling {amount}"
+  }
+
+  "-q {reach.options} {words}"
+}
+
+pub data Sound { volume: Int, ceiling: Int, tone: Tone = :neutral }
+
+fn Sound.turned(self, steps: Int) -> Sound {
+  Sound { ..self, volume: max(0, min(@volume + steps, @ceiling)) }
+}
+
+// What one aid runs. `paired` is none for the standalone program.
+pub data Heard { paired: [Choice; 3]?, sound: Sound }
+
+pub fn heard(output: Str, ear: Int) -> Heard {
+  status = output.lines().first_where(line => line.starts_with("{names[ear]}:"))
+    else panic("no status: {output}")
+  line = status.replace(",", "").replace(";", "")
+  [_, program, _, _, microphone, _, _, noise, _, volume, _, ceiling, _, tone] =
+    line.words().list() else panic("not a status: {output}")
+  Heard {
+    paired: if program == "standalone" {
+      none
+    } else {
+      some([choice_named(program), choice_named(microphone), choice_named(noise)])
+    },
+    sound: Sound {
+      volume: volume.to_int() else panic("not a volume"),
+      ceiling: ceiling.to_int() else panic("not a ceiling"),
+      tone: Tone.from_name(tone) else panic("not a tone"),
+    },
+  }
+}
+
+fn choice_named(name: Str) -> Choice { Choice.from_name(name) else panic("not a setting: {name}") }
+
+// What was done to one aid since the two were last together.
+pub data Apart { volume: Int? = none, pressed: Int = 0, tone: Tone? = none }
+
+// The pair as one value, which nothing interrupts.
+pub data Model {
+  paired: [Choice; 3] = [:everyday, :surround, :mild],
+  agreed: [Sound; 2] = [Sound { volume: 6, ceiling: 12 }, Sound { volume: 4, ceiling: 8 }],
+  apart: [Apart; 2] = [Apart {}, Apart {}],
+}
+
+pub fn Model.sound(self, ear: Int) -> Sound {
+  (agreed, apart) = (@agreed[ear], @apart[ear])
+  Sound { ..agreed, volume: apart.volume else agreed.volume, tone: apart.tone else agreed.tone }
+}
+
+pub fn Model.heard(self, ear: Int) -> Heard { Heard { paired: @paired, sound: @sound(ear) } }
+
+pub fn Model.reunited(self) -> Model {
+  var next = Model { ..self, apart: [Apart {}, Apart {}] }
+  for ear in 0..2 {
+    steps = if @apart[ear].volume is none { @apart[1 - ear].pressed } else { 0 }
+    next.agreed[ear] = @sound(ear).turned(steps)
+  }
+
+  next
+}
+
+// The wish of aids that have been reunited, or none if it's refused.
+pub fn Model.together(self, wish: Wish) -> Model? {
+  var next = Model { ..self }
+  match wish {
+    :look => {}
+    :up(amount) => for edit sound in next.agreed { sound = sound.turned(amount) }
+    :down(amount) => for edit sound in next.agreed { sound = sound.turned(-amount) }
+    :choose(choice) => next.paired[choice.setting] = choice
+    :volume(ear, amount) => {
+      if amount > @agreed[ear].ceiling { return none }
+      next.agreed[ear].volume = amount
+    }
+    :tone(ear, tone) => next.agreed[ear].tone = tone
+    :ceiling(ear, amount) => next.agreed[ear] = Sound { ..@agreed[ear], ceiling: amount }.turned(0)
+  }
+
+  next
+}
+
+// The wish of one aid alone, whose wearer hears `from`, or none if it's refused.
+pub fn Model.alone(self, own: Int, from: Sound, wish: Wish) -> Model? {
+  var apart = @apart[own]
+  match wish {
+    :look => {}
+    :up(amount) | :down(amount) => {
+      volume = from.turned(if wish is :up(_) { amount } else { -amount }).volume
+      apart = Apart { ..apart, volume, pressed: apart.pressed + volume - from.volume }
+    }
+    :volume(ear, amount) if ear == own and amount <= from.ceiling => apart = Apart {
+      ..apart,
+      volume: amount,
+      pressed: 0,
+    }
+    :tone(ear, tone) if ear == own => apart.tone = tone
+    else => return none
+  }
+
+  var next = Model { ..self }
+  next.apart[own] = apart
+  next
+}
