@@ -1,6 +1,7 @@
 // Helpers for tests that run the real main on a simulated machine.
 import io
-import server/scenarios { CommandResult, main_host, run_command }
+import sim
+import server/scenarios { CommandResult, main_host, run_command, start_command }
 import ./main as program
 
 pub const pair_command = "pair --left-ceiling 12 --right-ceiling 8"
@@ -47,3 +48,32 @@ pub fn move_folder(from: Path, to: Path) {
 pub fn take_away(side: Str) { move_folder("./{side}", "./{side}-pocket") }
 
 pub fn bring_back(side: Str) { move_folder("./{side}-pocket", "./{side}") }
+
+// The ways that a run can be cut off, and the aids that each takes away.
+pub table Stop | lost: List<Text> {
+  kill         | []
+  power_cut    | []
+  lose_left    | ["left"]
+  lose_right   | ["right"]
+  lose_both    | ["left", "right"]
+}
+
+// Runs a command, stops it just before that file operation, and then brings any aids back. Returns
+// the exit code if it lived to give one, and the stop if it got as far as that.
+pub fn run_stopped(arguments: Str, stop: Stop?, operation: Int) -> (Int?, Stop?) {
+  how = stop else return (run_command(arguments).exit_code, none)
+  (code, reached) = sim.pause_at_file_operation(
+    operation,
+    1m,
+    () => start_command(arguments).wait_for_exit(10s),
+    _ => match how {
+      :kill => scenarios.kill()
+      :power_cut => scenarios.power_loss()
+      else => for side in how.lost { take_away(side) }
+    },
+  )
+
+  if reached is none { return (code, none) }
+  for side in how.lost { bring_back(side) }
+  (if how.lost.is_empty() { none } else { code }, how)
+}
