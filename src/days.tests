@@ -1,9 +1,11 @@
 // Long days in which most runs are cut off, checked against every state that the plain model could
 // be in. A cut run may have done its work or not, but only all of it, and only once.
 import random { Rng }
-import server/scenarios
-import ./plain { Choice, Heard, Model, Reach, Tone, Wish, command, heard, names }
-import ./scenes { Stop, run_stopped, succeed, with_paired_aids }
+import server/scenarios { read_file, remove_file, run_command, write_file }
+import ./plain { Choice, Heard, Model, Reach, Tone, Wish, command, heard, names, reconciled }
+import ./scenes {
+  Stop, aid_file, damage, pair_command, refusal, run_stopped, succeed, with_paired_aids,
+}
 
 // What an aid runs with the other out of reach, and the number of the change that it's unsure of.
 data Seen { heard: Heard, doubt: Int? }
@@ -30,8 +32,14 @@ fn Seen.fits(self, model: Model, ear: Int) -> Bool {
 
 data Run { reach: Reach, wish: Wish, stop: Stop?, code: Int? }
 
-// `possible` has each state that fits all that's been seen and reported. `log` is for a failure.
-type Day { rng: Rng, seen: [Seen; 2], possible: List<Model> = [Model {}], log: Text = "" }
+type Day {
+  rng: Rng,
+  seen: [Seen; 2],
+  possible: List<Model> = [Model {}],  // each state that fits all that's been seen and reported
+  doubted: List<Model> = [],  // each that an aid in doubt may hold, even if it wasn't saved
+  backups: List<Backup> = [],
+  log: Text = "",
+}
 
 fn Day.new(seed: Int) -> Day { Day { rng: random.new(seed), seen: [see(0), see(1)] } }
 
@@ -67,14 +75,34 @@ fn Day.play(edit self, reach: Reach, wish: Wish, stop: Stop?) {
     expect stopped is some(cut) and reach.ears().all(ear => cut.lost.has(names[ear]))
   }
 
-  var possible = List<Model>()
-  for model in @possible {
+  // An aid that left may hold a change whatever the run reported.
+  unreported = if reach is :both { Run { ..run, code: none } } else { run }
+  doubted = @after(@possible + @doubted, unreported)
+  @narrow(@after(@possible, run))
+  @doubted = doubted.filter(model => @is_doubted(model, 0) or @is_doubted(model, 1))
+}
+
+fn Day.after(self, models: [Model], run: Run) -> List<Model> {
+  var all = List<Model>()
+  for model in models {
     (refused, granted) = @outcomes(model, run)
-    if code != 1 { possible.extend(granted) }
-    if code != 0 and (stopped is not none or granted.is_empty()) { possible.extend(refused) }
+    may_be_refused = run.code != 0 and (run.stop is not none or granted.is_empty())
+    if run.code != 1 {
+      for next in granted { all.push_unique(next) }
+    }
+
+    if may_be_refused {
+      for next in refused { all.push_unique(next) }
+    }
   }
 
-  @narrow(possible)
+  all
+}
+
+fn Day.is_doubted(self, model: Model, ear: Int) -> Bool {
+  @seen[ear].doubt is some(number)
+    and number - 1 <= model.number <= number
+    and @seen[ear].fits(model, ear)
 }
 
 // Looks at each aid alone, and keeps the states that explain both.
@@ -133,5 +161,109 @@ test "over many cuts, solo volumes and tones last, and each step counts once" (s
     var day = Day(seed)
     for _ in 0..24 { day.play_any() }
     day.reunite()
+  })
+}
+
+// The states that one aid may be holding.
+data Memory { doubt: Int?, models: List<Model> }
+
+data Backup { ear: Int, file: Text, memory: Memory }
+
+fn Day.memory(self, ear: Int) -> Memory {
+  doubt = @seen[ear].doubt else return Memory { doubt: none, models: @possible }
+  Memory { doubt, models: @doubted.filter(model => @is_doubted(model, ear)) }
+}
+
+// The change that an aid is unsure of is finished if its partner has it too, and otherwise undone.
+fn Memory.settled(self, partner: Memory) -> List<Model> {
+  @models.filter(
+    model => @doubt != model.number or partner.models.any(other => other.agrees_with(model))
+  )
+}
+
+fn Day.back_up(edit self, ear: Int) {
+  file = read_file(aid_file(names[ear])) else panic("it's paired")
+  @log.add("backup {@backups.size} is made\n")
+  @backups.push(Backup { ear, file, memory: @memory(ear) })
+}
+
+type Mishap = damaged | replaced | restored
+
+fn Day.suffer(edit self, mishap: Mishap, ear: Int) {
+  @log.add("the {names[ear]} aid is {mishap}\n")
+  survivor = @memory(1 - ear)
+
+  // With the only record of its outcome gone, a change that the survivor is unsure of is finished.
+  var expected = survivor.models
+    .filter(model => model.number == (survivor.doubt else model.number))
+    .map(model => model.rebuilt(ear))
+  var mending: Text = "status"
+  match mishap {
+    :damaged => damage(names[ear])
+    :replaced => {
+      remove_file(aid_file(names[ear]))
+      [left, right] = refusal("pair --left-ceiling 0 --right-ceiling 0")
+          .words()
+          .filter_map(word => word.to_int())
+        else panic("the refusal names both ceilings")
+      mending = "pair --left-ceiling {left} --right-ceiling {right}"
+    }
+    :restored => {
+      backup = @pick(@backups.filter(one => one.ear == ear))
+      write_file(aid_file(names[ear]), backup.file)
+      (left, right) = if ear == 0 { (backup.memory, survivor) } else { (survivor, backup.memory) }
+      expected = left.settled(right)
+        .flat_map(one => right.settled(left).map(other => reconciled(one, other)))
+    }
+  }
+
+  // The runs that mend it are cut off too.
+  for _ in 0..2 {
+    _ = run_stopped(mending, @pick(Stop.all), @rng.between(1, 90))
+  }
+
+  _ = run_command(mending)
+  @narrow(expected)
+  expect @seen.all(seen => seen.doubt is none)
+  @doubted.clear()
+}
+
+// Returns the mishaps that came while an aid was in doubt.
+fn play_day_of_mishaps(seed: Int) -> List<Mishap> {
+  var day = Day(seed), in_doubt = List<Mishap>()
+  for ear in 0..2 { day.back_up(ear) }
+  for _ in 0..24 {
+    day.play_any()
+    if day.rng.chance(0.3) { day.back_up(day.rng.below(2)) }
+    is_in_doubt = day.seen.any(seen => seen.doubt is not none)
+    if day.rng.chance(if is_in_doubt { 0.4 } else { 0.1 }) {
+      mishap = day.pick(Mishap.all)
+      if is_in_doubt { in_doubt.push(mishap) }
+      day.suffer(mishap, day.rng.below(2))
+    }
+  }
+
+  day.reunite()
+  in_doubt
+}
+
+test "a damaged file, a blank aid or an old backup can come between any two cuts" (seed: u32)
+    with scenarios {
+  set_time_limit(120s)
+  with_paired_aids(() => { _ = play_day_of_mishaps(seed) })
+}
+
+// This fails if a change to the program's file operations makes the drawn cuts miss its writes.
+test "the drawn days do put each mishap after a save that was cut off" with scenarios {
+  set_time_limit(120s)
+  with_paired_aids(() => {
+    var met = List<Mishap>()
+    for seed in 0..10 {
+      for side in names { remove_file(aid_file(side)) }
+      _ = succeed(pair_command)
+      met.extend(play_day_of_mishaps(seed))
+    }
+
+    for mishap in Mishap.all { expect met.count(one => one == mishap) >= 3 }
   })
 }

@@ -90,8 +90,9 @@ fn choice_named(name: Str) -> Choice { Choice.from_name(name) else panic("not a 
 // What was done to one aid since the two were last together.
 pub data Apart { volume: Int? = none, pressed: Int = 0, tone: Tone? = none }
 
-// The pair as one value, which nothing interrupts.
+// The pair as one value, which nothing interrupts. `number` counts its changes.
 pub data Model {
+  number: Int = 1,
   paired: [Choice; 3] = [:everyday, :surround, :mild],
   agreed: [Sound; 2] = [Sound { volume: 6, ceiling: 12 }, Sound { volume: 4, ceiling: 8 }],
   apart: [Apart; 2] = [Apart {}, Apart {}],
@@ -111,6 +112,7 @@ pub fn Model.reunited(self) -> Model {
     next.agreed[ear] = @sound(ear).turned(steps)
   }
 
+  if @apart != next.apart { next.number += 1 }
   next
 }
 
@@ -130,6 +132,7 @@ pub fn Model.together(self, wish: Wish) -> Model? {
     :ceiling(ear, amount) => next.agreed[ear] = Sound { ..@agreed[ear], ceiling: amount }.turned(0)
   }
 
+  if next != self { next.number += 1 }
   next
 }
 
@@ -154,4 +157,31 @@ pub fn Model.alone(self, own: Int, from: Sound, wish: Wish) -> Model? {
   var next = Model { ..self }
   next.apart[own] = apart
   next
+}
+
+// The reunion after one aid's memory is damaged, or a blank aid takes its place.
+pub fn Model.rebuilt(self, ear: Int) -> Model {
+  var next = Model { ..self }
+  next.apart[ear] = Apart {}
+  next.reunited()
+}
+
+pub fn Model.agrees_with(self, other: Model) -> Bool {
+  Model { ..self, apart: other.apart } == other
+}
+
+// The reunion of two aids that remember the pair differently, as when one comes from a backup.
+pub fn reconciled(left: Model, right: Model) -> Model {
+  if left.agrees_with(right) {
+    return Model { ..left, apart: [left.apart[0], right.apart[1]] }.reunited()
+  }
+
+  newer = if right.number > left.number { right } else { left }
+  var agreed = [left.sound(0), right.sound(1)]
+  for ear in 0..2 {
+    ceiling = min(left.agreed[ear].ceiling, right.agreed[ear].ceiling)
+    agreed[ear] = Sound { ..agreed[ear], ceiling }.turned(0)
+  }
+
+  Model { number: newer.number + 1, paired: newer.paired, agreed }
 }

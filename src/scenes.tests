@@ -49,6 +49,13 @@ pub fn take_away(side: Str) { move_folder("./{side}", "./{side}-pocket") }
 
 pub fn bring_back(side: Str) { move_folder("./{side}-pocket", "./{side}") }
 
+pub fn aid_file(side: Str) -> Text { "{side}/twoears.aid" }
+
+pub fn damage(side: Str) {
+  file = scenarios.read_file(aid_file(side)) else panic("there's an aid to damage")
+  scenarios.write_file(aid_file(side), file.first_bytes(file.size / 2))
+}
+
 // The ways that a run can be cut off, and the aids that each takes away.
 pub table Stop | lost: List<Text> {
   kill         | []
