@@ -8,6 +8,15 @@ fn sample() -> Record {
 
 test "a record reads back" { expect decode(encode(sample())) == sample() }
 
+test "any aid reads back, unless its change number is out of reach" (held: Aid, line: Text) {
+  record = sample().updated(held, [line], Moment.epoch())
+  if held.latest().number > 1 << 62 {
+    expect decode(encode(record)) fails :unknown
+  } else {
+    expect decode(encode(record)) == record
+  }
+}
+
 test "a change to any byte, or a cut at any byte, is damage" {
   file = encode(sample()).into_bytes()
   for at in 0..file.size {

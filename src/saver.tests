@@ -1,7 +1,10 @@
 // Saves that are cut off, by an aid that leaves or by a machine that fails.
 import sim
 import server/scenarios { CommandResult, check_all_or_nothing, check_concurrent, run_command }
-import ./scenes { bring_back, pair_command, succeed, take_away, with_blank_aids, with_paired_aids }
+import ./scenes {
+  Stop, aid_file, bring_back, damage, pair_command, run_stopped, succeed, take_away,
+  with_blank_aids, with_paired_aids,
+}
 
 const change = "set --microphone front --right-volume 2"
 
@@ -136,6 +139,71 @@ test "a kill, and then a power cut during the recovery, leave no aid sure of the
     alone = [microphone_alone("left"), microphone_alone("right")]
     is_saved = succeed("-q status").contains("microphone front")
     expect alone.all(heard => heard is none or (heard == "front") == is_saved)
+  })
+}
+
+// More file operations than a save makes, if there's nothing to recover first.
+const last_save_operation = 60
+
+const quiet_change = "set --microphone front --left-ceiling 5 --right-ceiling 3"
+const quiet_pairing = "pair --left-ceiling 5 --right-ceiling 3"
+
+// What the pair runs before that change, and after it.
+fn statuses() -> (Text, Text) {
+  before = succeed("-q status")
+  (
+    before,
+    before.replace("surround", "front").replace("6 of 12", "5 of 5").replace("4 of 8", "3 of 3"),
+  )
+}
+
+// Cuts that change off at each point, in each way. Returns its exit code, if it gave one.
+fn cut_quiet_change() -> Int? {
+  operation = each(1..=last_save_operation)
+  (code, stopped) = run_stopped(quiet_change, each(Stop.all), operation)
+  if operation == last_save_operation { expect stopped is none }
+  code
+}
+
+test "wherever a save was cut off, losing either aid's memory loses no saved change"
+    with scenarios {
+  set_time_limit(120s)
+  with_paired_aids(() => {
+    (before, after) = statuses()
+    code = cut_quiet_change()
+    (lost, survivor) = each(("left", "right"), ("right", "left"))
+    known = microphone_alone(survivor)
+    is_finished = known != "surround"
+    if each(true, false) {
+      damage(lost)
+    } else {
+      scenarios.remove_file(aid_file(lost))
+      expect run_command(if is_finished { pair_command } else { quiet_pairing }).exit_code == 1
+      _ = succeed(if is_finished { quiet_pairing } else { pair_command })
+    }
+
+    expect succeed("-q status") == if is_finished { after } else { before }
+    if code == 0 { expect is_finished }
+
+    // One that wasn't saved only appears if the survivor was still in doubt (NOTES.md).
+    if code == 1 { expect known != "front" }
+  })
+}
+
+test "wherever a save was cut off, it outlasts an old backup if the other aid committed it"
+    with scenarios {
+  set_time_limit(120s)
+  with_paired_aids(() => {
+    (before, after) = statuses()
+    (restored, survivor) = each(("left", "right"), ("right", "left"))
+    backup = scenarios.read_file(aid_file(restored)) else panic("it's paired")
+    code = cut_quiet_change()
+    is_committed = microphone_alone(survivor) == "front"
+    scenarios.write_file(aid_file(restored), backup)
+
+    // An aid in doubt can't tell this from a change that never reached its partner (NOTES.md).
+    expect succeed("-q status") == if is_committed { after } else { before }
+    if code == 1 { expect not is_committed }
   })
 }
 
