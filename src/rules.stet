@@ -32,6 +32,16 @@ pub spec fn keeps_step_with_absent(before: Saver, after: Saver) -> Bool {
     and (if before.left.is_out_of_use() { keeps_agreements(before.right, after.right) })
 }
 
+// The same goes if the partner's folder is empty, and that folder stays empty.
+pub spec fn keeps_step_with_blank(before: Saver, after: Saver) -> Bool {
+  (if before.right is :here(_, :blank) {
+    after.right is :here(_, :blank) and keeps_agreements(before.left, after.left)
+  })
+    and (if before.left is :here(_, :blank) {
+      after.left is :here(_, :blank) and keeps_agreements(before.right, after.right)
+    })
+}
+
 spec fn keeps_agreements(before: Slot, after: Slot) -> Bool {
   every now: Aid {
     if before.aid() is some(was) and after.may_hold(now) {

@@ -3,7 +3,9 @@ import io
 import ./aid { NeedsPartner }
 import ./failure { Failure }
 import ./report
-import ./rules { is_in_step, is_recovered, keeps_step_with_absent, spares_ears, to_reunite }
+import ./rules {
+  is_in_step, is_recovered, keeps_step_with_absent, keeps_step_with_blank, spares_ears, to_reunite,
+}
 import ./saver { Problem, Saver }
 import ./settings { AboveCeiling, Level, Request, Side }
 import ./slot { Places, SameFolder }
@@ -60,6 +62,7 @@ fn perform(edit saver: Saver, action: Action) {
   // A whole command leaves the aids in step, wherever it's cut off.
   claim if is_in_step(old saver) { is_in_step(saver) }
   claim keeps_step_with_absent(old saver, saver)
+  claim action is :fit(..) or keeps_step_with_blank(old saver, saver)
 
   claim is_recovered(saver)
 
