@@ -1,6 +1,11 @@
 # Notes
 
 ## Open questions
+- **May an old backup undo a saved change?** Here it can, against rules 4 and 5. If one aid missed
+  the commit of a saved change, and the other is then restored from a backup that lacks it, recovery
+  undoes the change, even a lowered ceiling. With a backup from just before the save, the two files
+  look exactly as they do after a change that wasn't saved. A restored aid also goes back to the
+  backup's volume and tone, and a ceiling that was raised since comes down again.
 - **Does a volume change on one aid carry over to the other?** The spec speaks of merging solo
   adjustments under both ceilings, so here it does: steps of `louder` and `quieter` are passed on
   when the partner returns, unless the partner's volume was adjusted too. Then each keeps its own,
@@ -13,7 +18,7 @@
   a damaged file can't say whose it was, so a stranger's damaged aid would be rebuilt too. And if the
   partner still holds a staged change, that's finished, even one that was reported as not saved,
   since the only record of its outcome is gone. The same goes for a blank aid that joins a pair.
-  These are the exceptions to rules 4 and 6.
+  These are exceptions to rules 4 and 6, and the lost aid's solo adjustments are one to rule 5.
 
 ## Rules that must always hold
 1. When both aids are present, their paired settings agree after recovery.

@@ -58,26 +58,59 @@ src/saver.stet makes the writes.
 
 ## What's proved
 
-- If both aids can still be read and written at the end of recovery, they run the same paired
-  settings, whatever their files held before.
-- An aid with a readable file runs its standalone program exactly when it holds a staged change to
-  the paired settings.
-- A new pair is *in step*, and stays so if either write of a round of a save is lost, or an aid is
-  adjusted alone. Two aids that are in step never run different paired programs, and one that runs a
-  paired program alone has the one that recovery settles on.
-- Recovery finishes a change that both aids have staged, even if it's cut off and run again.
-- The volume chosen for an aid is never above its ceiling, nor above one that it has staged. A merge
-  raises no ceiling, and makes an ear louder by no more than the steps that its partner recorded.
-- Between aids that are in step, a merge keeps each solo volume and tone. Once it's saved, nothing
-  is left to merge again.
-- A run stops before its work if an aid that it can read is on the wrong side or from another pair.
+The claims about a run hold whichever of its writes fail, and whether or not those reached the
+folder. So they cover an aid that leaves, a kill and a power cut. src/rules.stet defines their terms.
+The numbers are those of the rules in NOTES.md.
+
+1. **The ears agree.** If both aids can still be read and written at the end of recovery, they run
+   the same paired settings, whatever their files held before. An aid that was read is only left out
+   if a write fails. No status is worked out for two aids that haven't been reunited.
+2. **An aid in doubt runs standalone.** An aid with a readable file does so exactly when it holds a
+   staged change to the paired settings. A new pair is *in step*, and every command leaves it so,
+   through recovery, the request and the write that takes a change back. Two aids that are in step
+   never run different paired programs, and one that runs a paired program alone has the one that
+   recovery settles on.
+3. **Ceilings hold.** The volume chosen for an aid is never above its ceiling, nor above one that it
+   has staged. Recovery leaves no ear with a ceiling above the one that it had committed, except by
+   finishing a change that both aids had. Nor does it make an ear louder than that version says, but
+   for the steps that its partner recorded. A damaged aid counts as having its partner's copy.
+4. **The exit code of a change is true.** After a `set`, `louder` or `quieter` with both aids, the
+   next whole recovery comes to the new settings if the code was 0, to the old ones if it was 1, and
+   to one or the other if it was 3. With one aid, 0 means that it holds the adjustment, and 1 that it
+   doesn't. A request changes just what it names, apart from a volume that a lowered ceiling takes
+   down. One that's allowed is carried out unless a write fails.
+5. **Solo adjustments last, and steps count once.** An aid records just the steps that moved its
+   volume. Between aids that are in step, a reunion keeps each solo volume and tone, even one set in
+   doubt, and an ear whose volume was left alone follows its partner's steps. Cutting a recovery off,
+   however often, doesn't change what it comes to, and a whole one leaves nothing to merge again.
+6. **No write goes to the wrong aid.** A run stops before its work if an aid that it can read is on
+   the wrong side or from another pair. No write changes a readable aid's pair or side, gives it a
+   partner from another pair, or replaces a file from a later version. Only `pair` writes to an empty
+   folder, and the program has no other way to change a file.
+
+### Where the proofs stop
+
+- They begin with what was read from each folder, and end at the call that saves a file. They take
+  it that a save leaves the old file or the new, that one which succeeds lasts, and that nothing
+  else changes the folders during a run.
+- Each is about one run. That the next run finds what this one left isn't proved, and is false if a
+  file is damaged, replaced or restored from a backup in between. NOTES.md says what happens then.
+- A damaged file can't say whose it was, and nor can an aid alone tell that it's a stranger's. So
+  rule 6 is proved only of aids that can be read, and of strangers that are seen together.
 
 ## What's only tested
 
-The proofs are about what the program decides. That it makes the writes in the right order, that
-they're durable, that the exit code is true, that solo adjustments are recorded correctly, and
-all that's printed are tested. So are the locks, the file format, the repair of a damaged file and
-`watch`. The tests take either aid or both away before each file operation, simulate kills, power
-cuts and disk errors, run commands side by side, and compare whole days with a plain model. Scripts
-put the built program through real kills and kernel errors. Real unmounts and power cuts aren't
-tried. A file's checksum, ranges and ceilings are checked each time it's read.
+The locks, the durability of a save, the file format, telling a damaged file from a good one, the
+command line, all that's printed, what `pair` sets up and how it exits, and the timing of `watch`.
+So is how the rules add up over many runs.
+
+- The tests take either aid or both away before each file operation, simulate kills, power cuts and
+  disk errors, and run commands side by side.
+- Drawn days use every setting, and are compared with a plain model (src/plain.tests). In
+  src/days.tests they're cut off again and again, aids are adjusted while in doubt, and damaged
+  files, blank aids and old backups come between the cuts. Each of those three is also tried after a
+  cut at every point of one save.
+- Scripts put the built program through real kills and kernel errors. Real unmounts and power cuts
+  aren't tried.
+
+A file's checksum, ranges and ceilings are checked at run time, each time it's read.
