@@ -89,7 +89,8 @@ fn Changes.choices(self) -> Choices {
 fn main() -> u8 {
   // Apart from `watch`, a command exits with the code that its visit gave.
   claim watch.run called
-    or every visit.run returned done { result == (done.failure?.exit_code else 0) }
+    or cli.report called
+    or any visit.run returned done { result == (done.failure?.exit_code else 0) }
 
   options = cli.read<Options>("twoears") catch e { return cli.report(e) }
   places = Places {

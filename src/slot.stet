@@ -94,6 +94,7 @@ pub fn Slot.write(edit self, next: Record) -> Bool {
   // It writes that record and no other, and doesn't hide a failure.
   claim before Device.write(_, written) { written == next }
   claim result == (Device.write returned _)
+  claim if old self is :here(..) { Device.write called }
 
   if self is not :here(..) { return false }
   spec either = Stored { if_lost: @aid(), if_landed: next.aid }
