@@ -2,8 +2,8 @@
 import crc
 import server/scenarios { CommandResult, read_file, run_command, write_file }
 import ./scenes {
-  bring_back, everyday, make_folder, pair_command, refusal, succeed, take_away, with_blank_aids,
-  with_paired_aids,
+  bring_back, damage, everyday, make_folder, pair_command, refusal, succeed, take_away,
+  with_blank_aids, with_paired_aids,
 }
 
 fn files() -> List<Text?> {
@@ -209,6 +209,17 @@ test "a damaged aid runs standalone at the lowest volume, until its partner rebu
       )
     expect succeed("status")
       == "Rebuilt the {side} aid's damaged memory from its partner. Anything adjusted on it alone is lost.\n{latest}"
+  })
+}
+
+test "a stranger's damaged aid isn't rebuilt with my ceiling" with scenarios {
+  with_paired_aids(() => {
+    for name in ["other-left", "other-right"] { make_folder("./{name}") }
+    _ = succeed("--left other-left --right other-right pair --left-ceiling 3 --right-ceiling 2")
+    damage("other-right")
+    expect run_command("--right other-right status").exit_code == 1
+    expect succeed("--left other-left --right other-right status")
+      .ends_with("right: {everyday}; volume 1 of 2, tone neutral\n")
   })
 }
 
