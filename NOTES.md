@@ -14,11 +14,12 @@
   ceilings need both aids.
 - **What are the settings?** The spec names only microphone direction and volume. The rest, and the
   volume scale of 0 to 20, are this program's choice.
-- **Should a damaged aid be rebuilt without asking?** Here it is, so that the ears agree again. But
-  a damaged file can't say whose it was, so a stranger's damaged aid would be rebuilt too. And if the
-  partner still holds a staged change, that's finished, even one that was reported as not saved,
-  since the only record of its outcome is gone. The same goes for a blank aid that joins a pair.
-  These are exceptions to rules 4 and 6, and the lost aid's solo adjustments are one to rule 5.
+- **Should a damaged aid be rebuilt without asking?** Here it is, so that the ears agree again,
+  unless what's left of its file names another pair or side. So a stranger's aid is still rebuilt,
+  with this pair's ceiling, if the damage took its id. And if the partner still holds a staged
+  change, that's finished, even one that was reported as not saved, since the only record of its
+  outcome is gone. The same goes for a blank aid that joins a pair. These are exceptions to rules 4
+  and 6, and the lost aid's solo adjustments are one to rule 5.
 
 ## Rules that must always hold
 1. When both aids are present, their paired settings agree after recovery.
@@ -43,7 +44,11 @@
 - A folder that's missing or empty counts as an aid that's away, and only `pair` writes to an empty
   one. An aid that can't be read or written, as on a full disk, is away for the rest of that run.
 - A damaged aid that's alone runs standalone at volume 0 and can't be adjusted. Rebuilding it loses
-  its solo adjustments and its history. If both are damaged, `pair` starts afresh.
+  its solo adjustments and its history.
+- A damaged aid that still names another pair or side is refused beside a good one, like any stranger.
+  Only `pair` takes it, as it would a blank aid.
+- If each folder is blank or damaged, `pair` starts afresh. An old partner that was only away is a
+  stranger from then on.
 - A file with a good checksum that this version can't read is never replaced.
 - If an aid comes back from an old backup, the pair takes the paired settings with the higher change
   number (the left's on a tie). Each ear keeps its own volume and tone, under the lower of its two

@@ -86,7 +86,8 @@ The numbers are those of the rules in NOTES.md.
 6. **No write goes to the wrong aid.** A run stops before its work if an aid that it can read is on
    the wrong side or from another pair. No write changes a readable aid's pair or side, gives it a
    partner from another pair, or replaces a file from a later version. Only `pair` writes to an empty
-   folder, and the program has no other way to change a file.
+   folder, or goes on when a damaged aid still shows that it isn't the other's partner. The program
+   has no other way to change a file.
 
 ### Where the proofs stop
 
@@ -95,14 +96,14 @@ The numbers are those of the rules in NOTES.md.
   else changes the folders during a run.
 - Each is about one run. That the next run finds what this one left isn't proved, and is false if a
   file is damaged, replaced or restored from a backup in between. NOTES.md says what happens then.
-- A damaged file can't say whose it was, and nor can an aid alone tell that it's a stranger's. So
-  rule 6 is proved only of aids that can be read, and of strangers that are seen together.
+- An aid alone can't tell that it's a stranger's, and nor can a damaged file that has lost its id. So
+  rule 6 covers only strangers that are seen together, and that still show whose they are.
 
 ## What's only tested
 
-The locks, the durability of a save, the file format, telling a damaged file from a good one, the
-command line, all that's printed, what `pair` sets up and how it exits, and the timing of `watch`.
-So is how the rules add up over many runs.
+The locks, the durability of a save, the file format, telling a damaged file from a good one and
+whose it was, the command line, all that's printed, what `pair` sets up and how it exits, and the
+timing of `watch`. So is how the rules add up over many runs.
 
 - The tests take either aid or both away before each file operation, simulate kills, power cuts and
   disk errors, and run commands side by side.

@@ -1,6 +1,6 @@
 // An aid's folder, which may go away at any moment. All of the program's writes are here.
 import io
-import ./record { Record }
+import ./record { Record, Remains }
 
 const file_name = "twoears.aid"
 
@@ -8,7 +8,7 @@ const file_name = "twoears.aid"
 pub type Device { path: Path, folder: io.Folder, identity: io.Stat, lock: io.Lock? = none }
 
 // An empty folder is `blank`. That's also how a mount point looks while its aid is away.
-pub type Contents = fitted(Record) | blank | damaged | unknown
+pub type Contents = fitted(Record) | blank | damaged(Remains) | unknown
 
 pub fn Device.open(path: Path) -> Device {
   folder = io.Folder.open_to_edit(path)
@@ -31,7 +31,7 @@ pub fn Device.lock_and_read(edit self) -> Contents {
   file = @folder.read(file_name) catch io.Error { reason: :missing, .. } { return :blank }
   found = record.decode(file) catch problem {
     return match problem {
-      :damaged => :damaged
+      :damaged => :damaged(record.remains(file))
       :unknown => :unknown
     }
   }

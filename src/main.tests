@@ -217,9 +217,23 @@ test "a stranger's damaged aid isn't rebuilt with my ceiling" with scenarios {
     for name in ["other-left", "other-right"] { make_folder("./{name}") }
     _ = succeed("--left other-left --right other-right pair --left-ceiling 3 --right-ceiling 2")
     damage("other-right")
-    expect run_command("--right other-right status").exit_code == 1
+    expect refusal("--right other-right status")
+      == "the right folder's aid is damaged, and isn't the left aid's partner. Only `pair` will make it so"
     expect succeed("--left other-left --right other-right status")
       .ends_with("right: {everyday}; volume 1 of 2, tone neutral\n")
+  })
+}
+
+test "a stranger's damaged aid joins only by pairing, with the pair's own ceilings" with scenarios {
+  with_paired_aids(() => {
+    for name in ["other-left", "other-right"] { make_folder("./{name}") }
+    _ = succeed("--left other-left --right other-right pair --left-ceiling 3 --right-ceiling 2")
+    damage("other-right")
+    before = read_file("other-right/twoears.aid")
+    expect refusal("--right other-right pair --left-ceiling 12 --right-ceiling 2")
+      .starts_with("a new aid joins with the pair's own ceilings")
+    expect read_file("other-right/twoears.aid") == before
+    expect succeed("--right other-right {pair_command}").starts_with("Paired a new right aid")
   })
 }
 

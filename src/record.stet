@@ -1,7 +1,9 @@
 // The one file that an aid keeps: a line with a checksum, and then JSON.
 import crc
 import json { Json }
+import uuid
 import ./aid { Aid }
+import ./settings { Side }
 
 // `pair_id` is the same in two aids that were fitted together.
 // `history` is for people to read, oldest first. Recovery depends on neither it nor the clock.
@@ -14,6 +16,9 @@ pub Record is Json { is_saved = true }
 // A file is `damaged` if it fails its checksum. One that passes and still can't be read is
 // `unknown`. A later version may have written it, so it mustn't be replaced.
 pub type Unreadable = damaged | unknown
+
+// Whose aid a damaged file still says that it is. Each part is none if the damage took it.
+pub data Remains { pair_id: Text?, side: Side? }
 
 // No pair gets this far, and refusing more leaves room to count on.
 const max_change_number = 1 << 62
@@ -35,6 +40,35 @@ pub fn decode(file: [u8]) -> Record {
   record = json.decode_saved<Record>(body) catch _ { fail Unreadable.unknown }
   if record.aid.latest().number > max_change_number { fail Unreadable.unknown }
   record
+}
+
+pub fn remains(file: [u8]) -> Remains {
+  Remains {
+    pair_id: uuid.parse(field(file, "pair_id")).map(id => "{id}"),
+    side: Side.from_name(field(file, "side").utf8_lossy()),
+  }
+}
+
+// The text of a field, found without parsing the JSON around it. It's empty if the name is gone.
+fn field(file: [u8], name: Str) -> List<u8> {
+  rest = file.cut_bytes("\"{name}\": \"").1 else return []
+  rest.cut('"').0
+}
+
+pub fn Remains.may_be_partner_of(self, survivor: Record) -> Bool {
+  @side != survivor.aid.side
+    and (if @pair_id is some(id) { is_alike(id, survivor.pair_id) } else { true })
+}
+
+// The damage may be in the id. Two random ids differ nearly everywhere, and damage that left one
+// well formed has changed only a digit or two.
+pub fn is_alike(one: Str, other: Str) -> Bool {
+  var same = 0
+  for at, digit in one.bytes {
+    if other.get(at) == digit { same += 1 }
+  }
+
+  same > one.size / 2
 }
 
 fn with_checksum(body: Str) -> Text { "{checksum_line(body)}\n{body}" }

@@ -27,6 +27,21 @@ test "a change to any byte, or a cut at any byte, is damage" {
   }
 }
 
+test "a damaged file shows its owner, unless that's what was damaged" {
+  id = "dae51b85-d023-48de-8dd3-288f9d991986"
+  file = encode(Record { ..sample(), pair_id: id })
+  expect remains(file.first_bytes(200)) == Remains { pair_id: id, side: :left }
+  expect remains(file.first_bytes(60)) == Remains { pair_id: none, side: none }
+  expect remains(file.replace("dae5", "????")) == Remains { pair_id: none, side: :left }
+  expect remains(file.replace(`: "left"`, `: "lefu"`)) == Remains { pair_id: id, side: none }
+}
+
+test "an id with a few wrong digits is still the same id" {
+  id = "dae51b85-d023-48de-8dd3-288f9d991986"
+  expect is_alike(id.replace("dae51b85", "00000000"), id)
+  expect not is_alike("7c9e6679-7425-40de-944b-e07fc1f90ae7", id)
+}
+
 test "a whole file with contents that this version wouldn't write is unknown" {
   (from, to) = each(
     (`"pair_id"`, `"colour":"beige","pair_id"`),

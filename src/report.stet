@@ -38,7 +38,7 @@ fn slot_status(slot: Slot) -> Text {
     :here(_, :blank) => "away (its folder holds no aid)"
     :here(_, :unknown) => "away (this version can't read its file)"
     // It knows neither what was committed nor its own ceiling, so only the lowest volume is safe.
-    :here(_, :damaged) => "{mode_status(:standalone)}; volume 0, since its memory is damaged"
+    :here(_, :damaged(_)) => "{mode_status(:standalone)}; volume 0, since its memory is damaged"
     :here(_, :fitted(record)) => running_status(record.aid.running())
   }
 }

@@ -5,6 +5,7 @@
 import ./aid { Aid, Solo, Version }
 import ./merge
 import ./pair { Pair, are_in_step }
+import ./record
 import ./saver { Saver }
 import ./settings { Settings }
 import ./slot { Slot }
@@ -63,10 +64,28 @@ pub spec fn is_between(saver: Saver, from: Pair, to: Pair) -> Bool {
 pub spec fn to_reunite(saver: Saver) -> Pair? {
   match (saver.left.aid(), saver.right.aid()) {
     (some(left), some(right)) => Pair { left, right }
-    (some(left), none) if saver.right.is_damaged() => Pair { left, right: left.partner_copy() }
-    (none, some(right)) if saver.left.is_damaged() => Pair { left: right.partner_copy(), right }
+    (some(left), none) if is_to_rebuild(saver.right, saver.left) => Pair {
+      left,
+      right: left.partner_copy(),
+    }
+    (none, some(right)) if is_to_rebuild(saver.left, saver.right) => Pair {
+      left: right.partner_copy(),
+      right,
+    }
     else => none
   }
+}
+
+spec fn is_to_rebuild(own: Slot, partner: Slot) -> Bool {
+  own.is_damaged() and not shows_other_owner(own, partner)
+}
+
+// `own` is damaged, and what's left of it names the side that `partner` is for, or another pair.
+pub spec fn shows_other_owner(own: Slot, partner: Slot) -> Bool {
+  own is :here(_, :damaged(remains))
+    and partner.record() is some(held)
+    and (remains.side == held.aid.side
+      or (remains.pair_id is some(id) and not record.is_alike(id, held.pair_id)))
 }
 
 // The version that an aid has to go by. A staged one only counts if the partner had it too.

@@ -25,6 +25,7 @@ pub type Saver {
 pub type Problem =
   | wrong_side(Side)
   | strangers
+  | damaged_stranger(Side)
   | no_aid
   | pairing_needs_both
   | already_paired
@@ -58,8 +59,15 @@ pub fn Saver.check_any_aid(self) {
   if @left.aid() is none and @right.aid() is none { fail Problem.no_aid }
 }
 
+// The side of a damaged aid that shows it isn't the other's partner.
+pub fn Saver.damaged_stranger(self) -> Side? {
+  if @left.is_damaged_stranger_to(@right) { return :left }
+  if @right.is_damaged_stranger_to(@left) { :right } else { none }
+}
+
 // Makes a pair of two blank aids. If only one is blank, because pairing was interrupted or it
-// replaces an aid that was lost, it joins the other.
+// replaces an aid that was lost, it joins the other. A damaged aid that recovery hasn't rebuilt
+// counts as blank.
 pub fn Saver.fit(edit self, left_ceiling: Level, right_ceiling: Level) {
   claim if is_in_step(old self) { is_in_step(self) }
 
@@ -159,6 +167,7 @@ fn Saver.repair(edit self) {
     identical(self, old self)
   }
 
+  if @damaged_stranger() is not none { return }
   survivor = (@left.record() else @right.record()) else return
   side = survivor.aid.side.other()
   if @slot(side).is_damaged() { @rebuild_partner(survivor, explain.repaired(side)) }
@@ -166,7 +175,7 @@ fn Saver.repair(edit self) {
 
 fn Saver.rebuild_partner(edit self, survivor: Record, line: Str) {
   proved require @slot(survivor.aid.side).record() == survivor
-  proved require @slot(survivor.aid.side.other()) is :here(_, :blank | :damaged)
+  proved require @slot(survivor.aid.side.other()) is :here(_, :blank | :damaged(_))
 
   partner = survivor.aid.partner_copy()
   if @write(first_record(survivor.pair_id, partner, line)) { @story.push(line) }

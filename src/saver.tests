@@ -94,6 +94,18 @@ test "pairing that was interrupted is finished by running it again" with scenari
   })
 }
 
+// The first write gives the left aid a new id, while the right still shows the old one.
+test "so is pairing that starts afresh from two damaged aids" with scenarios {
+  with_paired_aids(() => {
+    for side in ["left", "right"] { damage(side) }
+    _ = run_stopped(quiet_pairing, each(Stop.all), each(1..=last_save_operation))
+    again = run_command(quiet_pairing)
+    expect again.exit_code == 0 or again.stderr == "twoears: these aids are already paired\n"
+    status = succeed("status")
+    expect status.contains("volume 2 of 5") and status.contains("volume 1 of 3")
+  })
+}
+
 test "whatever fault hits a save, each aid alone is right or standalone" with scenarios {
   with_paired_aids(() => {
     done = simulate(() => run_command(change))

@@ -65,16 +65,23 @@ pub spec fn Slot.is_out_of_use(self) -> Bool { self is :away(..) | :here(_, :unk
 // Whether the aid is out of use for some other cause than having left, such as a full disk.
 pub fn Slot.is_failing(self) -> Bool { self is :away(cause, _) and cause.reason is not :missing }
 
-pub fn Slot.is_damaged(self) -> Bool { self is :here(_, :damaged) }
+pub fn Slot.is_damaged(self) -> Bool { self is :here(_, :damaged(_)) }
 
-pub fn Slot.can_be_paired(self) -> Bool { self is :here(_, :blank | :damaged | :fitted(_)) }
+// Whether this aid is damaged, but still shows that it can't be that one's partner.
+pub fn Slot.is_damaged_stranger_to(self, other: Slot) -> Bool {
+  self is :here(_, :damaged(remains))
+    and other.record() is some(survivor)
+    and not remains.may_be_partner_of(survivor)
+}
+
+pub fn Slot.can_be_paired(self) -> Bool { self is :here(_, :blank | :damaged(_) | :fitted(_)) }
 
 // A record never replaces another pair's, the other side's, or a file from a later version.
 pub spec fn Slot.may_take(self, next: Record) -> Bool {
   match self {
     :here(_, :fitted(held)) => held.pair_id == next.pair_id and held.aid.side == next.aid.side
     :here(_, :unknown) => false
-    :here(_, :blank | :damaged) | :away(..) => true
+    :here(_, :blank | :damaged(_)) | :away(..) => true
   }
 }
 

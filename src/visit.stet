@@ -4,7 +4,8 @@ import ./aid { NeedsPartner }
 import ./failure { Failure }
 import ./report
 import ./rules {
-  is_in_step, is_recovered, keeps_step_with_absent, keeps_step_with_blank, spares_ears, to_reunite,
+  is_in_step, is_recovered, keeps_step_with_absent, keeps_step_with_blank, shows_other_owner,
+  spares_ears, to_reunite,
 }
 import ./saver { Problem, Saver }
 import ./settings { AboveCeiling, Level, Request, Side }
@@ -71,11 +72,22 @@ fn perform(edit saver: Saver, action: Action) {
     spares_ears(saver, found)
   }
 
+  // Only `pair` touches two aids if one is damaged, and shows that it isn't the other's partner.
+  claim if shows_other_owner(old saver.left, old saver.right)
+      or shows_other_owner(old saver.right, old saver.left) {
+    action is :fit(..) or (fails and identical(saver, old saver))
+  }
+
   // A request is carried out once, and ends as the saver says that it did.
   claim before Saver.apply(_, request) { action == :apply(request) and not Saver.apply called }
   claim if action is :apply(_) {
     succeeds == (Saver.apply returned _)
       and (fails Problem.maybe_saved) == (Saver.apply failed Problem.maybe_saved)
+  }
+
+  // Pairing is let through, since it may have been cut off while it replaced two damaged files.
+  if action is not :fit(..) and saver.damaged_stranger() is some(side) {
+    fail Problem.damaged_stranger(side)
   }
 
   saver.recover()
