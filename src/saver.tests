@@ -1,6 +1,8 @@
 // Saves that are cut off, by an aid that leaves or by a machine that fails.
 import sim
-import server/scenarios { CommandResult, check_all_or_nothing, check_concurrent, run_command }
+import server/scenarios {
+  CommandResult, check_all_or_nothing, check_concurrent, run_command, set_disk_fault,
+}
 import ./scenes {
   Stop, aid_file, bring_back, damage, pair_command, run_stopped, succeed, take_away,
   with_blank_aids, with_paired_aids,
@@ -64,6 +66,18 @@ test "wherever aids vanish in a save, each is right or standalone, and the exit 
     // An aid that stayed isn't left in doubt.
     if sides == ["left"] { expect alone[1] is not none }
     if sides == ["right"] { expect alone[0] is not none }
+  })
+}
+
+test "a recovery on a full disk doesn't say that it finished the change" with scenarios {
+  with_paired_aids(() => {
+    _ = run_losing(["right"], each(1..=last_save_operation), change)
+    bring_back("right")
+    if microphone_alone("right") is not none { return }
+    set_disk_fault(:full)
+    report = succeed("status")
+    expect microphone_alone("right") is none
+    expect not report.contains("Finished")
   })
 }
 
