@@ -4,33 +4,11 @@ import server/scenarios {
   CommandResult, check_all_or_nothing, check_concurrent, run_command, set_disk_fault,
 }
 import ./scenes {
-  Stop, aid_file, bring_back, damage, pair_command, run_stopped, succeed, take_away,
-  with_blank_aids, with_paired_aids,
+  Stop, aid_file, bring_back, damage, last_operation, pair_command, run_losing, run_stopped,
+  succeed, take_away, with_blank_aids, with_paired_aids,
 }
 
 const change = "set --microphone front --right-volume 2"
-
-// More file operations than any one command makes.
-const last_operation = 120
-
-// Runs the command, and takes those aids away just before its nth file operation.
-fn run_losing(sides: [Str], operation: Int, command: Str) -> CommandResult {
-  (done, removal) = sim.pause_at_file_operation(
-    operation,
-    1m,
-    () => run_command(command),
-    _ => {
-      for side in sides { take_away(side) }
-    },
-  )
-
-  if operation == last_operation { expect removal is none }
-  if removal is none {
-    for side in sides { take_away(side) }
-  }
-
-  done
-}
 
 // The microphone that this aid runs when it's alone, or none for its standalone program.
 fn microphone_alone(side: Str) -> Text? {

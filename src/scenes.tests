@@ -56,6 +56,28 @@ pub fn damage(side: Str) {
   scenarios.write_file(aid_file(side), file.first_bytes(file.size / 2))
 }
 
+// More file operations than any one command makes.
+pub const last_operation = 120
+
+// Runs the command, and takes those aids away just before its nth file operation.
+pub fn run_losing(sides: [Str], operation: Int, command: Str) -> CommandResult {
+  (done, removal) = sim.pause_at_file_operation(
+    operation,
+    1m,
+    () => run_command(command),
+    _ => {
+      for side in sides { take_away(side) }
+    },
+  )
+
+  if operation == last_operation { expect removal is none }
+  if removal is none {
+    for side in sides { take_away(side) }
+  }
+
+  done
+}
+
 // The ways that a run can be cut off, and the aids that each takes away.
 pub table Stop | lost: List<Text> {
   kill         | []

@@ -1,0 +1,59 @@
+// What a recovery says, against what it did to the two files.
+import server/scenarios { read_file_bytes, write_file }
+import ./record { Record }
+import ./scenes { aid_file, bring_back, run_losing, with_blank_aids }
+import ./settings { Choices }
+
+// What an aid may hold of a change of program. A backup can bring any two of these together.
+type Holding = nothing | staged | staged_another | committed
+
+fn Holding.aid(self, side: Side) -> Aid {
+  fitted = Settings.new(12, 8)
+  choices = Choices { program: if self is :staged_another { :outdoors } else { :music } }
+  staged = Pair.new(fitted).staging(fitted.changed(:set(choices)))
+  match self {
+    :nothing => Pair.new(fitted).aid(side)
+    :staged | :staged_another => staged.aid(side)
+    :committed => staged.settled().aid(side)
+  }
+}
+
+fn stored(side: Side) -> Record {
+  record.decode(read_file_bytes(aid_file(side.name)) else panic("it's paired"))
+}
+
+test "wherever a recovery loses an aid, it says that a doubt ended just where one did"
+    with scenarios {
+  set_time_limit(120s)
+  with_blank_aids(() => {
+    found = Pair { left: each(Holding.all).aid(:left), right: each(Holding.all).aid(:right) }
+    for side in Side.all {
+      write_file(aid_file(side.name), record.encode(Record { pair_id: "a", aid: found.aid(side) }))
+    }
+
+    lost: List<Str> = each(["left"], ["right"], ["left", "right"])
+    report = run_losing(lost, each(1..=40), "status").stdout
+    for side in lost { bring_back(side) }
+
+    ended = Side.all.filter(
+      side => found.aid(side).staged_change() is some(change)
+        and stored(side).aid.staged_change() != change
+    )
+
+    printed = report.lines().map(line => copy line).filter(line => is_verdict(line))
+    remembered = Side.all.flat_map(side => stored(side).history.map(entry => entry.text))
+    for line in printed + remembered.filter(line => is_verdict(line)) {
+      expect ended.any(side => is_about(line, side))
+    }
+
+    for side in ended {
+      expect stored(side).history
+        .any(entry => is_verdict(entry.text) and is_about(entry.text, side))
+      if not lost.has(side.name) { expect printed.any(line => is_about(line, side)) }
+    }
+  })
+}
+
+fn is_verdict(line: Str) -> Bool { line.starts_with("Finished") or line.starts_with("Undid") }
+
+fn is_about(line: Str, side: Side) -> Bool { not line.contains("on the {side.other()} aid") }
