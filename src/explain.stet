@@ -43,24 +43,35 @@ pub fn saved(staged: Pair) -> Text {
   "Saved {name}."
 }
 
-// What becomes of a save that was interrupted.
-pub fn settled(pair: Pair) -> List<Text> {
-  var lines = List<Text>()
-  for side in Side.all {
-    (aid, partner) = (pair.aid(side), pair.aid(side.other()))
-    change = aid.staged_change() else continue
-    name = change_name(aid.current.agreed.settings, change)
-    lines.push_unique(
-      if partner.current.agreed == change {
-        "Finished {name} on the {side} aid, since the {side.other()} aid had committed it."
-      } else if partner.has_received(change) {
-        "Finished {name}, since both aids had staged it."
-      } else {
-        "Undid {name} on the {side} aid, since the {side.other()} aid didn't have it."
-      }
-    )
+// What becomes of a save that was interrupted, on one aid. It's empty if that aid had no doubt.
+pub fn settled(pair: Pair, side: Side) -> List<Text> {
+  (aid, partner) = (pair.aid(side), pair.aid(side.other()))
+  change = aid.staged_change() else return []
+  name = change_name(aid.current.agreed.settings, change)
+  line = if partner.current.agreed == change {
+    "Finished {name} on the {side} aid, since the {side.other()} aid had committed it."
+  } else if partner.has_received(change) {
+    "Finished {name}, since both aids had staged it."
+  } else {
+    "Undid {name} on the {side} aid, since the {side.other()} aid didn't have it."
   }
 
+  [line]
+}
+
+// The same for both aids, once the writes are over and only those in `present` are left.
+pub fn recovery(found: Pair, present: [Side]) -> List<Text> {
+  var lines = List<Text>()
+  for side in Side.all {
+    name = staged_name(found.aid(side)) else continue
+    if present.has(side) {
+      lines.extend(settled(found, side))
+    } else {
+      lines.push("The {side} aid was lost during recovery, so it may still be unsure of {name}.")
+    }
+  }
+
+  lines.dedup()
   lines
 }
 

@@ -55,6 +55,9 @@ pub fn Saver.slot(self, side: Side) -> read Slot {
   if side is :left { @left } else { @right }
 }
 
+// The aids that have been read, and haven't failed since.
+pub fn Saver.present(self) -> List<Side> { Side.all.filter(side => @slot(side).aid() is not none) }
+
 pub fn Saver.check_any_aid(self) {
   if @left.aid() is none and @right.aid() is none { fail Problem.no_aid }
 }
@@ -138,7 +141,8 @@ fn Saver.reunite(edit self, found: Pair) {
   claim leads_to(self, merge.outcome(found))
   claim is_whole_unless_cut(self)
 
-  @settle(found, explain.settled(found))
+  @settle(found, explain.settled(found, :left), explain.settled(found, :right))
+  @story.extend(explain.recovery(found, @present()))
   apart = @pair() else return
   if merge.is_needed(apart) { @save_merge(apart) }
 }
@@ -265,7 +269,9 @@ fn Saver.save(edit self, before: Pair, next: Settings, reasons: [Text]) {
 
   staged = before.staging(next)
   @stage(before, staged)
-  @settle(staged, reasons + [explain.saved(staged)])
+  lines = reasons + [explain.saved(staged)]
+  @story.extend(lines)
+  @settle(staged, lines, lines)
 }
 
 fn Saver.stage(edit self, before: Pair, staged: Pair) {
@@ -290,7 +296,7 @@ fn Saver.stage(edit self, before: Pair, staged: Pair) {
 
 // The outcome is already decided, so each aid that's still here is told, even if the other has
 // gone.
-fn Saver.settle(edit self, before: Pair, lines: [Text]) {
+fn Saver.settle(edit self, before: Pair, left_lines: [Text], right_lines: [Text]) {
   proved require @pair() == before
   claim if are_in_step(before.left, before.right) { is_in_step(self) }
   claim if @pair() is some(both) { both == before.settled() }
@@ -298,9 +304,8 @@ fn Saver.settle(edit self, before: Pair, lines: [Text]) {
   claim is_whole_unless_cut(self)
 
   after = before.settled()
-  if after.left != before.left { _ = @update(after.left, lines) }
-  if after.right != before.right { _ = @update(after.right, lines) }
-  @story.extend(lines)
+  if after.left != before.left { _ = @update(after.left, left_lines) }
+  if after.right != before.right { _ = @update(after.right, right_lines) }
 }
 
 fn Saver.update(edit self, next: Aid, lines: [Text] = []) -> Bool {

@@ -56,6 +56,9 @@ test "a recovery on a full disk doesn't say that it finished the change" with sc
     report = succeed("status")
     expect microphone_alone("right") is none
     expect not report.contains("Finished")
+    expect report.starts_with(
+      "The right aid was lost during recovery, so it may still be unsure of change 2"
+    )
   })
 }
 

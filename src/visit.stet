@@ -54,7 +54,7 @@ pub fn run(places: Places, action: Action) -> Visit {
     story: report.story(saver),
     answer: if action is :history { report.history(saver) } else { report.status(saver) },
     failure: failed,
-    present: Side.all.filter(side => saver.slot(side).aid() is not none),
+    present: saver.present(),
     has_failing_aid: saver.left.is_failing() or saver.right.is_failing(),
   }
 }
