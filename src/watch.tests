@@ -1,5 +1,8 @@
 import server/scenarios { becomes_true, set_disk_fault, start_command, wait }
-import ./scenes { bring_back, everyday, succeed, take_away, with_paired_aids }
+import ./scenes {
+  bring_back, everyday, make_folder, move_folder, pair_command, succeed, take_away,
+  with_paired_aids,
+}
 
 test "a watch reports each departure, adjustment and reunion once" with scenarios {
   with_paired_aids(() => {
@@ -31,6 +34,21 @@ test "a watch reports each departure, adjustment and reunion once" with scenario
       right: {everyday}; volume 2 of 8, tone neutral
 
       """
+  })
+}
+
+test "a stranger's aid doesn't make a watch say that mine has left" with scenarios {
+  with_paired_aids(() => {
+    for name in ["other-left", "other-right"] { make_folder("./{name}") }
+    _ = succeed("--left other-left --right other-right {pair_command}")
+    take_away("right")
+    watch = start_command("watch")
+    wait(5s)
+    move_folder("other-right", "right")
+    wait(5s)
+    watch.signal(:term)
+    expect watch.stderr() == "twoears: these two aids belong to different pairs\n"
+    expect not watch.stdout().contains("out of reach")
   })
 }
 
