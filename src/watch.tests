@@ -1,6 +1,8 @@
-import server/scenarios { becomes_true, set_disk_fault, start_command, wait }
+import server/scenarios {
+  becomes_true, read_file, remove_file, set_disk_fault, start_command, wait, write_file,
+}
 import ./scenes {
-  bring_back, everyday, make_folder, move_folder, pair_command, succeed, take_away,
+  aid_file, bring_back, everyday, make_folder, move_folder, pair_command, succeed, take_away,
   with_paired_aids,
 }
 
@@ -49,6 +51,56 @@ test "a stranger's aid doesn't make a watch say that mine has left" with scenari
     watch.signal(:term)
     expect watch.stderr() == "twoears: these two aids belong to different pairs\n"
     expect not watch.stdout().contains("out of reach")
+  })
+}
+
+type Holding = nothing | mine | damaged | theirs | misplaced
+
+fn file_of(folder: Str) -> Text { read_file(aid_file(folder)) else panic("it's paired") }
+
+fn is_mixup(held: [Holding]) -> Bool {
+  held.has(:misplaced) or (held.has(:theirs) and (held.has(:mine) or held.has(:damaged)))
+}
+
+test "whatever comes and goes, a watch announces just the aids that moved" (
+  moves: List<(Side, Holding)>,
+) with scenarios {
+  with_paired_aids(() => {
+    for name in ["other-left", "other-right"] { make_folder("./{name}") }
+    _ = succeed("--left other-left --right other-right {pair_command}")
+    mine = Side.all.map(side => file_of(side.name))
+    theirs = Side.all.map(side => file_of("other-{side}"))
+    var held: [Holding; 2] = [:mine, :mine], announced = [true, true]
+    watch = start_command("watch")
+    wait(2s)
+    for (moved, holding) in moves {
+      seen = watch.stdout().size
+      (at, path) = (Int(moved), aid_file(moved.name))
+      held[at] = holding
+      match holding {
+        :nothing => if read_file(path) is not none { remove_file(path) }
+        :mine => write_file(path, mine[at])
+        :damaged => write_file(path, mine[at].first_bytes(200))
+        :theirs => write_file(path, theirs[at])
+        :misplaced => write_file(path, mine[1 - at])
+      }
+
+      wait(2s)
+      news = watch.stdout()[seen..]
+      for ear, side in Side.all {
+        is_here = held[ear] is not :nothing
+        has_left = news.contains("The {side} aid is out of reach.")
+        is_back = news.contains("The {side} aid is back.")
+        if has_left { expect announced[ear] and not is_here }
+        if is_back { expect is_here and not announced[ear] }
+        if has_left or is_back { announced[ear] = is_here }
+
+        // Aids that are refused needn't be announced until that's put right.
+        if not is_mixup(held) { expect announced[ear] == is_here }
+      }
+    }
+
+    watch.signal(:term)
   })
 }
 
