@@ -56,7 +56,7 @@ pub fn Saver.slot(self, side: Side) -> read Slot {
 }
 
 // The aids that have been read, and haven't failed since.
-pub fn Saver.present(self) -> List<Side> { Side.all.filter(side => @slot(side).aid() is not none) }
+fn Saver.present(self) -> List<Side> { Side.all.filter(side => @slot(side).aid() is not none) }
 
 pub fn Saver.check_any_aid(self) {
   if @left.aid() is none and @right.aid() is none { fail Problem.no_aid }

@@ -17,7 +17,8 @@ pub data Visit {
   story: Text = "",
   answer: Text = "",
   failure: Failure? = none,
-  present: List<Side> = [],
+  // This is none if the aids are mixed up, since either may be the wrong one.
+  in_reach: List<Side>? = none,
   has_failing_aid: Bool = false,
 }
 
@@ -54,9 +55,15 @@ pub fn run(places: Places, action: Action) -> Visit {
     story: report.story(saver),
     answer: if action is :history { report.history(saver) } else { report.status(saver) },
     failure: failed,
-    present: saver.present(),
+    in_reach: in_reach(saver),
     has_failing_aid: saver.left.is_failing() or saver.right.is_failing(),
   }
+}
+
+// A damaged aid is in reach too, though it can only run standalone.
+fn in_reach(saver: Saver) -> List<Side>? {
+  if saver.damaged_stranger() is not none { return none }
+  Side.all.filter(side => saver.slot(side).aid() is not none or saver.slot(side).is_damaged())
 }
 
 fn perform(edit saver: Saver, action: Action) {

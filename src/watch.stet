@@ -14,11 +14,12 @@ const retry_interval = 30s
 
 pub fn run(places: Places, is_quiet: Bool) {
   var previous: Visit? = none
+  var last_in_reach: List<Side>? = none
   while not tasks.is_canceled() {
     latest = visit.run(places, :status)
     if previous is some(earlier) {
       if is_news(earlier, latest) {
-        if not is_quiet { print_movements(earlier, latest) }
+        if not is_quiet { print_movements(last_in_reach, latest.in_reach) }
         latest.print(is_quiet)
       }
     } else {
@@ -26,6 +27,7 @@ pub fn run(places: Places, is_quiet: Bool) {
     }
 
     if latest.has_failing_aid { _ = tasks.sleep(retry_interval) } else { wait_for_change(places) }
+    last_in_reach = latest.in_reach else last_in_reach
     previous = latest
   }
 }
@@ -36,10 +38,11 @@ fn is_news(earlier: Visit, latest: Visit) -> Bool {
     or (latest.story != earlier.story and not latest.story.is_empty())
 }
 
-fn print_movements(earlier: Visit, latest: Visit) {
+fn print_movements(earlier: List<Side>?, latest: List<Side>?) {
   Console.print("")
+  (some(before), some(now)) = (earlier, latest) else return
   for side in Side.all {
-    (was_here, is_here) = (earlier.present.has(side), latest.present.has(side))
+    (was_here, is_here) = (before.has(side), now.has(side))
     if was_here and not is_here { Console.print("The {side} aid is out of reach.") }
     if is_here and not was_here { Console.print("The {side} aid is back.") }
   }
