@@ -66,6 +66,13 @@ for _ in $(seq 60); do "$PROGRAM" quieter > /dev/null; "$PROGRAM" louder > /dev/
 expect_exit 0 "$PROGRAM" history
 test "$(wc -l < out)" = 202
 
+# A file whose length has gone wild doesn't take the other aid down with it. This one is sparse.
+mkdir huge
+truncate -s 200G huge/twoears.aid
+expect_exit 0 timeout 20 "$PROGRAM" --left huge quieter
+expect_text out 'Adjusted the right aid alone'
+expect_text out 'left:  away'
+
 expect_exit 2 "$PROGRAM" louder 21
 expect_exit 0 "$PROGRAM" --help
 expect_text out usage
