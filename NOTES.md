@@ -49,7 +49,8 @@
   Only `pair` takes it, as it would a blank aid.
 - If each folder is blank or damaged, `pair` starts afresh. An old partner that was only away is a
   stranger from then on.
-- A file with a good checksum that this version can't read is never replaced.
+- A file with a good checksum that this version can't read is never replaced, and nor is one of over
+  1 MiB. Its aid counts as away.
 - If an aid comes back from an old backup, the pair takes the paired settings with the higher change
   number (the left's on a tie). Each ear keeps its own volume and tone, under the lower of its two
   ceilings, and neither follows the other's steps.

@@ -4,6 +4,10 @@ import ./record { Record, Remains }
 
 const file_name = "twoears.aid"
 
+// A file with a full history has under 50 kB. A longer one may be a later version's, so it's
+// neither read nor replaced.
+const max_file_bytes = 1 << 20
+
 // The folder stays open, so a save can never land in another one that has taken its name.
 pub type Device { path: Path, folder: io.Folder, identity: io.Stat, lock: io.Lock? = none }
 
@@ -28,7 +32,10 @@ pub fn Device.lock_and_read(edit self) -> Contents {
   // partner were told of that file, and a power cut then took it back, the two would be out of
   // step.
   @folder.sync()
-  file = @folder.read(file_name) catch io.Error { reason: :missing, .. } { return :blank }
+  file = @folder.read(file_name, max_file_bytes) catch io.Error { reason: :missing, .. } {
+    return :blank
+  }
+
   found = record.decode(file) catch problem {
     return match problem {
       :damaged => :damaged(record.remains(file))
