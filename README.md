@@ -81,8 +81,9 @@ The numbers are those of the rules in NOTES.md.
    down. One that's allowed is carried out unless a write fails.
 5. **Solo adjustments last, and steps count once.** An aid records just the steps that moved its
    volume. Between aids that are in step, a reunion keeps each solo volume and tone, even one set in
-   doubt, and an ear whose volume was left alone follows its partner's steps. Cutting a recovery off,
-   however often, doesn't change what it comes to, and a whole one leaves nothing to merge again.
+   doubt, and an ear whose volume was left alone follows its partner's steps. It changes no other
+   setting. Cutting a recovery off, however often, doesn't change what it comes to, and a whole one
+   leaves nothing to merge again.
 6. **No write goes to the wrong aid.** A run stops before its work if an aid that it can read is on
    the wrong side or from another pair. No write changes a readable aid's pair or side, gives it a
    partner from another pair, or replaces a file from a later version. Only `pair` writes to an empty

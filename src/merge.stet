@@ -3,6 +3,7 @@ must only panic explicitly
 
 import ./aid { Agreement, Aid, Solo }
 import ./pair { Pair, are_in_step }
+import ./rules { decided }
 import ./settings { Ear, Request, Settings, Side, Steps }
 
 pub fn is_needed(pair: Pair) -> Bool {
@@ -63,6 +64,25 @@ pub proof fn solo_adjustments_are_kept(pair: Pair, side: Side) {
       max(0, min(before.volume + pair.aid(side.other()).current.solo.steps, before.ceiling))
     }
   }
+}
+
+// A reunion changes no program or ceiling, and no tone that wasn't set on that aid. An ear that was
+// left alone follows its partner's steps, even those that were made in doubt.
+pub proof fn a_reunion_changes_nothing_else(pair: Pair, side: Side) {
+  require are_in_step(pair.left, pair.right)
+
+  claim {
+    own = decided(pair.aid(side), pair.aid(side.other()))
+    steps = decided(pair.aid(side.other()), pair.aid(side)).solo.steps
+    (before, after) = (own.agreed.settings.ear(side), outcome(pair).ear(side))
+    outcome(pair).paired == own.agreed.settings.paired
+      and after.ceiling == before.ceiling
+      and after.tone == (own.solo.tone else before.tone)
+      and after.volume == (own.solo.volume else max(0, min(before.volume + steps, before.ceiling)))
+  }
+
+  // So an aid that was sure of its program still runs it afterwards.
+  claim if pair.aid(side).running().mode is :paired(paired) { outcome(pair).paired == paired }
 }
 
 // What the wearer sets on one aid is what it runs after the reunion, even if it was in doubt.

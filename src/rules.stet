@@ -89,7 +89,7 @@ pub spec fn shows_other_owner(own: Slot, partner: Slot) -> Bool {
 }
 
 // The version that an aid has to go by. A staged one only counts if the partner had it too.
-spec fn decided(own: Aid, partner: Aid) -> Version {
+pub spec fn decided(own: Aid, partner: Aid) -> Version {
   next = own.staged else return own.current
   counts = partner.current.agreed == next.agreed or partner.staged_change() == next.agreed
   if counts { next } else { own.current }
