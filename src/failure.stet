@@ -14,7 +14,8 @@ pub fn of_problem(problem: Problem) -> Failure {
     :wrong_side(side) => refusal("the folder for the {side} aid holds a {side.other()} aid")
     :strangers => refusal("these two aids belong to different pairs")
     :damaged_stranger(side) => refusal(
-      "the {side} folder's aid is damaged, and isn't the {side.other()} aid's partner. Only `pair` will make it so"
+      "the {side} folder's aid is damaged, and isn't the {side.other()} aid's partner. "
+        + "Its own partner can rebuild it, or `pair` can overwrite it"
     )
     :no_aid => refusal("there's no working aid in either folder")
     :pairing_needs_both => refusal("pairing needs both folders, each blank or with a readable aid")

@@ -218,7 +218,8 @@ test "a stranger's damaged aid isn't rebuilt with my ceiling" with scenarios {
     _ = succeed("--left other-left --right other-right pair --left-ceiling 3 --right-ceiling 2")
     damage("other-right")
     expect refusal("--right other-right status")
-      == "the right folder's aid is damaged, and isn't the left aid's partner. Only `pair` will make it so"
+      == "the right folder's aid is damaged, and isn't the left aid's partner. "
+        + "Its own partner can rebuild it, or `pair` can overwrite it"
     expect succeed("--left other-left --right other-right status")
       .ends_with("right: {everyday}; volume 1 of 2, tone neutral\n")
   })
