@@ -4,12 +4,21 @@
 - **May an old backup undo a saved change?** Here it can, against rules 4 and 5. If one aid missed
   the commit of a saved change, and the other is then restored from a backup that lacks it, recovery
   undoes the change, even a lowered ceiling. With a backup from just before the save, the two files
-  look exactly as they do after a change that wasn't saved. A restored aid also goes back to the
-  backup's volume and tone, and a ceiling that was raised since comes down again.
+  look exactly as they do after a change that wasn't saved. Keeping the lower ceiling whenever a
+  change is undone would protect the ear, but an unsaved ceiling would then appear. A restored aid
+  also goes back to the backup's volume and tone, which may be louder, and a ceiling that was raised
+  since comes down again. An aid that was replaced, and then turns up, counts as such a backup.
 - **Does a volume change on one aid carry over to the other?** The spec speaks of merging solo
   adjustments under both ceilings, so here it does: steps of `louder` and `quieter` are passed on
   when the partner returns, unless the partner's volume was adjusted too. Then each keeps its own,
   since adding the two would count one wish twice.
+- **Should a partner follow steps that were made in doubt?** Here it does, though they may only make
+  up for a change that the aid had missed. Say the left is turned up 2 alone, and the merge is cut off
+  before the right has followed. If the right is then turned up 2 by hand, the left ends up 4 louder.
+  Not passing such steps on would prevent that, but lose those that were meant for both ears.
+- **Should `quieter` work on one aid when the other is present but can't be written?** Here the change
+  isn't saved, so with one full disk neither ear turns down until that aid is taken away. Falling back
+  to the good aid would help, but exit code 0 would no longer mean that both took the change.
 - **Which solo adjustments are safe?** Here, the aid's own volume and tone. Paired settings and
   ceilings need both aids.
 - **What are the settings?** The spec names only microphone direction and volume. The rest, and the
@@ -17,9 +26,10 @@
 - **Should a damaged aid be rebuilt without asking?** Here it is, so that the ears agree again,
   unless what's left of its file names another pair or side. So a stranger's aid is still rebuilt,
   with this pair's ceiling, if the damage took its id. And if the partner still holds a staged
-  change, that's finished, even one that was reported as not saved, since the only record of its
-  outcome is gone. The same goes for a blank aid that joins a pair. These are exceptions to rules 4
-  and 6, and the lost aid's solo adjustments are one to rule 5.
+  change, that's finished, since the only record of its outcome is gone. So a higher ceiling and
+  volume that were reported as not saved can still take effect. The same goes for a blank aid that
+  joins a pair. These are exceptions to rules 4 and 6, and the lost aid's solo adjustments are one to
+  rule 5. Rebuilding only by `pair` would prevent the surprise, but leave an ear at volume 0 till then.
 
 ## Rules that must always hold
 1. When both aids are present, their paired settings agree after recovery.
@@ -40,7 +50,8 @@
   isn't left in doubt. If it leaves later, the change is saved, and it catches up when it returns.
 - A volume above the ceiling is refused. A lowered ceiling takes the volume down with it.
 - A partner follows only steps that really moved the volume. A volume that's set outright stays in
-  its ear, and cancels that aid's earlier steps.
+  its ear, and cancels that aid's earlier steps. An aid whose buttons were pressed doesn't follow, even
+  if its volume ended where it began.
 - A folder that's missing or empty counts as an aid that's away, and only `pair` writes to an empty
   one. An aid that can't be read or written, as on a full disk, is away for the rest of that run.
 - A damaged aid that's alone runs standalone at volume 0 and can't be adjusted. Rebuilding it loses
@@ -55,6 +66,7 @@
   number (the left's on a tie). Each ear keeps its own volume and tone, under the lower of its two
   ceilings, and neither follows the other's steps.
 - A blank aid joins a pair only with the ceilings that the pair already has.
+- If its output can't be written, a command exits with 101, though its change may have been saved.
 - Each aid keeps its latest 100 lines of history.
 - `watch` sees a returning aid within about a second. While an aid is present but failing, it looks
   only every 30 seconds, to spare the other's flash.

@@ -112,6 +112,8 @@ timing of `watch`. So is how the rules add up over many runs.
   src/days.tests they're cut off again and again, aids are adjusted while in doubt, and damaged
   files, blank aids and old backups come between the cuts. Each of those three is also tried after a
   cut at every point of one save.
+- Drawn damage checks which aids are rebuilt and which are refused. What a recovery says is compared
+  with what it wrote, and what `watch` announces with what really came and went.
 - Scripts put the built program through real kills and kernel errors. Real unmounts and power cuts
   aren't tried.
 
