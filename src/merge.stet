@@ -52,6 +52,25 @@ pub proof fn no_ear_gets_louder_unasked(pair: Pair, side: Side) {
     <= pair.aid(side).running().ear.volume + max(pair.aid(side.other()).current.solo.steps, 0)
 }
 
+// If the memories differ, no ear is louder than the later one has it, nor than it was. Within that
+// and its ceiling, it keeps its volume. The left aid's memory is the later one on a tie.
+pub proof fn an_old_copy_makes_no_ear_louder(pair: Pair, side: Side) {
+  require pair.is_settled() and not pair.is_agreed()
+
+  claim {
+    is_right_later = pair.right.current.agreed.number > pair.left.current.agreed.number
+    later = if is_right_later { pair.right } else { pair.left }
+    remembered = if later.side == side {
+      later.running().ear
+    } else {
+      later.current.agreed.settings.ear(side)
+    }
+
+    after = settings(pair).ear(side)
+    after.volume == min(min(pair.aid(side).running().ear.volume, remembered.volume), after.ceiling)
+  }
+}
+
 // A reunion keeps what the wearer set on either aid, and an ear that was left alone follows.
 pub proof fn solo_adjustments_are_kept(pair: Pair, side: Side) {
   require pair.is_agreed()

@@ -176,8 +176,9 @@ pub fn reconciled(left: Model, right: Model) -> Model {
     return Model { ..left, apart: [left.apart[0], right.apart[1]] }.reunited()
   }
 
-  newer = if right.number > left.number { right } else { left }
+  (newer, older_ear) = if right.number > left.number { (right, 0) } else { (left, 1) }
   var agreed = [left.sound(0), right.sound(1)]
+  agreed[older_ear].volume = min(agreed[older_ear].volume, newer.agreed[older_ear].volume)
   for ear in 0..2 {
     ceiling = min(left.agreed[ear].ceiling, right.agreed[ear].ceiling)
     agreed[ear] = Sound { ..agreed[ear], ceiling }.turned(0)
