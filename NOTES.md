@@ -6,7 +6,7 @@
   undoes the change, even a lowered ceiling. With a backup from just before the save, the two files
   look exactly as they do after a change that wasn't saved. Keeping the lower ceiling whenever a
   change is undone would protect the ear, but an unsaved ceiling would then appear. A restored aid
-  also goes back to the backup's volume and tone, which may be louder, and a ceiling that was raised
+  also goes back to the backup's tone, and to its volume if that's lower, and a ceiling that was raised
   since comes down again. An aid that was replaced, and then turns up, counts as such a backup.
 - **Does a volume change on one aid carry over to the other?** The spec speaks of merging solo
   adjustments under both ceilings, so here it does: steps of `louder` and `quieter` are passed on
@@ -64,7 +64,9 @@
   1 MiB. Its aid counts as away.
 - If an aid comes back from an old backup, the pair takes the paired settings with the higher change
   number (the left's on a tie). Each ear keeps its own volume and tone, under the lower of its two
-  ceilings, and neither follows the other's steps.
+  ceilings, and neither follows the other's steps. But the aid with the lower change number (the right
+  on a tie) comes down to its partner's record of its volume, if that's lower, even from a volume that
+  was set on it alone.
 - A blank aid joins a pair only with the ceilings that the pair already has.
 - If its output can't be written, a command exits with 101, though its change may have been saved.
 - Each aid keeps its latest 100 lines of history.

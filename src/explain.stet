@@ -117,6 +117,13 @@ pub fn merged(pair: Pair) -> List<Text> {
       lines.push("While alone, the {side} aid's volume went to {volume}.")
     }
 
+    if merge.turned_down(pair, side) is some(volume) {
+      was = pair.aid(side).running().ear.volume
+      lines.push(
+        "The {side} aid is turned down from {was} to {volume}, which its partner remembers."
+      )
+    }
+
     if solo.steps != 0 { lines.push(following(pair, side.other(), solo.steps)) }
   }
 

@@ -4,7 +4,7 @@ must only panic explicitly
 import ./aid { Agreement, Aid, Solo }
 import ./pair { Pair, are_in_step }
 import ./rules { decided }
-import ./settings { Ear, Request, Settings, Side, Steps }
+import ./settings { Ear, Level, Request, Settings, Side, Steps }
 
 pub fn is_needed(pair: Pair) -> Bool {
   not pair.is_agreed() or pair.left.current.solo != Solo {} or pair.right.current.solo != Solo {}
@@ -24,8 +24,8 @@ pub fn settings(pair: Pair) -> Settings {
 
   Settings {
     paired: pair.aid(newer_side(pair)).current.agreed.settings.paired,
-    left: merged_ear(pair.left, pair.right),
-    right: merged_ear(pair.right, pair.left),
+    left: merged_ear(pair, :left),
+    right: merged_ear(pair, :right),
   }
 }
 
@@ -37,10 +37,19 @@ pub fn steps_to_follow(own: Aid, partner: Aid) -> Steps {
   if follows { partner.current.solo.steps } else { 0 }
 }
 
-fn merged_ear(own: Aid, partner: Aid) -> Ear {
+// The volume that an old copy comes down to, if its partner remembers a lower one for that ear.
+pub fn turned_down(pair: Pair, side: Side) -> Level? {
+  if pair.is_agreed() or side == newer_side(pair) { return none }
+  remembered = pair.aid(side.other()).current.agreed.settings.ear(side).volume
+  if remembered < pair.aid(side).running().ear.volume { remembered } else { none }
+}
+
+fn merged_ear(pair: Pair, side: Side) -> Ear {
+  (own, partner) = (pair.aid(side), pair.aid(side.other()))
   heard = own.running().ear
-  ceiling = min(heard.ceiling, partner.current.ceiling(own.side))
-  heard.with_ceiling(ceiling).stepped(steps_to_follow(own, partner))
+  ceiling = min(heard.ceiling, partner.current.ceiling(side))
+  Ear { ..heard, volume: turned_down(pair, side) else heard.volume }.with_ceiling(ceiling)
+    .stepped(steps_to_follow(own, partner))
 }
 
 // The settings that two aids come to, once a recovery runs to its end.

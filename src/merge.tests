@@ -10,6 +10,10 @@ fn apart(left: Request?, right: Request?) -> Pair {
   pair
 }
 
+fn staged_steps(steps: Steps) -> Pair {
+  fitted().staging(Settings.new(12, 8).changed(:step(steps)))
+}
+
 fn volumes(pair: Pair) -> (Int, Int) { (settings(pair).left.volume, settings(pair).right.volume) }
 
 test "aids that weren't adjusted have nothing to merge" { expect not is_needed(fitted()) }
@@ -40,4 +44,10 @@ test "an old copy gets the newer paired settings and the lower ceiling, and its 
   newer = fitted().staging(Settings.new(12, 8).changed(:set(choices))).settled()
   pair = Pair { left: apart(:step(3), none).left, right: newer.right }
   expect settings(pair) == newer.right.current.agreed.settings
+}
+
+test "of two memories with the same change number, the right one is turned down" {
+  (louder, quieter) = (staged_steps(2).settled(), staged_steps(-2).settled())
+  expect volumes(Pair { left: quieter.left, right: louder.right }) == (4, 2)
+  expect volumes(Pair { left: louder.left, right: quieter.right }) == (8, 2)
 }

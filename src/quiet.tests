@@ -21,3 +21,13 @@ test "an old copy is turned down to the volume that its partner remembers" with 
     )
   })
 }
+
+test "an old copy that's quieter than its partner remembers stays as it is" with scenarios {
+  with_paired_aids(() => {
+    backup = read_file(aid_file("right")) else panic("it's paired")
+    _ = succeed("louder 2")
+    write_file(aid_file("right"), backup)
+    report = succeed("status")
+    expect report.ends_with(ears("8 of 12", "4 of 8")) and not report.contains("turned down")
+  })
+}
