@@ -1,6 +1,10 @@
 // An aid that's damaged, stale or full leaves no ear louder than its wearer expects.
 import server/scenarios { read_file, write_file }
-import ./scenes { aid_file, everyday, succeed, with_paired_aids }
+import ./aid { Aid }
+import ./pair { Pair }
+import ./record { Record }
+import ./scenes { aid_file, everyday, refusal, succeed, with_blank_aids, with_paired_aids }
+import ./settings { Choices, EarChoices, Request, Settings, Side }
 
 // The status of two ears on the everyday program, such as "6 of 12" and "4 of 8".
 fn ears(left: Str, right: Str) -> Text {
@@ -29,5 +33,107 @@ test "an old copy that's quieter than its partner remembers stays as it is" with
     write_file(aid_file("right"), backup)
     report = succeed("status")
     expect report.ends_with(ears("8 of 12", "4 of 8")) and not report.contains("turned down")
+  })
+}
+
+fn store(held: Aid) {
+  write_file(aid_file(held.side.name), record.encode(Record { pair_id: "a", aid: held }))
+}
+
+// The two aids once both have staged the request.
+fn staging(before: Pair, request: Request) -> Pair {
+  before.staging(before.left.current.agreed.settings.changed(request))
+}
+
+// The left ear is at 6 of 12, and the right at 4 of 8.
+fn fitted() -> Pair { Pair.new(Settings.new(12, 8)) }
+
+const right_to_the_top = Choices { right: EarChoices { ceiling: 20, volume: 20 } }
+
+test "a ceiling that wasn't saved doesn't take effect when the partner is damaged" with scenarios {
+  with_blank_aids(() => {
+    store(staging(fitted(), :set(right_to_the_top)).right)
+    write_file(aid_file("left"), "twoears crc")
+    expect succeed("status")
+      == """
+        The outcome of change 2 (right ceiling from 8 to 20, right volume from 4 to 20) was unknown, so the right aid finished it with each ear's lower ceiling and volume.
+        Rebuilt the left aid's damaged memory from its partner. Anything adjusted on it alone is lost.
+
+        """
+        + ears("6 of 12", "4 of 8")
+  })
+}
+
+test "a blank aid joins one that's in doubt under the lower ceilings" with scenarios {
+  with_blank_aids(() => {
+    choices = Choices {
+      program: :music,
+      left: EarChoices { ceiling: 5 },
+      right: EarChoices { ceiling: 20, volume: 20, tone: :soft },
+    }
+
+    store(staging(fitted(), :set(choices)).right)
+    before = read_file(aid_file("right"))
+    for (left, right) in [(5, 20), (12, 8)] {
+      expect refusal("pair --left-ceiling {left} --right-ceiling {right}")
+        == "a new aid joins with the pair's own ceilings, 5 on the left and 8 on the right"
+    }
+
+    expect read_file(aid_file("right")) == before
+    expect succeed("-q pair --left-ceiling 5 --right-ceiling 8") == """
+      left:  music program, microphone surround, noise reduction mild; volume 5 of 5, tone neutral
+      right: music program, microphone surround, noise reduction mild; volume 4 of 8, tone soft
+
+      """
+  })
+}
+
+test "a staged change is finished beside a copy from before the last one" with scenarios {
+  with_blank_aids(() => {
+    first = Pair.new(Settings.new(12, 20))
+    second = staging(first, :set(right_to_the_top)).settled()
+    store(first.left)
+    store(
+      staging(second, :set(Choices { program: :outdoors, right: EarChoices { ceiling: 8 } })).right
+    )
+    report = succeed("status")
+    expect report.starts_with("The outcome of change 3 (")
+    expect report.ends_with(ears("6 of 12", "8 of 8").replace("everyday", "outdoors"))
+  })
+}
+
+// The second copy was made while its aid had yet to commit change 2, which the partner had.
+test "a copy from just before a save looks like a change that was taken back" with scenarios {
+  with_blank_aids(() => {
+    staged = staging(fitted(), :set(Choices { right: EarChoices { volume: 5 } }))
+    (copied, before, right) =
+      each((fitted().left, fitted(), "4 of 8"), (staged.left, staged.settled(), "5 of 8"))
+    store(copied)
+    store(
+      staging(before, :set(Choices { program: :music, right: EarChoices { ceiling: 3 } })).right
+    )
+    expect succeed("-q status") == ears("6 of 12", right)
+  })
+}
+
+test "what was adjusted in doubt outlasts the partner's memory" with scenarios {
+  with_blank_aids(() => {
+    store(staging(fitted(), :set(right_to_the_top)).right)
+    _ = succeed("louder 2")
+    _ = succeed("set --right-tone soft")
+    write_file(aid_file("left"), "")
+    expect succeed("-q status")
+      == ears("8 of 12", "6 of 8").replace("8, tone neutral", "8, tone soft")
+  })
+}
+
+// The right ear's two possible volumes are the one that it had, and the one that follows the left.
+test "so does what was being merged, though the other ear's rise is lost" with scenarios {
+  with_blank_aids(() => {
+    (steps, left, right) = each((2, "8 of 12", "4 of 8"), (-2, "4 of 12", "2 of 8"))
+    apart = Pair { ..fitted(), left: fitted().left.adjusted(:step(steps)) }
+    store(apart.staging(Settings.new(12, 8).changed(:step(steps))).left)
+    write_file(aid_file("right"), "")
+    expect succeed("-q status") == ears(left, right)
   })
 }
