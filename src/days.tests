@@ -165,26 +165,42 @@ test "over many cuts, solo volumes and tones last, and each step counts once" (s
 }
 
 // The states that one aid may be holding.
-data Memory { doubt: Int?, models: List<Model> }
+data Memory { ear: Int, doubt: Int?, models: List<Model> }
 
-data Backup { ear: Int, file: Text, memory: Memory }
+data Backup { file: Text, memory: Memory }
 
 fn Day.memory(self, ear: Int) -> Memory {
-  doubt = @seen[ear].doubt else return Memory { doubt: none, models: @possible }
-  Memory { doubt, models: @doubted.filter(model => @is_doubted(model, ear)) }
+  doubt = @seen[ear].doubt else return Memory { ear, doubt: none, models: @possible }
+  Memory { ear, doubt, models: @doubted.filter(model => @is_doubted(model, ear)) }
 }
 
-// The change that an aid is unsure of is finished if its partner has it too, and otherwise undone.
+fn Memory.committed(self) -> List<Model> { @models.filter(model => @doubt != model.number) }
+
+fn Memory.may_have(self, model: Model) -> Bool { @models.any(held => held.agrees_with(model)) }
+
+// With the only record of its outcome gone, a change is finished on the quiet side.
+fn Memory.unwitnessed(self) -> List<Model> {
+  if @doubt is none { return @models }
+  staged = @models.filter(model => @doubt == model.number)
+  @committed().flat_map(before => staged.map(after => before.unwitnessed(after, @ear)))
+}
+
+// The change that an aid is unsure of is finished if its partner has it too, and otherwise undone,
+// unless the partner is too old to know.
 fn Memory.settled(self, partner: Memory) -> List<Model> {
-  @models.filter(
-    model => @doubt != model.number or partner.models.any(other => other.agrees_with(model))
-  )
+  witnessed = @models.filter(model => @doubt != model.number or partner.may_have(model))
+  is_ahead =
+    @doubt is some(number) and partner.committed().all(old_copy => old_copy.number < number - 1)
+  if not is_ahead { return witnessed }
+
+  // A partner that's in doubt itself may have staged this aid's last change.
+  @unwitnessed() + witnessed.filter(model => partner.may_have(model))
 }
 
 fn Day.back_up(edit self, ear: Int) {
   file = read_file(aid_file(names[ear])) else panic("it's paired")
   @log.add("backup {@backups.size} is made\n")
-  @backups.push(Backup { ear, file, memory: @memory(ear) })
+  @backups.push(Backup { file, memory: @memory(ear) })
 }
 
 type Mishap = damaged | replaced | restored
@@ -192,11 +208,7 @@ type Mishap = damaged | replaced | restored
 fn Day.suffer(edit self, mishap: Mishap, ear: Int) {
   @log.add("the {names[ear]} aid is {mishap}\n")
   survivor = @memory(1 - ear)
-
-  // With the only record of its outcome gone, a change that the survivor is unsure of is finished.
-  var expected = survivor.models
-    .filter(model => model.number == (survivor.doubt else model.number))
-    .map(model => model.rebuilt(ear))
+  var expected = survivor.unwitnessed().map(model => model.rebuilt(ear))
   var mending: Text = "status"
   match mishap {
     :damaged => damage(names[ear])
@@ -209,7 +221,7 @@ fn Day.suffer(edit self, mishap: Mishap, ear: Int) {
       mending = "pair --left-ceiling {left} --right-ceiling {right}"
     }
     :restored => {
-      backup = @pick(@backups.filter(one => one.ear == ear))
+      backup = @pick(@backups.filter(one => one.memory.ear == ear))
       write_file(aid_file(names[ear]), backup.file)
       (left, right) = if ear == 0 { (backup.memory, survivor) } else { (survivor, backup.memory) }
       expected = left.settled(right)

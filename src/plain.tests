@@ -159,6 +159,21 @@ pub fn Model.alone(self, own: Int, from: Sound, wish: Wish) -> Model? {
   next
 }
 
+// What the aid at `ear` makes of a change to `staged`, once nothing can show how that ended.
+pub fn Model.unwitnessed(self, staged: Model, ear: Int) -> Model {
+  var next = Model { ..staged }
+  for at, edit sound in next.agreed {
+    sound.ceiling = min(sound.ceiling, @agreed[at].ceiling)
+    sound.volume = min(sound.volume, @agreed[at].volume)
+  }
+
+  if @apart[ear].volume is not none {
+    next.apart[ear].volume = min(@sound(ear).volume, staged.sound(ear).volume)
+  }
+
+  next
+}
+
 // The reunion after one aid's memory is damaged, or a blank aid takes its place.
 pub fn Model.rebuilt(self, ear: Int) -> Model {
   var next = Model { ..self }

@@ -88,6 +88,29 @@ pub spec fn shows_other_owner(own: Slot, partner: Slot) -> Bool {
       or (remains.pair_id is some(id) and not record.is_alike(id, held.pair_id)))
 }
 
+// The aid that's left, if its partner's folder is damaged or blank.
+pub spec fn sole_aid(saver: Saver) -> Aid? {
+  if saver.left is :here(_, :blank | :damaged(_)) { return saver.right.aid() }
+  if saver.right is :here(_, :blank | :damaged(_)) { saver.left.aid() } else { none }
+}
+
+// Whatever the folders hold, no ear runs under a ceiling above those in `limits`, or comes to one.
+pub spec fn keeps_ceilings_under(saver: Saver, limits: Settings) -> Bool {
+  (every now: Aid {
+    if saver.left.may_hold(now) or saver.right.may_hold(now) {
+      now.running().ear.ceiling <= limits.ear(now.side).ceiling
+        and now.current.ceiling(:left) <= limits.left.ceiling
+        and now.current.ceiling(:right) <= limits.right.ceiling
+    }
+  })
+    and (every both: Pair {
+      if saver.left.may_hold(both.left) and saver.right.may_hold(both.right) {
+        merge.outcome(both).left.ceiling <= limits.left.ceiling
+          and merge.outcome(both).right.ceiling <= limits.right.ceiling
+      }
+    })
+}
+
 // The version that an aid has to go by. A staged one only counts if the partner had it too.
 pub spec fn decided(own: Aid, partner: Aid) -> Version {
   next = own.staged else return own.current

@@ -6,8 +6,8 @@ import ./merge
 import ./pair { Pair, are_in_step, can_be_cut }
 import ./record { Record }
 import ./rules {
-  belong_together, is_between, is_in_step, is_recovered, is_whole_unless_cut, leads_to,
-  leads_to_either, spares_ears, to_reunite,
+  belong_together, is_between, is_in_step, is_recovered, is_whole_unless_cut, keeps_ceilings_under,
+  leads_to, leads_to_either, sole_aid, spares_ears, to_reunite,
 }
 import ./settings { AboveCeiling, Level, Request, Settings, Side }
 import ./slot { Places, Slot, Stored }
@@ -74,6 +74,11 @@ pub fn Saver.damaged_stranger(self) -> Side? {
 pub fn Saver.fit(edit self, left_ceiling: Level, right_ceiling: Level) {
   claim if is_in_step(old self) { is_in_step(self) }
 
+  // A new aid raises no ceiling above what its partner had committed.
+  claim if sole_aid(old self) is some(survivor) {
+    keeps_ceilings_under(self, survivor.current.agreed.settings)
+  }
+
   claim if is_recovered(old self) { is_recovered(self) }
   claim if (old @left).is_out_of_use() or (old @right).is_out_of_use() { identical(self, old self) }
 
@@ -120,6 +125,11 @@ pub fn Saver.recover(edit self) {
     spares_ears(self, found)
   } else {
     identical(self, old self)
+  }
+
+  // Rebuilding an aid raises no ceiling above what its partner had committed.
+  claim if sole_aid(old self) is some(survivor) {
+    keeps_ceilings_under(self, survivor.current.agreed.settings)
   }
 
   // A cut changes nothing about the outcome, so no adjustment is lost and no step counts twice.
