@@ -25,11 +25,8 @@
   volume scale of 0 to 20, are this program's choice.
 - **Should a damaged aid be rebuilt without asking?** Here it is, so that the ears agree again,
   unless what's left of its file names another pair or side. So a stranger's aid is still rebuilt,
-  with this pair's ceiling, if the damage took its id. And if the partner still holds a staged
-  change, that's finished, since the only record of its outcome is gone. So a higher ceiling and
-  volume that were reported as not saved can still take effect. The same goes for a blank aid that
-  joins a pair. These are exceptions to rules 4 and 6, and the lost aid's solo adjustments are one to
-  rule 5. Rebuilding only by `pair` would prevent the surprise, but leave an ear at volume 0 till then.
+  with this pair's ceiling, if the damage took its id. That's an exception to rule 6, and the
+  lost aid's solo adjustments are one to rule 5. Rebuilding only by `pair` would prevent the surprise, but leave an ear at volume 0 till then.
 
 ## Rules that must always hold
 1. When both aids are present, their paired settings agree after recovery.
@@ -39,6 +36,8 @@
 4. A change that I was told is saved stays saved, and one that I was told isn't saved never appears.
 5. A reunion doesn't undo what I set on one aid alone, or count a step twice.
 6. Somebody else's aid, or an aid on the wrong side, is never written to.
+7. Rebuilding or replacing an aid never raises a ceiling above what its partner had committed.
+8. Cutting a recovery off doesn't change what it comes to.
 
 ## Other rules
 - A new pair starts on the everyday program, with each ear at half its ceiling, rounded down.
@@ -67,7 +66,11 @@
   ceilings, and neither follows the other's steps. But the aid with the lower change number (the right
   on a tie) comes down to its partner's record of its volume, if that's lower, even from a volume that
   was set on it alone.
-- A blank aid joins a pair only with the ceilings that the pair already has.
+- If an aid holds a staged change, and its partner is damaged, or blank and being paired, or a copy
+  from before the last change that the aid committed, the outcome is unknown. The change is finished,
+  but each ear gets the lower of its two possible ceilings and volumes, and the aid's solo adjustments
+  last. That's written to the aid first, so while it can't be written, its partner isn't rebuilt.
+- A blank aid joins a pair only with the ceilings that the pair already has, or those lower ones.
 - If its output can't be written, a command exits with 101, though its change may have been saved.
 - Each aid keeps its latest 100 lines of history.
 - `watch` sees a returning aid within about a second. While an aid is present but failing, it looks

@@ -65,14 +65,9 @@ pub fn Aid.running(self) -> Running {
   ear = @current.ear(@side)
   paired = @current.agreed.settings.paired
   staged = @staged else return Running { mode: :paired(paired), ear }
-  staged_ear = staged.ear(@side)
   Running {
     mode: if staged.agreed.settings.paired == paired { :paired(paired) } else { :standalone },
-    ear: Ear {
-      ceiling: min(ear.ceiling, staged_ear.ceiling),
-      volume: min(ear.volume, staged_ear.volume),
-      tone: ear.tone,
-    },
+    ear: ear.at_most(staged.ear(@side)),
   }
 }
 
@@ -95,19 +90,64 @@ pub fn Aid.settled(self, partner: Aid) -> Aid {
   Aid { side: @side, current: if partner.has_received(staged.agreed) { staged } else { @current } }
 }
 
-// A memory for a partner that has lost its own. The lost one may have committed a change that's
-// staged here, so the new one gets that too, and recovery then finishes it.
-pub fn Aid.partner_copy(self) -> Aid {
-  // It has this aid's agreements, and so its ceilings, but none of its solo adjustments.
-  claim result.side != @side and result.current == Version { agreed: @current.agreed }
-  claim result.staged_change() == @staged_change()
-  claim if result.staged is some(next) { next.solo == Solo {} }
+// Whether the partner is a copy from before the last change that this aid committed, and so can't
+// show how the one that's staged here ended.
+pub fn Aid.has_outlived(self, partner: Aid) -> Bool {
+  change = @staged_change() else return false
+  partner.current.agreed.number < @current.agreed.number
+    and not partner.has_received(@current.agreed)
+    and not partner.has_received(change)
+}
 
-  Aid {
-    side: @side.other(),
-    current: Version { agreed: @current.agreed },
-    staged: @staged.map(next => Version { agreed: next.agreed }),
+// Ends a doubt that no partner can settle. The change may have been saved, so it's finished, but
+// it may not have been, so it raises nothing.
+pub fn Aid.settled_quietly(self) -> Aid {
+  claim result.side == @side and result.staged is none
+  claim if @staged is none { result == self }
+  claim if @staged is some(next) {
+    (was, wanted, now) = (@current.agreed, next.agreed, result.current.agreed)
+    now.number == wanted.number
+      and now.settings.paired == wanted.settings.paired
+      and is_lower_of(was.settings.left, wanted.settings.left, now.settings.left)
+      and is_lower_of(was.settings.right, wanted.settings.right, now.settings.right)
   }
+
+  // This ear sounds as loud as it did in doubt, and its solo adjustments last.
+  claim result.running().ear.volume == @running().ear.volume
+  claim if @staged is some(next) {
+    result.current.solo.steps == next.solo.steps and result.current.solo.tone == next.solo.tone
+  }
+
+  staged = @staged else return self
+  (was, wanted) = (@current.agreed.settings, staged.agreed.settings)
+  settings = Settings {
+    ..wanted,
+    left: wanted.left.at_most(was.left),
+    right: wanted.right.at_most(was.right),
+  }
+
+  // A solo volume that the change was merging may be above the lower one, so it's solo again.
+  volume = (staged.solo.volume else @current.solo.volume).map(_ => @running().ear.volume)
+  agreed = Agreement { ..staged.agreed, settings }
+  Aid { side: @side, current: Version { agreed, solo: Solo { ..staged.solo, volume } } }
+}
+
+spec fn is_lower_of(was: Ear, wanted: Ear, now: Ear) -> Bool {
+  now.ceiling == min(was.ceiling, wanted.ceiling)
+    and now.volume == min(was.volume, wanted.volume)
+    and now.tone == wanted.tone
+}
+
+// A memory for a partner that has lost its own. A copy of a staged change would pass for a second
+// witness to it, so any doubt has to be ended first.
+pub fn Aid.partner_copy(self) -> Aid {
+  proved require @staged is none
+
+  // It has this aid's agreement, and so its ceilings, but none of its solo adjustments.
+  claim result.side != @side and result.current == Version { agreed: @current.agreed }
+  claim result.staged is none
+
+  Aid { side: @side.other(), current: Version { agreed: @current.agreed } }
 }
 
 // The newest agreement that this aid knows of, committed or not.

@@ -203,6 +203,11 @@ fn Day.back_up(edit self, ear: Int) {
   @backups.push(Backup { file, memory: @memory(ear) })
 }
 
+fn stored_number() -> Int {
+  file = read_file(aid_file("left")) else panic("it's paired")
+  file.cut_text(`"number": `).1?.cut(',').0.to_int() else panic("{file}")
+}
+
 type Mishap = damaged | replaced | restored
 
 fn Day.suffer(edit self, mishap: Mishap, ear: Int) {
@@ -235,6 +240,15 @@ fn Day.suffer(edit self, mishap: Mishap, ear: Int) {
   }
 
   _ = run_command(mending)
+
+  // A merge with an old copy that's cut off may be finished quietly, and then takes another number.
+  if mishap is :restored {
+    number = stored_number()
+    expected = expected
+      .filter(model => model.number <= number <= model.number + 2)
+      .map(model => Model { ..model, number })
+  }
+
   @narrow(expected)
   expect @seen.all(seen => seen.doubt is none)
   @doubted.clear()

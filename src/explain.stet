@@ -63,16 +63,25 @@ pub fn settled(pair: Pair, side: Side) -> List<Text> {
 pub fn recovery(found: Pair, present: [Side]) -> List<Text> {
   var lines = List<Text>()
   for side in Side.all {
-    name = staged_name(found.aid(side)) else continue
-    if present.has(side) {
-      lines.extend(settled(found, side))
-    } else {
-      lines.push("The {side} aid was lost during recovery, so it may still be unsure of {name}.")
-    }
+    lines.extend(if present.has(side) { settled(found, side) } else { lost(found.aid(side)) })
   }
 
   lines.dedup()
   lines
+}
+
+// What becomes of a save whose outcome no partner can show. It's empty if the aid had no doubt.
+pub fn settled_quietly(aid: Aid) -> List<Text> {
+  name = staged_name(aid) else return []
+  [
+    "The outcome of {name} was unknown, "
+      + "so the {aid.side} aid finished it with each ear's lower ceiling and volume.",
+  ]
+}
+
+pub fn lost(aid: Aid) -> List<Text> {
+  name = staged_name(aid) else return []
+  ["The {aid.side} aid was lost during recovery, so it may still be unsure of {name}."]
 }
 
 pub fn doubt(aid: Aid) -> Text? {

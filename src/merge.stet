@@ -3,7 +3,7 @@ must only panic explicitly
 
 import ./aid { Agreement, Aid, Solo }
 import ./pair { Pair, are_in_step }
-import ./rules { decided }
+import ./rules { decided, without_lost_outcome }
 import ./settings { Ear, Level, Request, Settings, Side, Steps }
 
 pub fn is_needed(pair: Pair) -> Bool {
@@ -53,7 +53,7 @@ fn merged_ear(pair: Pair, side: Side) -> Ear {
 }
 
 // The settings that two aids come to, once a recovery runs to its end.
-pub spec fn outcome(pair: Pair) -> Settings { settings(pair.settled()) }
+pub spec fn outcome(pair: Pair) -> Settings { settings(without_lost_outcome(pair).settled()) }
 
 // An ear never gets louder at a reunion, except by as much as the wearer turned up the other.
 pub proof fn no_ear_gets_louder_unasked(pair: Pair, side: Side) {

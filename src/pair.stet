@@ -24,6 +24,12 @@ pub fn Pair.is_agreed(self) -> Bool {
   @is_settled() and @left.current.agreed == @right.current.agreed
 }
 
+// The aid, if any, whose doubt can't be settled because its partner is too old a copy.
+pub fn Pair.unwitnessed(self) -> Aid? {
+  if @left.has_outlived(@right) { return @left }
+  if @right.has_outlived(@left) { @right } else { none }
+}
+
 // The first round of a save.
 pub fn Pair.staging(self, settings: Settings) -> Pair {
   claim if @is_settled() { can_be_cut(self, result) }
@@ -76,8 +82,8 @@ pub proof fn solo_adjustments_keep_step(one: Aid, other: Aid, request: Request) 
 pub proof fn a_rebuilt_aid_is_in_step(survivor: Aid, lost: Aid) {
   require are_in_step(survivor, lost)
 
-  claim are_in_step(survivor, survivor.partner_copy())
-  claim survivor.partner_copy().settled(survivor).current.agreed.number
+  claim are_in_step(survivor.settled_quietly(), survivor.settled_quietly().partner_copy())
+  claim survivor.settled_quietly().partner_copy().current.agreed.number
     >= lost.current.agreed.number
 }
 

@@ -1,9 +1,12 @@
 // An aid that's damaged, stale or full leaves no ear louder than its wearer expects.
-import server/scenarios { read_file, write_file }
+import server/scenarios { read_file, run_command, set_disk_fault, write_file }
 import ./aid { Aid }
 import ./pair { Pair }
 import ./record { Record }
-import ./scenes { aid_file, everyday, refusal, succeed, with_blank_aids, with_paired_aids }
+import ./scenes {
+  Stop, aid_file, everyday, last_operation, refusal, run_stopped, succeed, with_blank_aids,
+  with_paired_aids,
+}
 import ./settings { Choices, EarChoices, Request, Settings, Side }
 
 // The status of two ears on the everyday program, such as "6 of 12" and "4 of 8".
@@ -135,5 +138,54 @@ test "so does what was being merged, though the other ear's rise is lost" with s
     store(apart.staging(Settings.new(12, 8).changed(:step(steps))).left)
     write_file(aid_file("right"), "")
     expect succeed("-q status") == ears(left, right)
+  })
+}
+
+table Loss | command: Str {
+  damaged  | "-q status"
+  blank    | "-q pair --left-ceiling 10 --right-ceiling 8"
+  old_copy | "-q status"
+}
+
+test "wherever such a recovery is cut off, the next one comes to the same" with scenarios {
+  set_time_limit(120s)
+  with_blank_aids(() => {
+    (side, loss) = (each(Side.all), each(Loss.all))
+    choices = Choices {
+      program: :music,
+      left: EarChoices { ceiling: 10, volume: 9 },
+      right: EarChoices { ceiling: 20, volume: 2 },
+    }
+
+    staged = staging(staging(fitted(), :step(-1)).settled(), :set(choices))
+    store(staged.aid(side.other()).adjusted(:step(-1)))
+    match loss {
+      :damaged => write_file(aid_file(side.name), "")
+      :blank => {}
+      :old_copy => store(fitted().aid(side))
+    }
+
+    _ = run_stopped(loss.command, each(Stop.all), each(1..=last_operation))
+    _ = run_command(loss.command)
+
+    // The lower volumes are 5 and 2. An old copy doesn't follow its partner's step down.
+    expected = match (loss, side) {
+      (:old_copy, :left) => ears("5 of 10", "1 of 8")
+      (:old_copy, :right) => ears("4 of 10", "2 of 8")
+      else => ears("4 of 10", "1 of 8")
+    }
+
+    expect succeed("-q status") == expected.replace("everyday", "music")
+  })
+}
+
+test "an aid that's lost before it's told isn't said to have finished the change" with scenarios {
+  with_blank_aids(() => {
+    store(staging(fitted(), :set(right_to_the_top)).right)
+    write_file(aid_file("left"), "")
+    set_disk_fault(:full)
+    report = run_command("status").stdout
+    expect report.starts_with("The right aid was lost during recovery, so it may still be unsure")
+    expect not report.contains("finished") and not report.contains("Rebuilt")
   })
 }

@@ -60,20 +60,43 @@ pub spec fn is_between(saver: Saver, from: Pair, to: Pair) -> Bool {
 }
 
 // The aids that a recovery has to bring together: both, or one and the copy that rebuilds the
-// other.
+// other. A doubt that the partner can't settle has been ended.
 pub spec fn to_reunite(saver: Saver) -> Pair? {
   match (saver.left.aid(), saver.right.aid()) {
-    (some(left), some(right)) => Pair { left, right }
-    (some(left), none) if is_to_rebuild(saver.right, saver.left) => Pair {
-      left,
-      right: left.partner_copy(),
-    }
-    (none, some(right)) if is_to_rebuild(saver.left, saver.right) => Pair {
-      left: right.partner_copy(),
-      right,
-    }
+    (some(left), some(right)) => without_lost_outcome(Pair { left, right })
+    (some(left), none) if is_to_rebuild(saver.right, saver.left) => rebuilt(left)
+    (none, some(right)) if is_to_rebuild(saver.left, saver.right) => rebuilt(right)
     else => none
   }
+}
+
+pub spec fn without_lost_outcome(pair: Pair) -> Pair {
+  unsure = pair.unwitnessed() else return pair
+  pair_of(unsure.settled_quietly(), pair.aid(unsure.side.other()))
+}
+
+pub spec fn rebuilt(survivor: Aid) -> Pair {
+  pair_of(survivor.settled_quietly(), survivor.settled_quietly().partner_copy())
+}
+
+spec fn pair_of(one: Aid, other: Aid) -> Pair {
+  if one.side is :left {
+    Pair { left: one, right: other }
+  } else {
+    Pair { left: other, right: one }
+  }
+}
+
+// Wherever the making of a partner for `survivor` has stopped, going on comes to the same settings,
+// even if the other folder is still damaged or blank.
+pub spec fn can_resume_rebuilding(saver: Saver, survivor: Aid) -> Bool {
+  leads_to(saver, merge.outcome(rebuilt(survivor)))
+    and (every now: Aid {
+      if saver.slot(survivor.side).may_hold(now)
+          and saver.slot(survivor.side.other()).stored().if_lost is none {
+        rebuilt(now) == rebuilt(survivor)
+      }
+    })
 }
 
 spec fn is_to_rebuild(own: Slot, partner: Slot) -> Bool {

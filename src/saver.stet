@@ -6,8 +6,8 @@ import ./merge
 import ./pair { Pair, are_in_step, can_be_cut }
 import ./record { Record }
 import ./rules {
-  belong_together, is_between, is_in_step, is_recovered, is_whole_unless_cut, keeps_ceilings_under,
-  leads_to, leads_to_either, sole_aid, spares_ears, to_reunite,
+  belong_together, can_resume_rebuilding, is_between, is_in_step, is_recovered, is_whole_unless_cut,
+  keeps_ceilings_under, leads_to, leads_to_either, rebuilt, sole_aid, spares_ears, to_reunite,
 }
 import ./settings { AboveCeiling, Level, Request, Settings, Side }
 import ./slot { Places, Slot, Stored }
@@ -74,9 +74,10 @@ pub fn Saver.damaged_stranger(self) -> Side? {
 pub fn Saver.fit(edit self, left_ceiling: Level, right_ceiling: Level) {
   claim if is_in_step(old self) { is_in_step(self) }
 
-  // A new aid raises no ceiling above what its partner had committed.
+  // A new aid raises no ceiling above what its partner had committed, and a cut changes nothing.
   claim if sole_aid(old self) is some(survivor) {
     keeps_ceilings_under(self, survivor.current.agreed.settings)
+      and leads_to(self, merge.outcome(rebuilt(survivor)))
   }
 
   claim if is_recovered(old self) { is_recovered(self) }
@@ -85,7 +86,7 @@ pub fn Saver.fit(edit self, left_ceiling: Level, right_ceiling: Level) {
   if @pair() is not none { fail Problem.already_paired }
   if not (@left.can_be_paired() and @right.can_be_paired()) { fail Problem.pairing_needs_both }
   if (@left.record() else @right.record()) is some(survivor) {
-    known = survivor.aid.latest().settings
+    known = survivor.aid.settled_quietly().current.agreed.settings
     if (known.left.ceiling, known.right.ceiling) != (left_ceiling, right_ceiling) {
       fail Problem.other_ceilings(known.left.ceiling, known.right.ceiling)
     }
@@ -128,6 +129,10 @@ pub fn Saver.recover(edit self) {
   }
 
   // Rebuilding an aid raises no ceiling above what its partner had committed.
+  claim if (old self).pair() is some(both) and both.is_agreed() {
+    keeps_ceilings_under(self, both.left.current.agreed.settings)
+  }
+
   claim if sole_aid(old self) is some(survivor) {
     keeps_ceilings_under(self, survivor.current.agreed.settings)
   }
@@ -144,10 +149,14 @@ pub fn Saver.recover(edit self) {
 }
 
 fn Saver.reunite(edit self, found: Pair) {
-  proved require @pair() == found
+  proved require @pair() == found and found.unwitnessed() is none
   claim is_recovered(self)
   claim if are_in_step(found.left, found.right) { is_in_step(self) }
   claim spares_ears(self, found)
+  claim if found.is_agreed() {
+    keeps_ceilings_under(self, found.left.current.agreed.settings)
+  }
+
   claim leads_to(self, merge.outcome(found))
   claim is_whole_unless_cut(self)
 
@@ -162,6 +171,10 @@ fn Saver.save_merge(edit self, apart: Pair) {
   claim is_recovered(self)
   claim if are_in_step(apart.left, apart.right) { is_in_step(self) }
   claim spares_ears(self, apart)
+  claim if apart.is_agreed() {
+    keeps_ceilings_under(self, apart.left.current.agreed.settings)
+  }
+
   claim leads_to(self, merge.outcome(apart))
   claim is_whole_unless_cut(self)
 
@@ -170,17 +183,25 @@ fn Saver.save_merge(edit self, apart: Pair) {
   }
 }
 
-// The partner holds the only other copy of what a damaged aid knew.
+// Makes up for an aid that's damaged, or too old a copy. Its partner holds all that's still known.
 fn Saver.repair(edit self) {
   claim if is_in_step(old self) { is_in_step(self) }
   claim if to_reunite(old self) is some(found) {
-    is_between(self, found, found)
+    spares_ears(self, found)
+      and leads_to(self, merge.outcome(found))
       and (@pair() is none or @pair() == found)
       and is_whole_unless_cut(self)
   } else {
     identical(self, old self)
   }
 
+  claim if @pair() is some(found) { found.unwitnessed() is none }
+  claim if (old self).pair() is some(both) and both.is_agreed() { identical(self, old self) }
+  claim if sole_aid(old self) is some(survivor) {
+    keeps_ceilings_under(self, survivor.current.agreed.settings)
+  }
+
+  if @pair()?.unwitnessed() is some(unsure) { return @settle_quietly(unsure) }
   if @damaged_stranger() is not none { return }
   survivor = (@left.record() else @right.record()) else return
   side = survivor.aid.side.other()
@@ -190,9 +211,35 @@ fn Saver.repair(edit self) {
 fn Saver.rebuild_partner(edit self, survivor: Record, line: Str) {
   proved require @slot(survivor.aid.side).record() == survivor
   proved require @slot(survivor.aid.side.other()) is :here(_, :blank | :damaged(_))
+  claim can_resume_rebuilding(self, survivor.aid)
+  claim keeps_ceilings_under(self, survivor.aid.current.agreed.settings)
+  claim spares_ears(self, rebuilt(survivor.aid))
+  claim is_in_step(self) and is_whole_unless_cut(self)
+  claim if @pair() is some(both) { both == rebuilt(survivor.aid) }
+  claim not (@left.is_damaged() and @right.aid() is not none)
+    and not (@right.is_damaged() and @left.aid() is not none)
 
-  partner = survivor.aid.partner_copy()
-  if @write(first_record(survivor.pair_id, partner, line)) { @story.push(line) }
+  @settle_quietly(survivor.aid)
+  sure = @slot(survivor.aid.side).aid() else return
+  if @write(first_record(survivor.pair_id, sure.partner_copy(), line)) { @story.push(line) }
+}
+
+// This comes before any write to the partner, which would hide that the outcome had been lost.
+fn Saver.settle_quietly(edit self, unsure: Aid) {
+  proved require @slot(unsure.side).aid() == unsure
+  claim identical(@slot(unsure.side.other()), (old self).slot(unsure.side.other()))
+  claim {
+    (own, sure) = (@slot(unsure.side), unsure.settled_quietly())
+    own.aid() == sure
+      or (own is :away(..)
+        and own.stored() == Stored { if_lost: unsure, if_landed: sure }
+        and Slot.write returned false)
+  }
+
+  if unsure.staged is none { return }
+  lines = explain.settled_quietly(unsure)
+  is_told = @update(unsure.settled_quietly(), lines)
+  @story.extend(if is_told { lines } else { explain.lost(unsure) })
 }
 
 pub fn Saver.apply(edit self, request: Request) {
@@ -260,6 +307,7 @@ fn Saver.apply_alone(edit self, request: Request) {
 // The change is certain from the moment that `stage` returns, even if both aids then vanish.
 fn Saver.save(edit self, before: Pair, next: Settings, reasons: [Text]) {
   proved require @pair() == before and before.is_settled()
+  proved require before.is_agreed() or next == merge.settings(before)
   claim if are_in_step(before.left, before.right) { is_in_step(self) }
   claim is_whole_unless_cut(self) and (succeeds or Slot.write returned false)
   claim if @pair() is some(both) { both == before.staging(next).settled() }

@@ -123,6 +123,11 @@ pub fn Ear.with_ceiling(self, ceiling: Level) -> Ear {
   Ear { ..self, ceiling, volume: min(@volume, ceiling) }
 }
 
+// No louder than `other`, and under no higher a ceiling.
+pub fn Ear.at_most(self, other: Ear) -> Ear {
+  Ear { ..self, ceiling: min(@ceiling, other.ceiling), volume: min(@volume, other.volume) }
+}
+
 pub fn Ear.chosen(self, side: Side, choices: EarChoices) -> Ear {
   ceiling = choices.ceiling else @ceiling
   volume = choices.volume else @with_ceiling(ceiling).volume
