@@ -4,8 +4,8 @@ import ./aid { Aid }
 import ./pair { Pair }
 import ./record { Record }
 import ./scenes {
-  Stop, aid_file, everyday, last_operation, refusal, run_stopped, succeed, with_blank_aids,
-  with_paired_aids,
+  Stop, aid_file, everyday, last_operation, refusal, run_stopped, set_writable, succeed,
+  with_blank_aids, with_paired_aids,
 }
 import ./settings { Choices, EarChoices, Request, Settings, Side }
 
@@ -187,5 +187,20 @@ test "an aid that's lost before it's told isn't said to have finished the change
     report = run_command("status").stdout
     expect report.starts_with("The right aid was lost during recovery, so it may still be unsure")
     expect not report.contains("finished") and not report.contains("Rebuilt")
+  })
+}
+
+test "a volume button works on one aid while the other can't be written" with scenarios {
+  with_paired_aids(() => {
+    (stuck, line) = each(
+      ("right", "Adjusted the left aid alone (volume from 6 to 4).\n"),
+      ("left", "Adjusted the right aid alone (volume from 4 to 2).\n"),
+    )
+
+    set_writable(stuck, false)
+    expect refusal("set --left-volume 1 --right-volume 1").starts_with("the change wasn't saved")
+    expect succeed("quieter 2").starts_with(line)
+    set_writable(stuck, true)
+    expect succeed("-q status") == ears("4 of 12", "2 of 8")
   })
 }

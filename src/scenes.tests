@@ -1,4 +1,5 @@
 // Helpers for tests that run the real main on a simulated machine.
+import file_details
 import io
 import sim
 import server/scenarios { CommandResult, main_host, run_command, start_command }
@@ -48,6 +49,12 @@ pub fn move_folder(from: Path, to: Path) {
 pub fn take_away(side: Str) { move_folder("./{side}", "./{side}-pocket") }
 
 pub fn bring_back(side: Str) { move_folder("./{side}-pocket", "./{side}") }
+
+// An aid that isn't writable can still be read, like one whose disk is full.
+pub fn set_writable(side: Str, is_writable: Bool) {
+  mode = if is_writable { 0o755 } else { 0o555 }
+  main_host().run_function(() => file_details.chmod("./{side}", mode) catch e { panic("{e}") })
+}
 
 pub fn aid_file(side: Str) -> Text { "{side}/twoears.aid" }
 
