@@ -75,6 +75,11 @@ fn Day.play(edit self, reach: Reach, wish: Wish, stop: Stop?) {
     expect stopped is some(cut) and reach.ears().all(ear => cut.lost.has(names[ear]))
   }
 
+  // The volume buttons work as long as one aid stays.
+  if wish is :up(_) | :down(_) and code is not none and reach is :both and stopped != :lose_both {
+    expect code == 0
+  }
+
   // An aid that left may hold a change whatever the run reported.
   unreported = if reach is :both { Run { ..run, code: none } } else { run }
   doubted = @after(@possible + @doubted, unreported)

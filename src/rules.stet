@@ -7,7 +7,7 @@ import ./merge
 import ./pair { Pair, are_in_step }
 import ./record
 import ./saver { Saver }
-import ./settings { Settings }
+import ./settings { Ear, Settings, Steps }
 import ./slot { Slot }
 
 pub spec fn belong_together(left: Slot, right: Slot) -> Bool {
@@ -170,6 +170,23 @@ pub spec fn leads_to_either(saver: Saver, one: Settings, other: Settings) -> Boo
 
 pub spec fn leads_to(saver: Saver, settings: Settings) -> Bool {
   leads_to_either(saver, settings, settings)
+}
+
+// Whatever the folders hold, each ear runs at, and comes to, no more than `steps` from where it
+// was.
+pub spec fn moves_once_at_most(saver: Saver, was: Settings, steps: Steps) -> Bool {
+  every both: Pair {
+    if saver.left.may_hold(both.left) and saver.right.may_hold(both.right) {
+      is_on_the_way(was.left, steps, both.left.running().ear)
+        and is_on_the_way(was.right, steps, both.right.running().ear)
+        and is_on_the_way(was.left, steps, merge.outcome(both).left)
+        and is_on_the_way(was.right, steps, merge.outcome(both).right)
+    }
+  }
+}
+
+spec fn is_on_the_way(was: Ear, steps: Steps, now: Ear) -> Bool {
+  min(steps, 0) <= now.volume - was.volume <= max(steps, 0)
 }
 
 // If both aids are present, they hold one agreement, with no doubt and nothing left to merge.

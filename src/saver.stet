@@ -7,7 +7,8 @@ import ./pair { Pair, are_in_step, can_be_cut }
 import ./record { Record }
 import ./rules {
   belong_together, can_resume_rebuilding, is_between, is_in_step, is_recovered, is_whole_unless_cut,
-  keeps_ceilings_under, leads_to, leads_to_either, rebuilt, sole_aid, spares_ears, to_reunite,
+  keeps_ceilings_under, leads_to, leads_to_either, moves_once_at_most, rebuilt, sole_aid,
+  spares_ears, to_reunite,
 }
 import ./settings { AboveCeiling, Level, Request, Settings, Side }
 import ./slot { Places, Slot, Stored }
@@ -266,6 +267,15 @@ pub fn Saver.apply(edit self, request: Request) {
   // A request that's within the ceilings is carried out, unless a write fails.
   claim if (old self).pair() is not none {
     succeeds or fails AboveCeiling or Slot.write returned false
+  }
+
+  // A volume button moves each aid that's still here, and no ear twice. It fails only if none is.
+  claim if (old self).pair() is some(both) and request is :step(steps) {
+    was = both.left.current.agreed.settings
+    moves_once_at_most(self, was, steps)
+      and (if @left.aid() is some(now) { now.running().ear == was.left.stepped(steps) })
+      and (if @right.aid() is some(now) { now.running().ear == was.right.stepped(steps) })
+      and (succeeds or (@left.aid() is none and @right.aid() is none))
   }
 
   claim if is_in_step(old self) { is_in_step(self) }
