@@ -16,9 +16,6 @@
   up for a change that the aid had missed. Say the left is turned up 2 alone, and the merge is cut off
   before the right has followed. If the right is then turned up 2 by hand, the left ends up 4 louder.
   Not passing such steps on would prevent that, but lose those that were meant for both ears.
-- **Should `quieter` work on one aid when the other is present but can't be written?** Here the change
-  isn't saved, so with one full disk neither ear turns down until that aid is taken away. Falling back
-  to the good aid would help, but exit code 0 would no longer mean that both took the change.
 - **Which solo adjustments are safe?** Here, the aid's own volume and tone. Paired settings and
   ceilings need both aids.
 - **What are the settings?** The spec names only microphone direction and volume. The rest, and the
@@ -38,6 +35,7 @@
 6. Somebody else's aid, or an aid on the wrong side, is never written to.
 7. Rebuilding or replacing an aid never raises a ceiling above what its partner had committed.
 8. Cutting a recovery off doesn't change what it comes to.
+9. One press of a volume button moves each ear once at most, wherever the run is cut off.
 
 ## Other rules
 - A new pair starts on the everyday program, with each ear at half its ceiling, rounded down.
@@ -47,6 +45,8 @@
   can still be adjusted, and the adjustment lasts however the save ended.
 - If an aid leaves before both have staged a change, the change is taken back from the other, which
   isn't left in doubt. If it leaves later, the change is saved, and it catches up when it returns.
+- If `louder` or `quieter` is taken back like that, or one aid can't be written, the other carries it
+  out alone in the same run, with the explanation and exit code of an aid that's alone. `set` doesn't.
 - A volume above the ceiling is refused. A lowered ceiling takes the volume down with it.
 - A partner follows only steps that really moved the volume. A volume that's set outright stays in
   its ear, and cancels that aid's earlier steps. An aid whose buttons were pressed doesn't follow, even

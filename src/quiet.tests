@@ -4,8 +4,8 @@ import ./aid { Aid }
 import ./pair { Pair }
 import ./record { Record }
 import ./scenes {
-  Stop, aid_file, everyday, last_operation, refusal, run_stopped, set_writable, succeed,
-  with_blank_aids, with_paired_aids,
+  Stop, aid_file, bring_back, run_losing, everyday, last_operation, refusal, run_stopped,
+  set_writable, succeed, with_blank_aids, with_paired_aids,
 }
 import ./settings { Choices, EarChoices, Request, Settings, Side }
 
@@ -202,5 +202,39 @@ test "a volume button works on one aid while the other can't be written" with sc
     expect succeed("quieter 2").starts_with(line)
     set_writable(stuck, true)
     expect succeed("-q status") == ears("4 of 12", "2 of 8")
+  })
+}
+
+test "if neither aid can be written, a volume button ends as it does on one alone" with scenarios {
+  with_paired_aids(() => {
+    for side in ["left", "right"] { set_writable(side, false) }
+    expect run_command("--right nowhere quieter").exit_code == 3
+    expect run_command("quieter").exit_code == 3
+  })
+}
+
+// The aid may leave with the change staged, which mustn't then count beside its partner's steps.
+test "wherever one aid leaves, a press moves each ear exactly once" with scenarios {
+  with_paired_aids(() => {
+    side = each("left", "right")
+    expect run_losing([side], each(1..=last_operation), "louder 2").exit_code == 0
+    bring_back(side)
+    expect succeed("-q status") == ears("8 of 12", "6 of 8")
+  })
+}
+
+test "wherever a press beside a failing aid is cut off, it moves each ear once or not at all"
+    with scenarios {
+  set_time_limit(120s)
+  with_paired_aids(() => {
+    stuck = each("left", "right")
+    set_writable(stuck, false)
+    (code, _) = run_stopped("louder 2", each(Stop.all), each(1..=last_operation))
+    set_writable(stuck, true)
+    after = succeed("-q status")
+    is_moved = after == ears("8 of 12", "6 of 8")
+    expect is_moved or after == ears("6 of 12", "4 of 8")
+    if code == 0 { expect is_moved }
+    if code == 1 { expect not is_moved }
   })
 }

@@ -7,7 +7,7 @@ import ./merge
 import ./pair { Pair, are_in_step }
 import ./record
 import ./saver { Saver }
-import ./settings { Ear, Settings, Steps }
+import ./settings { Ear, Settings, Side, Steps }
 import ./slot { Slot }
 
 pub spec fn belong_together(left: Slot, right: Slot) -> Bool {
@@ -57,6 +57,12 @@ pub spec fn is_between(saver: Saver, from: Pair, to: Pair) -> Bool {
     (if saver.left.may_hold(now) { now == from.left or now == to.left })
       and (if saver.right.may_hold(now) { now == from.right or now == to.right })
   }
+}
+
+// Each aid that's still present is its aid of that Pair.
+pub spec fn is_left_with(saver: Saver, pair: Pair) -> Bool {
+  (if saver.left.aid() is some(now) { now == pair.left })
+    and (if saver.right.aid() is some(now) { now == pair.right })
 }
 
 // The aids that a recovery has to bring together: both, or one and the copy that rebuilds the
@@ -170,6 +176,15 @@ pub spec fn leads_to_either(saver: Saver, one: Settings, other: Settings) -> Boo
 
 pub spec fn leads_to(saver: Saver, settings: Settings) -> Bool {
   leads_to_either(saver, settings, settings)
+}
+
+pub spec fn stepped(was: Settings, steps: Steps) -> Settings {
+  Settings { ..was, left: was.left.stepped(steps), right: was.right.stepped(steps) }
+}
+
+// The aid on that side moves as far as it can, and the other follows that far.
+pub spec fn stepped_alone(was: Settings, side: Side, steps: Steps) -> Settings {
+  stepped(was, was.ear(side).stepped(steps).volume - was.ear(side).volume)
 }
 
 // Whatever the folders hold, each ear runs at, and comes to, no more than `steps` from where it

@@ -6,9 +6,9 @@ import ./merge
 import ./pair { Pair, are_in_step, can_be_cut }
 import ./record { Record }
 import ./rules {
-  belong_together, can_resume_rebuilding, is_between, is_in_step, is_recovered, is_whole_unless_cut,
-  keeps_ceilings_under, leads_to, leads_to_either, moves_once_at_most, rebuilt, sole_aid,
-  spares_ears, to_reunite,
+  belong_together, can_resume_rebuilding, is_between, is_in_step, is_left_with, is_recovered,
+  is_whole_unless_cut, keeps_ceilings_under, leads_to, leads_to_either, moves_once_at_most, rebuilt,
+  sole_aid, spares_ears, stepped, stepped_alone, to_reunite,
 }
 import ./settings { AboveCeiling, Level, Request, Settings, Side }
 import ./slot { Places, Slot, Stored }
@@ -249,7 +249,7 @@ pub fn Saver.apply(edit self, request: Request) {
 
   // With both aids, a change that's reported as saved is what the next recovery comes to, and one
   // that's refused or reported as not saved isn't.
-  claim if (old self).pair() is some(both) {
+  claim if (old self).pair() is some(both) and request is :set(_) {
     was = both.left.current.agreed.settings
     if was.changed(request) returns wanted {
       if succeeds {
@@ -261,6 +261,23 @@ pub fn Saver.apply(edit self, request: Request) {
       }
     } else {
       fails AboveCeiling and identical(self, old self)
+    }
+  }
+
+  // So is a volume button's, or else the move of one aid alone, which the other will follow.
+  claim if (old self).pair() is some(both) and request is :step(steps) {
+    was = both.left.current.agreed.settings
+    wanted = stepped(was, steps)
+    (by_left, by_right) = (stepped_alone(was, :left, steps), stepped_alone(was, :right, steps))
+    if succeeds {
+      leads_to(self, wanted)
+        or (@right.aid() is none and leads_to(self, by_left))
+        or (@left.aid() is none and leads_to(self, by_right))
+    } else {
+      fails Problem.maybe_saved
+        and (leads_to_either(self, was, wanted)
+          or leads_to_either(self, was, by_left)
+          or leads_to_either(self, was, by_right))
     }
   }
 
@@ -300,10 +317,27 @@ pub fn Saver.apply(edit self, request: Request) {
   before = both.left.current.agreed.settings
   after = before.changed(request)
   if after == before { return @story.push("Nothing needed changing.") }
-  @save(both, after, [])
+  @save(both, after, []) catch :not_saved {
+    // The change can't commit now, so the lost aid will only follow the steps, and only once.
+    if request is :step(_) { @apply_alone(request) } else { fail Problem.not_saved }
+  }
 }
 
 fn Saver.apply_alone(edit self, request: Request) {
+  proved require @pair() is none
+  claim @pair() is none
+  claim if ((old @left).aid() else (old @right).aid()) is some(was)
+      and was.adjusted(request) returns wanted {
+    own = @slot(was.side)
+    identical(@slot(was.side.other()), (old self).slot(was.side.other()))
+      and own.stored() == Stored { if_lost: if succeeds { wanted } else { was }, if_landed: wanted }
+      and (if succeeds {
+        own.aid() == wanted
+      } else {
+        own.aid() is none and fails Problem.maybe_saved
+      })
+  }
+
   claim if is_in_step(old self) { is_in_step(self) }
 
   before = (@left.aid() else @right.aid()) else fail Problem.no_aid
@@ -320,7 +354,9 @@ fn Saver.save(edit self, before: Pair, next: Settings, reasons: [Text]) {
   proved require before.is_agreed() or next == merge.settings(before)
   claim if are_in_step(before.left, before.right) { is_in_step(self) }
   claim is_whole_unless_cut(self) and (succeeds or Slot.write returned false)
-  claim if @pair() is some(both) { both == before.staging(next).settled() }
+  claim if succeeds { is_left_with(self, before.staging(next).settled()) } else { @pair() is none }
+  claim if fails :not_saved { @left.aid() == before.left or @right.aid() == before.right }
+  claim if fails :maybe_saved { @left.aid() is none and @right.aid() is none }
   claim if succeeds {
     is_between(self, before.staging(next), before.staging(next).settled())
   } else {
@@ -347,9 +383,8 @@ fn Saver.stage(edit self, before: Pair, staged: Pair) {
   claim if succeeds { @pair() == staged } else { @pair() is none }
   claim is_between(self, before, staged)
   claim succeeds or Slot.write returned false
-  claim if fails :not_saved {
-    @left.stored() == (old @left).stored() or @right.stored() == (old @right).stored()
-  }
+  claim if fails :not_saved { @left.aid() == before.left or @right.aid() == before.right }
+  claim if fails :maybe_saved { @left.aid() is none and @right.aid() is none }
 
   claim succeeds or fails :not_saved or fails :maybe_saved
   claim if are_in_step(before.left, before.right) { is_in_step(self) }
@@ -367,7 +402,7 @@ fn Saver.stage(edit self, before: Pair, staged: Pair) {
 fn Saver.settle(edit self, before: Pair, left_lines: [Text], right_lines: [Text]) {
   proved require @pair() == before
   claim if are_in_step(before.left, before.right) { is_in_step(self) }
-  claim if @pair() is some(both) { both == before.settled() }
+  claim is_left_with(self, before.settled())
   claim is_between(self, before, before.settled())
   claim is_whole_unless_cut(self)
 

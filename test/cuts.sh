@@ -40,3 +40,20 @@ try signal=KILL:when=1 '137 surround surround surround'
 try signal=KILL:when=2 '137 standalone surround surround'
 try signal=KILL:when=3 '137 standalone standalone front'
 try signal=KILL:when=4 '137 front standalone front'
+
+# Takes a fault, and then the exit code of `quieter 2`, and both volumes after recovery.
+press() {
+  rm -rf left right
+  mkdir left right
+  "$PROGRAM" pair --left-ceiling 12 --right-ceiling 8 > /dev/null
+  code=0
+  strace -f -o /dev/null -e "inject=/^rename:$1" "$PROGRAM" quieter 2 > out 2>&1 || code=$?
+  got="$code$("$PROGRAM" -q status | sed 's/.*volume\( [0-9]*\) of.*/\1/' | tr -d '\n')"
+  if [ "$got" != "$2" ]; then
+    echo "quieter, $1: expected '$2', but got '$got': $(cat out)"
+    exit 1
+  fi
+}
+
+for at in 1 2 3 4; do press "error=ENOSPC:when=$at" '0 4 2'; done
+press error=ENOSPC:when=1+ '3 6 4'
