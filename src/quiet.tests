@@ -238,3 +238,27 @@ test "wherever a press beside a failing aid is cut off, it moves each ear once o
     if code == 1 { expect not is_moved }
   })
 }
+
+// Both ears were at 10 of 20, and one aid missed the commit of `louder 2`. It's then pressed alone.
+table Pressed | command: Str | if_saved: (Int, Int) | if_undone: (Int, Int) {
+  up_one      | "louder 1"   | (11, 12)             | (11, 11)
+  up_two      | "louder 2"   | (12, 12)             | (12, 12)
+  up_three    | "louder 3"   | (13, 13)             | (13, 13)
+  down_one    | "quieter 1"  | (9, 11)              | (9, 9)
+}
+
+test "making up for a missed change doesn't count twice" with scenarios {
+  with_blank_aids(() => {
+    (side, pressed, is_saved) = (each(Side.all), each(Pressed.all), each(true, false))
+    before = Pair.new(Settings.new(20, 20))
+    staged = staging(before, :step(2))
+    store(staged.aid(side))
+    outcome = if is_saved { staged.settled() } else { before }
+    store(outcome.aid(side.other()))
+    (own, partners) = if is_saved { pressed.if_saved } else { pressed.if_undone }
+    expect succeed("--{side.other()} nowhere {pressed.command}").contains("volume {own} of 20")
+
+    (left, right) = if side is :left { (own, partners) } else { (partners, own) }
+    expect succeed("-q status") == ears("{left} of 20", "{right} of 20")
+  })
+}
