@@ -43,10 +43,25 @@ type Day {
 
 fn Day.new(seed: Int) -> Day { Day { rng: random.new(seed), seen: [see(0), see(1)] } }
 
+// The wish of one aid, as it was last seen.
+fn Day.alone(self, model: Model, ear: Int, wish: Wish) -> Model? {
+  model.alone(ear, @seen[ear].heard.sound, wish, is_unsure: @seen[ear].doubt == model.number)
+}
+
+// The state once each aid that isn't unsure of its last change has been told.
+fn Day.told(self, model: Model) -> Model {
+  var next = Model { ..model }
+  for ear, seen in @seen {
+    if seen.doubt != model.number { next = next.told(ear) }
+  }
+
+  next
+}
+
 // The states in which the run hasn't granted its wish, and those in which it has.
 fn Day.outcomes(self, model: Model, run: Run) -> (List<Model>, List<Model>) {
   if run.reach.ears() is [ear] {
-    return ([model], [model.alone(ear, @seen[ear].heard.sound, run.wish)].filter_map(next => next))
+    return ([model], [@alone(model, ear, run.wish)].filter_map(next => next))
   }
 
   reunited = model.reunited()
@@ -56,8 +71,10 @@ fn Day.outcomes(self, model: Model, run: Run) -> (List<Model>, List<Model>) {
   // An aid whose partner left before the request carries it out alone, merged or not.
   for ear in 0..2 {
     if not stop.lost.has(names[1 - ear]) { continue }
-    granted.push(model.alone(ear, @seen[ear].heard.sound, run.wish))
-    for base in [model, reunited] { granted.push(base.alone(ear, base.sound(ear), run.wish)) }
+    granted.push(@alone(model, ear, run.wish))
+    for base in [model.told(ear), reunited] {
+      granted.push(base.alone(ear, base.sound(ear), run.wish))
+    }
   }
 
   ([model, reunited], granted.filter_map(next => next))
@@ -84,7 +101,9 @@ fn Day.play(edit self, reach: Reach, wish: Wish, stop: Stop?) {
   unreported = if reach is :both { Run { ..run, code: none } } else { run }
   doubted = @after(@possible + @doubted, unreported)
   @narrow(@after(@possible, run))
-  @doubted = doubted.filter(model => @is_doubted(model, 0) or @is_doubted(model, 1))
+  @doubted = doubted
+    .filter(model => @is_doubted(model, 0) or @is_doubted(model, 1))
+    .map(model => @told(model))
 }
 
 fn Day.after(self, models: [Model], run: Run) -> List<Model> {
@@ -115,7 +134,7 @@ fn Day.narrow(edit self, possible: [Model]) {
   @seen = [see(0), see(1)]
   @possible.clear()
   for model in possible {
-    if @seen[0].fits(model, 0) and @seen[1].fits(model, 1) { @possible.push_unique(model) }
+    if @seen[0].fits(model, 0) and @seen[1].fits(model, 1) { @possible.push_unique(@told(model)) }
   }
 
   if @possible.is_empty() {

@@ -113,6 +113,23 @@ pub proof fn a_reunion_changes_nothing_else(pair: Pair, side: Side) {
   claim if pair.aid(side).running().mode is :paired(paired) { outcome(pair).paired == paired }
 }
 
+// Once a change is finished, steps that were made in doubt take the other ear no further above
+// that change than they took their own.
+pub proof fn making_up_for_a_change_counts_once(pair: Pair, side: Side) {
+  require are_in_step(pair.left, pair.right)
+
+  claim {
+    (own, partner) = (pair.aid(side), pair.aid(side.other()))
+    if own.staged_change() is some(change)
+        and partner.has_received(change)
+        and decided(partner, own).solo.volume is none {
+      (given, after) = (change.settings, outcome(pair))
+      after.ear(partner.side).volume - given.ear(partner.side).volume
+        <= max(after.ear(side).volume - given.ear(side).volume, 0)
+    }
+  }
+}
+
 // What the wearer sets on one aid is what it runs after the reunion, even if it was in doubt.
 pub proof fn what_is_set_alone_lasts(pair: Pair, side: Side, request: Request) {
   require are_in_step(pair.left, pair.right)

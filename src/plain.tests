@@ -88,7 +88,13 @@ pub fn heard(output: Str, ear: Int) -> Heard {
 fn choice_named(name: Str) -> Choice { Choice.from_name(name) else panic("not a setting: {name}") }
 
 // What was done to one aid since the two were last together.
-pub data Apart { volume: Int? = none, pressed: Int = 0, tone: Tone? = none }
+// It `is_unsure` if it was pressed before it had heard that the pair's last change was saved.
+pub data Apart {
+  volume: Int? = none,
+  pressed: Int = 0,
+  tone: Tone? = none,
+  is_unsure: Bool = false,
+}
 
 // The pair as one value, which nothing interrupts. `number` counts its changes.
 pub data Model {
@@ -105,10 +111,20 @@ pub fn Model.sound(self, ear: Int) -> Sound {
 
 pub fn Model.heard(self, ear: Int) -> Heard { Heard { paired: @paired, sound: @sound(ear) } }
 
+// That aid hears of the last change, so steps up that only made up for it aren't passed on.
+pub fn Model.told(self, ear: Int) -> Model {
+  var next = Model { ..self }
+  edit apart = next.apart[ear]
+  above = max(@sound(ear).volume - @agreed[ear].volume, 0)
+  if apart.is_unsure and apart.pressed > above { apart.pressed = above }
+  apart.is_unsure = false
+  next
+}
+
 pub fn Model.reunited(self) -> Model {
   var next = Model { ..self, apart: [Apart {}, Apart {}] }
   for ear in 0..2 {
-    steps = if @apart[ear].volume is none { @apart[1 - ear].pressed } else { 0 }
+    steps = if @apart[ear].volume is none { @told(1 - ear).apart[1 - ear].pressed } else { 0 }
     next.agreed[ear] = @sound(ear).turned(steps)
   }
 
@@ -137,13 +153,13 @@ pub fn Model.together(self, wish: Wish) -> Model? {
 }
 
 // The wish of one aid alone, whose wearer hears `from`, or none if it's refused.
-pub fn Model.alone(self, own: Int, from: Sound, wish: Wish) -> Model? {
+pub fn Model.alone(self, own: Int, from: Sound, wish: Wish, is_unsure: Bool = false) -> Model? {
   var apart = @apart[own]
   match wish {
     :look => {}
     :up(amount) | :down(amount) => {
       volume = from.turned(if wish is :up(_) { amount } else { -amount }).volume
-      apart = Apart { ..apart, volume, pressed: apart.pressed + volume - from.volume }
+      apart = Apart { ..apart, volume, pressed: apart.pressed + volume - from.volume, is_unsure }
     }
     :volume(ear, amount) if ear == own and amount <= from.ceiling => apart = Apart {
       ..apart,
