@@ -12,10 +12,6 @@
   adjustments under both ceilings, so here it does: steps of `louder` and `quieter` are passed on
   when the partner returns, unless the partner's volume was adjusted too. Then each keeps its own,
   since adding the two would count one wish twice.
-- **Should a partner follow steps that were made in doubt?** Here it does, though they may only make
-  up for a change that the aid had missed. Say the left is turned up 2 alone, and the merge is cut off
-  before the right has followed. If the right is then turned up 2 by hand, the left ends up 4 louder.
-  Not passing such steps on would prevent that, but lose those that were meant for both ears.
 - **Which solo adjustments are safe?** Here, the aid's own volume and tone. Paired settings and
   ceilings need both aids.
 - **What are the settings?** The spec names only microphone direction and volume. The rest, and the
@@ -51,6 +47,9 @@
 - A partner follows only steps that really moved the volume. A volume that's set outright stays in
   its ear, and cancels that aid's earlier steps. An aid whose buttons were pressed doesn't follow, even
   if its volume ended where it began.
+- When recovery finishes a change on an aid whose steps in doubt add up to louder, the partner follows
+  by no more than that aid ended above the volume that the change gave it. Steps that add up to
+  quieter, or whose change is undone, are passed on in full.
 - A folder that's missing or empty counts as an aid that's away, and only `pair` writes to an empty
   one. An aid that can't be read or written, as on a full disk, is away for the rest of that run.
 - A damaged aid that's alone runs standalone at volume 0 and can't be adjusted. Rebuilding it loses

@@ -52,6 +52,15 @@ fn Version.ear(self, side: Side) -> Ear {
   Ear { ..ear, volume: @solo.volume else ear.volume, tone: @solo.tone else ear.tone }
 }
 
+// A staged version, as it's committed. Steps up that were made in doubt may only have made up for
+// the change, which the partner has too, so it follows no further than this ear is above that.
+fn Version.finished(self, side: Side) -> Version {
+  require @fits(side)
+
+  above = max(@ear(side).volume - @agreed.settings.ear(side).volume, 0)
+  Version { ..self, solo: Solo { ..@solo, steps: min(@solo.steps, above) } }
+}
+
 pub fn Aid.running(self) -> Running {
   // An aid runs its standalone program exactly when it doesn't know how a paired change ended.
   claim (result.mode is :standalone)
@@ -87,7 +96,8 @@ pub fn Aid.has_received(self, change: Agreement) -> Bool {
 // Ends any doubt. A change that reached both aids is finished, and any other is undone.
 pub fn Aid.settled(self, partner: Aid) -> Aid {
   staged = @staged else return self
-  Aid { side: @side, current: if partner.has_received(staged.agreed) { staged } else { @current } }
+  current = if partner.has_received(staged.agreed) { staged.finished(@side) } else { @current }
+  Aid { side: @side, current }
 }
 
 // Whether the partner is a copy from before the last change that this aid committed, and so can't
@@ -115,7 +125,9 @@ pub fn Aid.settled_quietly(self) -> Aid {
   // This ear sounds as loud as it did in doubt, and its solo adjustments last.
   claim result.running().ear.volume == @running().ear.volume
   claim if @staged is some(next) {
-    result.current.solo.steps == next.solo.steps and result.current.solo.tone == next.solo.tone
+    above = @running().ear.volume - result.current.agreed.settings.ear(@side).volume
+    result.current.solo.steps == min(next.solo.steps, max(above, 0))
+      and result.current.solo.tone == next.solo.tone
   }
 
   staged = @staged else return self
@@ -129,7 +141,8 @@ pub fn Aid.settled_quietly(self) -> Aid {
   // A solo volume that the change was merging may be above the lower one, so it's solo again.
   volume = (staged.solo.volume else @current.solo.volume).map(_ => @running().ear.volume)
   agreed = Agreement { ..staged.agreed, settings }
-  Aid { side: @side, current: Version { agreed, solo: Solo { ..staged.solo, volume } } }
+  lowered = Version { agreed, solo: Solo { ..staged.solo, volume } }
+  Aid { side: @side, current: lowered.finished(@side) }
 }
 
 spec fn is_lower_of(was: Ear, wanted: Ear, now: Ear) -> Bool {

@@ -213,12 +213,14 @@ fn Memory.unwitnessed(self) -> List<Model> {
 // unless the partner is too old to know.
 fn Memory.settled(self, partner: Memory) -> List<Model> {
   witnessed = @models.filter(model => @doubt != model.number or partner.may_have(model))
-  is_ahead =
-    @doubt is some(number) and partner.committed().all(old_copy => old_copy.number < number - 1)
-  if not is_ahead { return witnessed }
+  number = @doubt else return witnessed
+  too_old = partner.committed().count(model => model.number < number - 1)
+  if too_old == 0 { return witnessed }
 
-  // A partner that's in doubt itself may have staged this aid's last change.
-  @unwitnessed() + witnessed.filter(model => partner.may_have(model))
+  // A merge that's cut off can leave the partner's number unseen, and then either may be right. One
+  // that's in doubt itself may have staged this aid's last change.
+  is_certain = too_old == partner.committed().size
+  @unwitnessed() + witnessed.filter(model => not is_certain or partner.may_have(model))
 }
 
 fn Day.back_up(edit self, ear: Int) {
@@ -316,4 +318,8 @@ test "the drawn days do put each mishap after a save that was cut off" with scen
 
     for mishap in Mishap.all { expect met.count(one => one == mishap) >= 3 }
   })
+}
+
+test "a backup can be from a merge that was cut off with nothing to show for it" with scenarios {
+  with_paired_aids(() => { _ = play_day_of_mishaps(1209245488) })
 }

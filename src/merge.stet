@@ -95,7 +95,7 @@ pub proof fn solo_adjustments_are_kept(pair: Pair, side: Side) {
 }
 
 // A reunion changes no program or ceiling, and no tone that wasn't set on that aid. An ear that was
-// left alone follows its partner's steps, even those that were made in doubt.
+// left alone follows its partner's steps, even those made in doubt, as far as they count.
 pub proof fn a_reunion_changes_nothing_else(pair: Pair, side: Side) {
   require are_in_step(pair.left, pair.right)
 

@@ -2,7 +2,7 @@
 //
 // A run's claims hold whichever of its writes fail, and whether or not those land. That covers a
 // kill or a power cut too, which leaves what a failure of one write and of every later one would.
-import ./aid { Aid, Solo, Version }
+import ./aid { Agreement, Aid, Solo, Version }
 import ./merge
 import ./pair { Pair, are_in_step }
 import ./record
@@ -144,7 +144,13 @@ pub spec fn keeps_ceilings_under(saver: Saver, limits: Settings) -> Bool {
 pub spec fn decided(own: Aid, partner: Aid) -> Version {
   next = own.staged else return own.current
   counts = partner.current.agreed == next.agreed or partner.staged_change() == next.agreed
-  if counts { next } else { own.current }
+  if not counts { return own.current }
+  if next.solo.steps <= 0 { return next }
+
+  // Steps up count only as far as they took the aid above the volume that the change gave it.
+  given = next.agreed.settings.ear(own.side).volume
+  above = (next.solo.volume else given) - given
+  Version { ..next, solo: Solo { ..next.solo, steps: max(0, min(above, next.solo.steps)) } }
 }
 
 // `now` runs under the ceiling that had been decided for `own`. Nor is it louder than had been
@@ -185,6 +191,22 @@ pub spec fn stepped(was: Settings, steps: Steps) -> Settings {
 // The aid on that side moves as far as it can, and the other follows that far.
 pub spec fn stepped_alone(was: Settings, side: Side, steps: Steps) -> Settings {
   stepped(was, was.ear(side).stepped(steps).volume - was.ear(side).volume)
+}
+
+// One aid is left, at `was`. So is the one that was lost, though it may have staged those steps.
+pub spec fn is_taken_back(saver: Saver, was: Settings, steps: Steps) -> Bool {
+  kept = (saver.left.aid() else saver.right.aid()) else return false
+  saver.pair() is none
+    and kept.staged is none
+    and kept.current == Version { agreed: Agreement { ..kept.current.agreed, settings: was } }
+    and (every lost: Aid {
+      if saver.slot(kept.side.other()).may_hold(lost) {
+        lost.current == kept.current
+          and (if lost.staged is some(next) {
+            next.solo == Solo {} and next.agreed.settings == stepped(was, steps)
+          })
+      }
+    })
 }
 
 // Whatever the folders hold, each ear runs at, and comes to, no more than `steps` from where it

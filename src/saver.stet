@@ -7,10 +7,10 @@ import ./pair { Pair, are_in_step, can_be_cut }
 import ./record { Record }
 import ./rules {
   belong_together, can_resume_rebuilding, is_between, is_in_step, is_left_with, is_recovered,
-  is_whole_unless_cut, keeps_ceilings_under, leads_to, leads_to_either, moves_once_at_most, rebuilt,
-  sole_aid, spares_ears, stepped, stepped_alone, to_reunite,
+  is_taken_back, is_whole_unless_cut, keeps_ceilings_under, leads_to, leads_to_either,
+  moves_once_at_most, rebuilt, sole_aid, spares_ears, stepped, stepped_alone, to_reunite,
 }
-import ./settings { AboveCeiling, Level, Request, Settings, Side }
+import ./settings { AboveCeiling, Level, Request, Settings, Side, Steps }
 import ./slot { Places, Slot, Stored }
 
 // `story` has a sentence for each thing that has happened in this run.
@@ -221,8 +221,8 @@ fn Saver.rebuild_partner(edit self, survivor: Record, line: Str) {
     and not (@right.is_damaged() and @left.aid() is not none)
 
   @settle_quietly(survivor.aid)
-  sure = @slot(survivor.aid.side).aid() else return
-  if @write(first_record(survivor.pair_id, sure.partner_copy(), line)) { @story.push(line) }
+  sure = @slot(survivor.aid.side).record() else return
+  if @write(first_record(sure.pair_id, sure.aid.partner_copy(), line)) { @story.push(line) }
 }
 
 // This comes before any write to the partner, which would hide that the outcome had been lost.
@@ -318,9 +318,32 @@ pub fn Saver.apply(edit self, request: Request) {
   after = before.changed(request)
   if after == before { return @story.push("Nothing needed changing.") }
   @save(both, after, []) catch :not_saved {
-    // The change can't commit now, so the lost aid will only follow the steps, and only once.
-    if request is :step(_) { @apply_alone(request) } else { fail Problem.not_saved }
+    :step(steps) = request else fail Problem.not_saved
+    @step_alone(steps, proof_only(before))
   }
+}
+
+// This takes the place of a change from `was` that can't commit now. So the lost aid will only
+// follow the steps, even if it had staged that change.
+fn Saver.step_alone(edit self, steps: Steps, was: ProofOnly<Settings>) {
+  proved require is_taken_back(self, was, steps)
+  claim @pair() is none and (if is_in_step(old self) { is_in_step(self) })
+  claim moves_once_at_most(self, was, steps)
+  claim {
+    side: Side = if (old @left).aid() is none { :right } else { :left }
+    @slot(side.other()).aid() is none
+      and if succeeds {
+        leads_to(self, stepped_alone(was, side, steps))
+          and @slot(side).aid() is some(now)
+          and now.running().ear == was.ear(side).stepped(steps)
+      } else {
+        fails Problem.maybe_saved
+          and @slot(side).aid() is none
+          and leads_to_either(self, was, stepped_alone(was, side, steps))
+      }
+  }
+
+  @apply_alone(:step(steps))
 }
 
 fn Saver.apply_alone(edit self, request: Request) {
