@@ -457,6 +457,15 @@ fn Saver.write(edit self, next: Record) -> Bool {
     partner.pair_id == next.pair_id
   }
 
+  claim identical(@slot(next.aid.side.other()), (old self).slot(next.aid.side.other()))
+  claim @slot(next.aid.side).record() == if result { some(next) } else { none }
+  claim if (old self).slot(next.aid.side) is :here(..) {
+    held = (old self).slot(next.aid.side).aid()
+    @slot(next.aid.side).stored()
+        == Stored { if_lost: if result { next.aid } else { held }, if_landed: next.aid }
+      and (result or (@slot(next.aid.side) is :away(..) and Slot.write returned false))
+  }
+
   if next.aid.side is :left { @left.write(next) } else { @right.write(next) }
 }
 
