@@ -1,25 +1,13 @@
 # Notes
 
 ## Open questions
-- **May an old backup undo a saved change?** Here it can, against rules 4 and 5. If one aid missed
-  the commit of a saved change, and the other is then restored from a backup that lacks it, recovery
-  undoes the change, even a lowered ceiling. With a backup from just before the save, the two files
-  look exactly as they do after a change that wasn't saved. Keeping the lower ceiling whenever a
-  change is undone would protect the ear, but an unsaved ceiling would then appear. A restored aid
-  also goes back to the backup's tone, and to its volume if that's lower, and a ceiling that was raised
-  since comes down again. An aid that was replaced, and then turns up, counts as such a backup.
-- **Does a volume change on one aid carry over to the other?** The spec speaks of merging solo
-  adjustments under both ceilings, so here it does: steps of `louder` and `quieter` are passed on
-  when the partner returns, unless the partner's volume was adjusted too. Then each keeps its own,
-  since adding the two would count one wish twice.
-- **Which solo adjustments are safe?** Here, the aid's own volume and tone. Paired settings and
-  ceilings need both aids.
-- **What are the settings?** The spec names only microphone direction and volume. The rest, and the
-  volume scale of 0 to 20, are this program's choice.
-- **Should a damaged aid be rebuilt without asking?** Here it is, so that the ears agree again,
-  unless what's left of its file names another pair or side. So a stranger's aid is still rebuilt,
-  with this pair's ceiling, if the damage took its id. That's an exception to rule 6, and the
-  lost aid's solo adjustments are one to rule 5. Rebuilding only by `pair` would prevent the surprise, but leave an ear at volume 0 till then.
+- **What are an ear's two possible volumes, if the change in doubt was a merge?** Here, the one before
+  the merge and the one after. Say the left is turned up from 6 to 8 alone, the merge is cut off, and
+  the right aid is then damaged. The left keeps its 8, but the right stays at 4, though it would have
+  followed to 6 however the merge ended. Letting it follow would keep that rise, but be louder.
+- **Is a copy that had staged the last change from before it?** Here it isn't. It finishes that change,
+  and is then a copy from just before the next save, which it can undo. Counting it as older would keep
+  that save, but lose the copy's own record of the last one.
 
 ## Rules that must always hold
 1. When both aids are present, their paired settings agree after recovery.
@@ -27,14 +15,17 @@
    ears never run two different paired programs, wherever a save was cut off.
 3. Neither ear is ever louder than its own ceiling, whatever is merged.
 4. A change that I was told is saved stays saved, and one that I was told isn't saved never appears.
-5. A reunion doesn't undo what I set on one aid alone, or count a step twice.
-6. Somebody else's aid, or an aid on the wrong side, is never written to.
+   The exceptions are a change whose outcome is lost, and an old backup, as README.md describes.
+5. A reunion doesn't undo what I set on one aid alone, or count a step twice. The exceptions are an
+   aid that's rebuilt, and one that's behind its partner.
+6. Somebody else's aid, or an aid on the wrong side, is never written to, unless damage took its id.
 7. Rebuilding or replacing an aid never raises a ceiling above what its partner had committed.
 8. Cutting a recovery off doesn't change what it comes to.
 9. One press of a volume button moves each ear once at most, wherever the run is cut off.
 
 ## Other rules
-- A new pair starts on the everyday program, with each ear at half its ceiling, rounded down.
+- Volumes and ceilings run from 0 to 20. A new pair starts on the everyday program, with each ear at
+  half its ceiling, rounded down.
 - The standalone program has the microphone on surround and noise reduction off. An aid that's alone
   but in no doubt keeps its paired program, and so does one whose doubt is only about per-ear settings.
 - An aid in doubt takes the lower of its two possible volumes and ceilings, and keeps its old tone. It
@@ -44,16 +35,16 @@
 - If `louder` or `quieter` is taken back like that, or one aid can't be written, the other carries it
   out alone in the same run, with the explanation and exit code of an aid that's alone. `set` doesn't.
 - A volume above the ceiling is refused. A lowered ceiling takes the volume down with it.
-- A partner follows only steps that really moved the volume. A volume that's set outright stays in
-  its ear, and cancels that aid's earlier steps. An aid whose buttons were pressed doesn't follow, even
-  if its volume ended where it began.
+- Steps of `louder` and `quieter` on one aid are passed on when its partner returns, but only those
+  that really moved the volume. A volume that's set outright stays in its ear, and cancels that aid's
+  earlier steps. An aid whose own volume was adjusted doesn't follow, even if it ended where it began.
 - When recovery finishes a change on an aid whose steps in doubt add up to louder, the partner follows
   by no more than that aid ended above the volume that the change gave it. Steps that add up to
   quieter, or whose change is undone, are passed on in full.
 - A folder that's missing or empty counts as an aid that's away, and only `pair` writes to an empty
   one. An aid that can't be read or written, as on a full disk, is away for the rest of that run.
-- A damaged aid that's alone runs standalone at volume 0 and can't be adjusted. Rebuilding it loses
-  its solo adjustments and its history.
+- A damaged aid that's alone runs standalone at volume 0 and can't be adjusted. Its partner rebuilds
+  it without asking, which loses its solo adjustments and its history.
 - A damaged aid that still names another pair or side is refused beside a good one, like any stranger.
   Only `pair` takes it, as it would a blank aid.
 - If each folder is blank or damaged, `pair` starts afresh. An old partner that was only away is a
@@ -64,11 +55,12 @@
   number (the left's on a tie). Each ear keeps its own volume and tone, under the lower of its two
   ceilings, and neither follows the other's steps. But the aid with the lower change number (the right
   on a tie) comes down to its partner's record of its volume, if that's lower, even from a volume that
-  was set on it alone.
+  was set on it alone. An aid that was replaced, and then turns up, counts as such a backup.
 - If an aid holds a staged change, and its partner is damaged, or blank and being paired, or a copy
   from before the last change that the aid committed, the outcome is unknown. The change is finished,
   but each ear gets the lower of its two possible ceilings and volumes, and the aid's solo adjustments
-  last. That's written to the aid first, so while it can't be written, its partner isn't rebuilt.
+  last. Its steps in doubt count from that lower volume. This is written to the aid first, so while it
+  can't be written, its partner isn't rebuilt.
 - A blank aid joins a pair only with the ceilings that the pair already has, or those lower ones.
 - If its output can't be written, a command exits with 101, though its change may have been saved.
 - Each aid keeps its latest 100 lines of history.

@@ -43,7 +43,8 @@ happened, and runs its standalone program. Together, they finish the change.
 
 Every command recovers first, and explains what it found unless you pass `-q`. `--left` and
 `--right` name other folders, such as mount points. An aid that's alone can change its own volume and
-tone, and nothing else.
+tone, and nothing else. If one aid fails or leaves before `louder` or `quieter` is saved, the other
+carries it out alone, and the first follows once it can be written.
 
 The exit code is 0 if the work is done, 1 if it's refused or not saved, 2 for a wrong command line,
 and 3 if an aid was lost before the outcome was known.
@@ -55,6 +56,23 @@ stages the change on both aids, and then commits it on both. Recovery finishes a
 both, and undoes any other. Solo adjustments are kept beside the agreed settings, and a merge is
 saved like any other change. src/aid.stet, src/pair.stet and src/merge.stet have the rules, and
 src/saver.stet makes the writes.
+
+## When an aid is damaged or stale
+
+The files can't always show what happened, and then recovery errs on the quiet side.
+
+- If an aid holds a staged change, and its partner is damaged, replaced, or a copy from before the
+  aid's last change, the change is finished with each ear's lower ceiling and volume. That goes even
+  for one that was reported as not saved, whose program and tones then appear.
+- If the memories don't match, the aid that's behind is no louder than its partner remembers.
+
+**Both rules can lose a saved rise** of a volume or a ceiling, which then has to be made again. There
+are two more limits:
+
+- A copy from just before a save can still undo it, even a lowered ceiling, if the other aid missed
+  the commit. That looks like a change that was taken back.
+- A damaged aid that has lost its id is still rebuilt, with this pair's ceiling, even if it was
+  somebody else's.
 
 ## What's proved
 
@@ -73,22 +91,32 @@ The numbers are those of the rules in NOTES.md.
 3. **Ceilings hold.** The volume chosen for an aid is never above its ceiling, nor above one that it
    has staged. Recovery leaves no ear with a ceiling above the one that it had committed, except by
    finishing a change that both aids had. Nor does it make an ear louder than that version says, but
-   for the steps that its partner recorded. A damaged aid counts as having its partner's copy.
+   for the steps that its partner recorded. A damaged aid counts as having its partner's copy. If
+   the memories don't match, no ear ends up louder than the later one has it.
 4. **The exit code of a change is true.** After a `set`, `louder` or `quieter` with both aids, the
    next whole recovery comes to the new settings if the code was 0, to the old ones if it was 1, and
-   to one or the other if it was 3. With one aid, 0 means that it holds the adjustment, and 1 that it
-   doesn't. A request changes just what it names, apart from a volume that a lowered ceiling takes
-   down. One that's allowed is carried out unless a write fails.
+   to one or the other if it was 3. If an aid fails, a button's new settings may be the other's
+   move, which both follow only as far as that one could go. With one aid, 0 means that it holds the
+   adjustment, and 1 that it doesn't. A request changes just what it names, apart from a volume that
+   a lowered ceiling takes down. One that's allowed is carried out unless a write fails.
 5. **Solo adjustments last, and steps count once.** An aid records just the steps that moved its
    volume. Between aids that are in step, a reunion keeps each solo volume and tone, even one set in
-   doubt, and an ear whose volume was left alone follows its partner's steps. It changes no other
-   setting. Cutting a recovery off, however often, doesn't change what it comes to, and a whole one
-   leaves nothing to merge again.
+   doubt, and an ear whose volume was left alone follows its partner's steps. Steps up that were
+   made in doubt take it no further above a finished change than they took the partner. A reunion
+   changes no other setting, and leaves nothing to merge again.
 6. **No write goes to the wrong aid.** A run stops before its work if an aid that it can read is on
    the wrong side or from another pair. No write changes a readable aid's pair or side, gives it a
    partner from another pair, or replaces a file from a later version. Only `pair` writes to an empty
    folder, or goes on when a damaged aid still shows that it isn't the other's partner. The program
    has no other way to change a file.
+7. **Rebuilding or replacing an aid raises no ceiling** above what its partner had committed. A change
+   whose outcome is lost gives each ear the lower of its two ceilings and volumes, before any steps are
+   followed, and the surviving aid stays as loud as it was.
+8. **Cutting a recovery off,** however often, doesn't change the settings that it comes to. The same
+   goes for joining a blank aid to a pair.
+9. **A press moves each ear once at most.** A `louder` or `quieter` that begins with both aids moves
+   each one that's still there, and fails only if neither is. No ear goes further than the steps that
+   were asked for, then or at the next reunion.
 
 ### Where the proofs stop
 
@@ -103,15 +131,16 @@ The numbers are those of the rules in NOTES.md.
 ## What's only tested
 
 The locks, the durability of a save, the file format, telling a damaged file from a good one and
-whose it was, the command line, all that's printed, what `pair` sets up and how it exits, and the
-timing of `watch`. So is how the rules add up over many runs.
+whose it was, telling which copies are too old to show how a save ended, the command line, all that's
+printed, what `pair` sets up for two blank aids, what it asks for and how it exits, and the timing of
+`watch`. So is how the rules add up over many runs.
 
 - The tests take either aid or both away before each file operation, simulate kills, power cuts and
   disk errors, and run commands side by side.
 - Drawn days use every setting, and are compared with a plain model (src/plain.tests). In
   src/days.tests they're cut off again and again, aids are adjusted while in doubt, and damaged
   files, blank aids and old backups come between the cuts. Each of those three is also tried after a
-  cut at every point of one save.
+  cut at every point of one save, and the recovery from each is cut at every point too.
 - Drawn damage checks which aids are rebuilt and which are refused. What a recovery says is compared
   with what it wrote, and what `watch` announces with what really came and went.
 - Scripts put the built program through real kills and kernel errors. Real unmounts and power cuts

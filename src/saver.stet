@@ -129,7 +129,7 @@ pub fn Saver.recover(edit self) {
     identical(self, old self)
   }
 
-  // Rebuilding an aid raises no ceiling above what its partner had committed.
+  // Neither merging nor rebuilding raises a ceiling above what had been committed.
   claim if (old self).pair() is some(both) and both.is_agreed() {
     keeps_ceilings_under(self, both.left.current.agreed.settings)
   }

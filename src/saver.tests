@@ -208,7 +208,7 @@ test "wherever a save was cut off, it outlasts an old backup if the other aid co
     is_committed = microphone_alone(survivor) == "front"
     scenarios.write_file(aid_file(restored), backup)
 
-    // An aid in doubt can't tell this from a change that never reached its partner (NOTES.md).
+    // An aid in doubt can't tell this from a change that never reached its partner (README.md).
     expect succeed("-q status") == if is_committed { after } else { before }
     if code == 1 { expect not is_committed }
   })
