@@ -1,13 +1,13 @@
 # Notes
 
 ## Open questions
-- **What are an ear's two possible volumes, if the change in doubt was a merge?** Here, the one before
-  the merge and the one after. Say the left is turned up from 6 to 8 alone, the merge is cut off, and
-  the right aid is then damaged. The left keeps its 8, but the right stays at 4, though it would have
-  followed to 6 however the merge ended. Letting it follow would keep that rise, but be louder.
-- **Is a copy that had staged the last change from before it?** Here it isn't. It finishes that change,
-  and is then a copy from just before the next save, which it can undo. Counting it as older would keep
-  that save, but lose the copy's own record of the last one.
+- **Does a tone that was set alone on an old copy last, if that copy was on another program?** Here it
+  doesn't, and the ear takes its partner's record. The tone was set for the other program, and may have
+  been merged into it already. Keeping it would count it as a solo adjustment to the running one.
+- **Does the limit on steps in doubt reach steps from before the doubt?** Here it does, once those in
+  doubt add up to louder. Say both ears are at 10, and the left alone is set to 2 and turned up 3. Its
+  merge is cut off and later undone, and in between it's turned up 1. The right stays at 10, though
+  without that last press it follows to 13. I took the quieter reading.
 
 ## Rules that must always hold
 1. When both aids are present, their paired settings agree after recovery.
@@ -22,10 +22,23 @@
 7. Rebuilding or replacing an aid never raises a ceiling above what its partner had committed.
 8. Cutting a recovery off doesn't change what it comes to.
 9. One press of a volume button moves each ear once at most, wherever the run is cut off.
+10. A program that isn't running never changes, except that a lower ceiling takes its volume down.
+11. No program holds a volume above that ear's ceiling.
+12. After recovery, both aids hold the same four programs, wherever a switch was cut off.
 
 ## Other rules
 - Volumes and ceilings run from 0 to 20. A new pair starts on the everyday program, with each ear at
-  half its ceiling, rounded down.
+  half its ceiling, rounded down, and has used no other.
+- Each program has its own microphone, noise reduction, volumes and tones. The ceilings are shared.
+- `set --program` brings a program back as it was left, in one change. One that hasn't been used starts
+  as a copy of the one being left. The other options apply to the new program. Any other request
+  adjusts only the running one.
+- Solo adjustments go to the program that recovery settles on, even if they were made in doubt about a
+  switch. A switch in the same run comes after that merge.
+- Aids that were fitted before programs were kept have used only the one that they run. A switch that
+  they had staged by then keeps the program that it left only if its outcome is unknown.
+- With one aid, `programs` lists what that aid has committed, with its own solo adjustments. None is
+  marked as running if the aid is standalone. With no working aid, it fails as `history` does.
 - The standalone program has the microphone on surround and noise reduction off. An aid that's alone
   but in no doubt keeps its paired program, and so does one whose doubt is only about per-ear settings.
 - An aid in doubt takes the lower of its two possible volumes and ceilings, and keeps its old tone. It
@@ -34,17 +47,20 @@
   isn't left in doubt. If it leaves later, the change is saved, and it catches up when it returns.
 - If `louder` or `quieter` is taken back like that, or one aid can't be written, the other carries it
   out alone in the same run, with the explanation and exit code of an aid that's alone. `set` doesn't.
-- A volume above the ceiling is refused. A lowered ceiling takes the volume down with it.
+- A volume above the ceiling is refused. A ceiling that's lowered, by `set` or by recovery, takes that
+  ear's volume down in every program, and raising it again doesn't restore them. A `set` names each
+  program that it turns down, apart from the one that then runs.
 - Steps of `louder` and `quieter` on one aid are passed on when its partner returns, but only those
   that really moved the volume. A volume that's set outright stays in its ear, and cancels that aid's
   earlier steps. An aid whose own volume was adjusted doesn't follow, even if it ended where it began.
-- When recovery finishes a change on an aid whose steps in doubt add up to louder, the partner follows
-  by no more than that aid ended above the volume that the change gave it. Steps that add up to
-  quieter, or whose change is undone, are passed on in full.
+- If an aid's steps in doubt add up to louder, the partner follows by no more than that aid ended above
+  the volume that the change gave it, or above its committed volume if the change is undone. Steps that
+  add up to quieter are passed on in full.
 - A folder that's missing or empty counts as an aid that's away, and only `pair` writes to an empty
   one. An aid that can't be read or written, as on a full disk, is away for the rest of that run.
 - A damaged aid that's alone runs standalone at volume 0 and can't be adjusted. Its partner rebuilds
-  it without asking, which loses its solo adjustments and its history.
+  it without asking, which loses its solo adjustments and its history. A rebuilt or new aid gets every
+  program from its partner.
 - A damaged aid that still names another pair or side is refused beside a good one, like any stranger.
   Only `pair` takes it, as it would a blank aid.
 - If each folder is blank or damaged, `pair` starts afresh. An old partner that was only away is a
@@ -56,11 +72,17 @@
   ceilings, and neither follows the other's steps. But the aid with the lower change number (the right
   on a tie) comes down to its partner's record of its volume, if that's lower, even from a volume that
   was set on it alone. An aid that was replaced, and then turns up, counts as such a backup.
+- The programs that aren't running come from the aid whose paired settings are used. If the other aid
+  was on another program, it takes its partner's record of its tone.
 - If an aid holds a staged change, and its partner is damaged, or blank and being paired, or a copy
   from before the last change that the aid committed, the outcome is unknown. The change is finished,
   but each ear gets the lower of its two possible ceilings and volumes, and the aid's solo adjustments
   last. Its steps in doubt count from that lower volume. This is written to the aid first, so while it
-  can't be written, its partner isn't rebuilt.
+  can't be written, its partner isn't rebuilt. A switch that's finished so keeps the program it left.
+- If that change was a merge, an ear's two possible volumes are the ones before and after it. So an ear
+  that would have followed its partner up stays where it was.
+- A copy that had staged the aid's last change isn't from before it. It finishes that change, and can
+  then undo the next save, like any copy from just before one.
 - A blank aid joins a pair only with the ceilings that the pair already has, or those lower ones.
 - If its output can't be written, a command exits with 101, though its change may have been saved.
 - Each aid keeps its latest 100 lines of history.
