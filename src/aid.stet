@@ -52,11 +52,13 @@ fn Version.ear(self, side: Side) -> Ear {
   Ear { ..ear, volume: @solo.volume else ear.volume, tone: @solo.tone else ear.tone }
 }
 
-// A staged version, as it's committed. Steps up that were made in doubt may only have made up for
-// the change, which the partner has too, so it follows no further than this ear is above that.
-fn Version.finished(self, side: Side) -> Version {
+// The version that's kept when a doubt ends. Steps up that were made in doubt may only have made up
+// for the lower volume that it brought, so the partner follows no further than this ear is above
+// the agreed one.
+fn Version.after_doubt(self, side: Side, steps_in_doubt: Steps) -> Version {
   require @fits(side)
 
+  if steps_in_doubt <= 0 { return self }
   above = max(@ear(side).volume - @agreed.settings.ear(side).volume, 0)
   Version { ..self, solo: Solo { ..@solo, steps: min(@solo.steps, above) } }
 }
@@ -96,8 +98,8 @@ pub fn Aid.has_received(self, change: Agreement) -> Bool {
 // Ends any doubt. A change that reached both aids is finished, and any other is undone.
 pub fn Aid.settled(self, partner: Aid) -> Aid {
   staged = @staged else return self
-  current = if partner.has_received(staged.agreed) { staged.finished(@side) } else { @current }
-  Aid { side: @side, current }
+  version = if partner.has_received(staged.agreed) { staged } else { @current }
+  Aid { side: @side, current: version.after_doubt(@side, staged.solo.steps) }
 }
 
 // Whether the partner is a copy from before the last change that this aid committed, and so can't
@@ -142,7 +144,7 @@ pub fn Aid.settled_quietly(self) -> Aid {
   volume = (staged.solo.volume else @current.solo.volume).map(_ => @running().ear.volume)
   agreed = Agreement { ..staged.agreed, settings }
   lowered = Version { agreed, solo: Solo { ..staged.solo, volume } }
-  Aid { side: @side, current: lowered.finished(@side) }
+  Aid { side: @side, current: lowered.after_doubt(@side, staged.solo.steps) }
 }
 
 spec fn is_lower_of(was: Ear, wanted: Ear, now: Ear) -> Bool {

@@ -45,14 +45,14 @@ fn Day.new(seed: Int) -> Day { Day { rng: random.new(seed), seen: [see(0), see(1
 
 // The wish of one aid, as it was last seen.
 fn Day.alone(self, model: Model, ear: Int, wish: Wish) -> Model? {
-  model.alone(ear, @seen[ear].heard.sound, wish, is_unsure: @seen[ear].doubt == model.number)
+  model.alone(ear, @seen[ear].heard.sound, wish, is_unsure: @seen[ear].doubt is not none)
 }
 
-// The state once each aid that isn't unsure of its last change has been told.
+// The state once each aid that's in no doubt has been told.
 fn Day.told(self, model: Model) -> Model {
   var next = Model { ..model }
   for ear, seen in @seen {
-    if seen.doubt != model.number { next = next.told(ear) }
+    if seen.doubt is none { next = next.told(ear) }
   }
 
   next
@@ -68,6 +68,9 @@ fn Day.outcomes(self, model: Model, run: Run) -> (List<Model>, List<Model>) {
   var granted: List<Model?> = [reunited.together(run.wish)]
   stop = run.stop else return ([reunited], granted.filter_map(next => next))
 
+  // A doubt may have ended unseen, and a merge with the same number have taken its place.
+  told = model.told(0).told(1)
+
   // An aid whose partner left before the request carries it out alone, merged or not.
   for ear in 0..2 {
     if not stop.lost.has(names[1 - ear]) { continue }
@@ -77,7 +80,7 @@ fn Day.outcomes(self, model: Model, run: Run) -> (List<Model>, List<Model>) {
     }
   }
 
-  ([model, reunited], granted.filter_map(next => next))
+  ([model, told, reunited], granted.filter_map(next => next))
 }
 
 fn Day.play(edit self, reach: Reach, wish: Wish, stop: Stop?) {

@@ -130,6 +130,23 @@ pub proof fn making_up_for_a_change_counts_once(pair: Pair, side: Side) {
   }
 }
 
+// If the change is undone, they take it no further above its committed volume than their own.
+pub proof fn making_up_for_a_doubt_moves_one_ear(pair: Pair, side: Side) {
+  require are_in_step(pair.left, pair.right)
+
+  claim {
+    (own, partner) = (pair.aid(side), pair.aid(side.other()))
+    if own.staged is some(next)
+        and next.solo.steps > 0
+        and not partner.has_received(next.agreed)
+        and partner.current.solo.volume is none {
+      (committed, after) = (own.current.agreed.settings, outcome(pair))
+      after.ear(partner.side).volume - committed.ear(partner.side).volume
+        <= max(after.ear(side).volume - committed.ear(side).volume, 0)
+    }
+  }
+}
+
 // What the wearer sets on one aid is what it runs after the reunion, even if it was in doubt.
 pub proof fn what_is_set_alone_lasts(pair: Pair, side: Side, request: Request) {
   require are_in_step(pair.left, pair.right)

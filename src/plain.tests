@@ -88,12 +88,12 @@ pub fn heard(output: Str, ear: Int) -> Heard {
 fn choice_named(name: Str) -> Choice { Choice.from_name(name) else panic("not a setting: {name}") }
 
 // What was done to one aid since the two were last together.
-// It `is_unsure` if it was pressed before it had heard that the pair's last change was saved.
+// `pressed_unsure` is the part of `pressed` from its present doubt.
 pub data Apart {
   volume: Int? = none,
   pressed: Int = 0,
   tone: Tone? = none,
-  is_unsure: Bool = false,
+  pressed_unsure: Int = 0,
 }
 
 // The pair as one value, which nothing interrupts. `number` counts its changes.
@@ -111,13 +111,13 @@ pub fn Model.sound(self, ear: Int) -> Sound {
 
 pub fn Model.heard(self, ear: Int) -> Heard { Heard { paired: @paired, sound: @sound(ear) } }
 
-// That aid hears of the last change, so steps up that only made up for it aren't passed on.
+// That aid hears how a change ended, so steps up that only made up for its doubt aren't passed on.
 pub fn Model.told(self, ear: Int) -> Model {
   var next = Model { ..self }
   edit apart = next.apart[ear]
   above = max(@sound(ear).volume - @agreed[ear].volume, 0)
-  if apart.is_unsure and apart.pressed > above { apart.pressed = above }
-  apart.is_unsure = false
+  if apart.pressed_unsure > 0 and apart.pressed > above { apart.pressed = above }
+  apart.pressed_unsure = 0
   next
 }
 
@@ -159,12 +159,14 @@ pub fn Model.alone(self, own: Int, from: Sound, wish: Wish, is_unsure: Bool = fa
     :look => {}
     :up(amount) | :down(amount) => {
       volume = from.turned(if wish is :up(_) { amount } else { -amount }).volume
-      apart = Apart { ..apart, volume, pressed: apart.pressed + volume - from.volume, is_unsure }
+      apart = Apart { ..apart, volume, pressed: apart.pressed + volume - from.volume }
+      if is_unsure { apart.pressed_unsure += volume - from.volume }
     }
     :volume(ear, amount) if ear == own and amount <= from.ceiling => apart = Apart {
       ..apart,
       volume: amount,
       pressed: 0,
+      pressed_unsure: 0,
     }
     :tone(ear, tone) if ear == own => apart.tone = tone
     else => return none

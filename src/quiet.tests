@@ -1,6 +1,7 @@
 // An aid that's damaged, stale or full leaves no ear louder than its wearer expects.
 import server/scenarios { read_file, run_command, set_disk_fault, write_file }
 import ./aid { Aid }
+import ./merge
 import ./pair { Pair }
 import ./record { Record }
 import ./scenes {
@@ -260,5 +261,45 @@ test "making up for a missed change doesn't count twice" with scenarios {
 
     (left, right) = if side is :left { (own, partners) } else { (partners, own) }
     expect succeed("-q status") == ears("{left} of 20", "{right} of 20")
+  })
+}
+
+// Both ears were at 10 of 20, and one aid alone staged a change to 4, which it has dropped to.
+table Undone | commands: List<Text>      | own: Int | partners: Int {
+  part_way   | ["louder 3"]              | 7        | 10
+  back_up    | ["louder 6"]              | 10       | 10
+  beyond     | ["louder 8"]              | 12       | 12
+  up_in_all  | ["louder 6", "quieter 1"] | 9        | 10
+  down       | ["louder 1", "quieter 3"] | 2        | 8
+}
+
+test "making up for a doubt doesn't turn the partner up when the change is undone" with scenarios {
+  with_blank_aids(() => {
+    (side, undone) = (each(Side.all), each(Undone.all))
+    before = Pair.new(Settings.new(20, 20))
+    four = EarChoices { volume: 4 }
+    request: Request = each(:step(-6), :set(Choices { program: :music, left: four, right: four }))
+    store(staging(before, request).aid(side))
+    store(before.aid(side.other()))
+    for command in undone.commands { _ = succeed("--{side.other()} nowhere {command}") }
+
+    (own, partners) = ("{undone.own} of 20", "{undone.partners} of 20")
+    expect succeed("-q status")
+      == if side is :left { ears(own, partners) } else { ears(partners, own) }
+  })
+}
+
+// The left ear is below its committed volume, though its steps add up to louder.
+test "steps from before an undone merge count in full, unless it's turned up in doubt"
+    with scenarios {
+  with_blank_aids(() => {
+    before = Pair.new(Settings.new(20, 20))
+    left = before.left.adjusted(:set(Choices { left: EarChoices { volume: 2 } })).adjusted(:step(3))
+    apart = Pair { ..before, left }
+    store(apart.staging(merge.settings(apart)).left)
+    store(before.right)
+    (command, own, partners) = each(("status", 5, 13), ("quieter", 4, 12), ("louder", 6, 10))
+    _ = succeed("--right nowhere {command}")
+    expect succeed("-q status") == ears("{own} of 20", "{partners} of 20")
   })
 }

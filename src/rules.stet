@@ -144,13 +144,13 @@ pub spec fn keeps_ceilings_under(saver: Saver, limits: Settings) -> Bool {
 pub spec fn decided(own: Aid, partner: Aid) -> Version {
   next = own.staged else return own.current
   counts = partner.current.agreed == next.agreed or partner.staged_change() == next.agreed
-  if not counts { return own.current }
-  if next.solo.steps <= 0 { return next }
+  version = if counts { next } else { own.current }
+  if next.solo.steps <= 0 { return version }
 
-  // Steps up count only as far as they took the aid above the volume that the change gave it.
-  given = next.agreed.settings.ear(own.side).volume
-  above = (next.solo.volume else given) - given
-  Version { ..next, solo: Solo { ..next.solo, steps: max(0, min(above, next.solo.steps)) } }
+  // After steps up in doubt, only those count that took the aid above that version's volume.
+  given = version.agreed.settings.ear(own.side).volume
+  above = max((version.solo.volume else given) - given, 0)
+  Version { ..version, solo: Solo { ..version.solo, steps: min(above, version.solo.steps) } }
 }
 
 // `now` runs under the ceiling that had been decided for `own`. Nor is it louder than had been
