@@ -134,11 +134,7 @@ pub fn Aid.settled_quietly(self) -> Aid {
 
   staged = @staged else return self
   (was, wanted) = (@current.agreed.settings, staged.agreed.settings)
-  settings = Settings {
-    ..wanted,
-    left: wanted.left.at_most(was.left),
-    right: wanted.right.at_most(was.right),
-  }
+  settings = wanted.with_ears(wanted.left.at_most(was.left), wanted.right.at_most(was.right))
 
   // A solo volume that the change was merging may be above the lower one, so it's solo again.
   volume = (staged.solo.volume else @current.solo.volume).map(_ => @running().ear.volume)

@@ -10,7 +10,8 @@ pub fn is_needed(pair: Pair) -> Bool {
   not pair.is_agreed() or pair.left.current.solo != Solo {} or pair.right.current.solo != Solo {}
 }
 
-// Whose paired settings to use. The copies only differ if the aids are out of step.
+// Whose paired settings and kept programs to use. The copies only differ if the aids are out of
+// step.
 pub fn newer_side(pair: Pair) -> Side {
   if pair.right.current.agreed.number > pair.left.current.agreed.number { :right } else { :left }
 }
@@ -22,11 +23,8 @@ pub fn settings(pair: Pair) -> Settings {
     <= result.right.ceiling
     <= pair.right.current.agreed.settings.right.ceiling
 
-  Settings {
-    paired: pair.aid(newer_side(pair)).current.agreed.settings.paired,
-    left: merged_ear(pair, :left),
-    right: merged_ear(pair, :right),
-  }
+  newer = pair.aid(newer_side(pair)).current.agreed.settings
+  newer.with_ears(merged_ear(pair, :left), merged_ear(pair, :right))
 }
 
 // An aid whose own volume was adjusted doesn't follow. The wearer probably pressed both aids for

@@ -1,7 +1,7 @@
 // Days in the life of a pair, played through the real main and checked against NOTES.md.
 import sim
 import server/scenarios { power_loss, run_command, start_command }
-import ./plain { Choice, Heard, Model, Reach, Wish, command, heard }
+import ./plain { Heard, Model, Reach, Wish, command, heard }
 import ./scenes { succeed, with_paired_aids }
 
 test "the aids run what a plain model runs" (day: List<(Reach, Wish)>) with scenarios {
@@ -56,14 +56,15 @@ test "however many runs are cut off, the rules hold after each" (day: List<(Reac
   with_paired_aids(() => {
     // The values that may be in force: the last that was saved, and any asked for since in a run
     // that was cut off.
-    var paired: [List<Choice>; 3] = [[:everyday], [:surround], [:mild]]
+    var chosen: List<Model> = [Model {}]
     var ceilings: [List<Int>; 2] = [[12], [8]]
     for (reach, wish, cut) in day {
       code = run_cut(command(reach, wish), cut)
       if reach is :both and code != 1 {
-        if wish is :choose(choice) {
-          if code == 0 { paired[choice.setting].clear() }
-          paired[choice.setting].push(choice)
+        if wish is :choose(_) {
+          granted = chosen.filter_map(model => model.together(wish))
+          if code == 0 { chosen.clear() }
+          for model in granted { chosen.push_unique(Model { ..model, number: 1 }) }
         }
 
         if wish is :ceiling(ear, amount) {
@@ -77,9 +78,7 @@ test "however many runs are cut off, the rules hold after each" (day: List<(Reac
 
       for ear, one in ears {
         expect one.sound.volume <= one.sound.ceiling and ceilings[ear].has(one.sound.ceiling)
-        if one.paired is some(choices) {
-          expect choices.all(choice => paired[choice.setting].has(choice))
-        }
+        if one.paired is some(choices) { expect chosen.any(model => model.paired == choices) }
       }
     }
 

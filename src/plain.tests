@@ -96,12 +96,35 @@ pub data Apart {
   pressed_unsure: Int = 0,
 }
 
+// A program that isn't running.
+pub data Shelved { paired: [Choice; 3], sounds: [Sound; 2] }
+
 // The pair as one value, which nothing interrupts. `number` counts its changes.
 pub data Model {
   number: Int = 1,
   paired: [Choice; 3] = [:everyday, :surround, :mild],
   agreed: [Sound; 2] = [Sound { volume: 6, ceiling: 12 }, Sound { volume: 4, ceiling: 8 }],
   apart: [Apart; 2] = [Apart {}, Apart {}],
+  shelf: [Shelved?; 4] = [none, none, none, none],
+}
+
+fn Model.switch(edit self, program: Choice) {
+  @shelf[Int(@paired[0])] = Shelved { paired: @paired, sounds: @agreed }
+  @paired[0] = program
+  back = @shelf[Int(program)].take() else return
+  @paired = back.paired
+  @agreed = back.sounds
+}
+
+// Every program is under the running one's ceilings.
+fn Model.share_ceilings(edit self) {
+  for edit place in @shelf {
+    if edit place is some(shelved) {
+      for ear, edit sound in shelved.sounds {
+        sound = Sound { ..sound, ceiling: @agreed[ear].ceiling }.turned(0)
+      }
+    }
+  }
 }
 
 pub fn Model.sound(self, ear: Int) -> Sound {
@@ -139,6 +162,7 @@ pub fn Model.together(self, wish: Wish) -> Model? {
     :look => {}
     :up(amount) => for edit sound in next.agreed { sound = sound.turned(amount) }
     :down(amount) => for edit sound in next.agreed { sound = sound.turned(-amount) }
+    :choose(choice) if choice.setting == 0 => next.switch(choice)
     :choose(choice) => next.paired[choice.setting] = choice
     :volume(ear, amount) => {
       if amount > @agreed[ear].ceiling { return none }
@@ -148,6 +172,7 @@ pub fn Model.together(self, wish: Wish) -> Model? {
     :ceiling(ear, amount) => next.agreed[ear] = Sound { ..@agreed[ear], ceiling: amount }.turned(0)
   }
 
+  next.share_ceilings()
   if next != self { next.number += 1 }
   next
 }
@@ -185,6 +210,7 @@ pub fn Model.unwitnessed(self, staged: Model, ear: Int) -> Model {
     sound.volume = min(sound.volume, @agreed[at].volume)
   }
 
+  next.share_ceilings()
   if @apart[ear].volume is not none {
     next.apart[ear].volume = min(@sound(ear).volume, staged.sound(ear).volume)
   }
@@ -217,5 +243,7 @@ pub fn reconciled(left: Model, right: Model) -> Model {
     agreed[ear] = Sound { ..agreed[ear], ceiling }.turned(0)
   }
 
-  Model { number: newer.number + 1, paired: newer.paired, agreed }
+  var next = Model { number: newer.number + 1, paired: newer.paired, agreed, shelf: newer.shelf }
+  next.share_ceilings()
+  next
 }

@@ -1,5 +1,5 @@
 import ./pair { Pair }
-import ./settings { Settings }
+import ./settings { Choices, Settings }
 
 fn sample() -> Record {
   staged = Pair.new(Settings.new(12, 8)).staging(Settings.new(10, 8))
@@ -59,4 +59,13 @@ test "the history keeps its latest hundred entries" {
   full = sample().updated(sample().aid, List.filled_by(103, i => "line {i}"), Moment.epoch())
   expect full.history.size == 100 and full.history[0].text == "line 3"
   expect decode(encode(full)) == full
+}
+
+test "a whole file that keeps the running program, or one above a ceiling, is unknown" {
+  (from, to) = each((`"kept":{"everyday"`, `"kept":{"music"`), (`{"volume":6`, `{"volume":13`))
+  switched = Pair.new(Settings.new(12, 8).changed(:set(Choices { program: :music })))
+  body = json.encode(Record { pair_id: "a pair", aid: switched.left })
+  expect decode(with_checksum(body)).aid == switched.left
+  expect body.contains(from)
+  expect decode(with_checksum(body.replace(from, to))) fails :unknown
 }

@@ -24,7 +24,28 @@ pub data Paired {
 // The settings that belong to one ear.
 pub data Ear { ceiling: Level, volume: Level, tone: Tone = :neutral } where volume <= ceiling
 
-pub data Settings { paired: Paired, left: Ear, right: Ear }
+// What a program has of its own. The ceilings are shared by all four.
+pub data Preset {
+  microphone: Microphone,
+  noise_reduction: NoiseReduction,
+  left: Sound,
+  right: Sound,
+}
+
+pub data Sound { volume: Level, tone: Tone }
+
+// The programs that aren't running, as they were left. One that hasn't been used is none.
+pub data Kept {
+  everyday: Preset? = none,
+  conversation: Preset? = none,
+  music: Preset? = none,
+  outdoors: Preset? = none,
+}
+
+// The running program is in `paired` and the two ears, and nowhere else. No program is above a
+// ceiling.
+pub data Settings { paired: Paired, left: Ear, right: Ear, kept: Kept = Kept {} }
+  where kept.get(paired.program) is none and kept.fits(left.ceiling, right.ceiling)
 
 // What the wearer asks for. A choice that's none leaves its setting as it is.
 pub type Request = set(Choices) | step(Steps)
@@ -58,6 +79,78 @@ pub fn Settings.ear(self, side: Side) -> Ear {
   if side is :left { @left } else { @right }
 }
 
+pub fn Preset.sound(self, side: Side) -> Sound {
+  if side is :left { @left } else { @right }
+}
+
+pub fn Kept.get(self, program: Program) -> Preset? {
+  match program {
+    :everyday => @everyday
+    :conversation => @conversation
+    :music => @music
+    :outdoors => @outdoors
+  }
+}
+
+pub fn Kept.replacing(self, program: Program, preset: Preset?) -> Kept {
+  match program {
+    :everyday => Kept { ..self, everyday: preset }
+    :conversation => Kept { ..self, conversation: preset }
+    :music => Kept { ..self, music: preset }
+    :outdoors => Kept { ..self, outdoors: preset }
+  }
+}
+
+fn Kept.fits(self, left_ceiling: Level, right_ceiling: Level) -> Bool {
+  @under(left_ceiling, right_ceiling) == self
+}
+
+fn Kept.under(self, left_ceiling: Level, right_ceiling: Level) -> Kept {
+  Kept {
+    everyday: @everyday.map(preset => preset.under(left_ceiling, right_ceiling)),
+    conversation: @conversation.map(preset => preset.under(left_ceiling, right_ceiling)),
+    music: @music.map(preset => preset.under(left_ceiling, right_ceiling)),
+    outdoors: @outdoors.map(preset => preset.under(left_ceiling, right_ceiling)),
+  }
+}
+
+fn Preset.under(self, left_ceiling: Level, right_ceiling: Level) -> Preset {
+  Preset {
+    ..self,
+    left: Sound { ..@left, volume: min(@left.volume, left_ceiling) },
+    right: Sound { ..@right, volume: min(@right.volume, right_ceiling) },
+  }
+}
+
+// That program's settings, whether or not it's running. It's none if it hasn't been used.
+pub fn Settings.preset(self, program: Program) -> Preset? {
+  if program != @paired.program { return @kept.get(program) }
+  Preset {
+    microphone: @paired.microphone,
+    noise_reduction: @paired.noise_reduction,
+    left: Sound { volume: @left.volume, tone: @left.tone },
+    right: Sound { volume: @right.volume, tone: @right.tone },
+  }
+}
+
+// The running program gets these ears, and the others come down to their ceilings.
+pub fn Settings.with_ears(self, left: Ear, right: Ear) -> Settings {
+  Settings { ..self, left, right, kept: @kept.under(left.ceiling, right.ceiling) }
+}
+
+// Brings a program back as it was left. One that hasn't been used starts as a copy of this one.
+fn Settings.switched(self, program: Program) -> Settings {
+  kept = @kept.replacing(@paired.program, @preset(@paired.program)).replacing(program, none)
+  next = @preset(program)
+    else return Settings { ..self, paired: Paired { ..@paired, program }, kept }
+  Settings {
+    paired: Paired { program, microphone: next.microphone, noise_reduction: next.noise_reduction },
+    left: Ear { ..@left, volume: next.left.volume, tone: next.left.tone },
+    right: Ear { ..@right, volume: next.right.volume, tone: next.right.tone },
+    kept,
+  }
+}
+
 pub fn Choices.ear(self, side: Side) -> EarChoices {
   if side is :left { @left } else { @right }
 }
@@ -73,32 +166,45 @@ pub fn Settings.changed(self, request: Request) -> Settings {
       and result == Settings { ..self, left: @left.stepped(steps), right: @right.stepped(steps) }
   }
 
-  // Each setting becomes what was chosen, or else stays. Only a volume above its ceiling is
-  // refused.
+  // Only a volume above its ceiling is refused.
   claim if request is :set(choices) {
     fails == (is_too_loud(@left, choices.left) or is_too_loud(@right, choices.right))
   }
 
+  // Each setting becomes what was chosen, or else what the chosen program had. If that hasn't been
+  // used, it's what the running one had.
   claim if request is :set(choices) and succeeds {
-    result.paired.program == (choices.program else @paired.program)
-      and result.paired.microphone == (choices.microphone else @paired.microphone)
-      and result.paired.noise_reduction == (choices.noise_reduction else @paired.noise_reduction)
-      and is_as_chosen(@left, choices.left, result.left)
-      and is_as_chosen(@right, choices.right, result.right)
+    program = choices.program else @paired.program
+    (@preset(program) else @preset(@paired.program)) is some(had)
+      and result.paired.program == program
+      and result.paired.microphone == (choices.microphone else had.microphone)
+      and result.paired.noise_reduction == (choices.noise_reduction else had.noise_reduction)
+      and is_as_chosen(sounding(@left, had.left), choices.left, result.left)
+      and is_as_chosen(sounding(@right, had.right), choices.right, result.right)
   }
 
   match request {
     :step(steps) => Settings { ..self, left: @left.stepped(steps), right: @right.stepped(steps) }
-    :set(choices) => Settings {
-      paired: Paired {
-        program: choices.program else @paired.program,
-        microphone: choices.microphone else @paired.microphone,
-        noise_reduction: choices.noise_reduction else @paired.noise_reduction,
-      },
-      left: @left.chosen(:left, choices.left),
-      right: @right.chosen(:right, choices.right),
-    }
+    :set(choices) => @switched(choices.program else @paired.program).chosen(choices)
   }
+}
+
+// Applies the choices to the running program.
+fn Settings.chosen(self, choices: Choices) -> Settings {
+  paired = Paired {
+    ..@paired,
+    microphone: choices.microphone else @paired.microphone,
+    noise_reduction: choices.noise_reduction else @paired.noise_reduction,
+  }
+
+  Settings { ..self, paired }.with_ears(
+    @left.chosen(:left, choices.left),
+    @right.chosen(:right, choices.right),
+  )
+}
+
+spec fn sounding(ear: Ear, sound: Sound) -> Ear {
+  Ear { ..ear, volume: sound.volume, tone: sound.tone }
 }
 
 pub spec fn is_too_loud(before: Ear, choices: EarChoices) -> Bool {
