@@ -82,6 +82,16 @@ pub fn Aid.running(self) -> Running {
   }
 }
 
+// What this aid has committed, with its solo adjustments. The partner hasn't followed them yet.
+pub fn Aid.own_settings(self) -> Settings {
+  (agreed, ear) = (@current.agreed.settings, @current.ear(@side))
+  if @side is :left {
+    agreed.with_ears(ear, agreed.right)
+  } else {
+    agreed.with_ears(agreed.left, ear)
+  }
+}
+
 pub fn Aid.staging(self, next: Agreement) -> Aid {
   require next.number > @current.agreed.number
 

@@ -24,6 +24,7 @@ claim never uses Slot.write except [Saver.write]
 
 // Whatever the command, two aids whose settings are shown have been reunited.
 claim before report.status(saver) { rules.is_recovered(saver) }
+claim before report.programs(saver) { rules.is_recovered(saver) }
 
 // Saves the settings of a pair of hearing aids, either of which may vanish at any moment.
 data Options {
@@ -46,6 +47,7 @@ type Command =
   | set(Changes)              // change settings, all of them or none
   | louder(steps: Presses?)   // turn the volume up, by one step or more
   | quieter(steps: Presses?)  // turn the volume down, by one step or more
+  | programs                  // show each program's settings
   | history                   // show what each aid remembers
   | watch                     // keep running, and reunite the aids whenever one returns
 
@@ -104,6 +106,7 @@ fn main() -> u8 {
     :set(changes) => :apply(:set(changes.choices()))
     :louder(steps) => :apply(:step(steps else 1))
     :quieter(steps) => :apply(:step(-(steps else 1)))
+    :programs => :programs
     :history => :history
     :watch => {
       watch.run(places, options.quiet)

@@ -19,6 +19,7 @@ test "the aids run what a plain model runs" (day: List<(Reach, Wish)>) with scen
       done = run_command(command(reach, wish))
       expect done.exit_code == if granted is none { 1 } else { 0 }
       for ear in reach.ears() { expect heard(done.stdout, ear) == model.heard(ear) }
+      expect succeed("-q {reach.options} programs") == model.listing(reach.ears())
     }
   })
 }

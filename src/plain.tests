@@ -99,6 +99,12 @@ pub data Apart {
 // A program that isn't running.
 pub data Shelved { paired: [Choice; 3], sounds: [Sound; 2] }
 
+fn Shelved.line(self) -> Text {
+  [left, right] = @sounds
+  "microphone {@paired[1].name}, noise reduction {@paired[2].name}; "
+    + "left volume {left.volume}, tone {left.tone}; right volume {right.volume}, tone {right.tone}\n"
+}
+
 // The pair as one value, which nothing interrupts. `number` counts its changes.
 pub data Model {
   number: Int = 1,
@@ -133,6 +139,19 @@ pub fn Model.sound(self, ear: Int) -> Sound {
 }
 
 pub fn Model.heard(self, ear: Int) -> Heard { Heard { paired: @paired, sound: @sound(ear) } }
+
+// What `programs` prints, if the aids at `ears` are in reach and in no doubt.
+pub fn Model.listing(self, ears: [Int]) -> Text {
+  var running = Shelved { paired: @paired, sounds: @agreed }, text = ""
+  for ear in ears { running.sounds[ear] = @sound(ear) }
+  for at, place in @shelf {
+    is_running = at == Int(@paired[0])
+    text.add(Choice.all[at].name + if is_running { " (running): " } else { ": " })
+    text.add((if is_running { some(running) } else { place })?.line() else "not used yet\n")
+  }
+
+  text
+}
 
 // That aid hears how a change ended, so steps up that only made up for its doubt aren't passed on.
 pub fn Model.told(self, ear: Int) -> Model {

@@ -1,6 +1,7 @@
 // Each program comes back as it was left.
-import server/scenarios
-import ./scenes { everyday, refusal, succeed, with_paired_aids }
+import crc
+import server/scenarios { run_command, write_file }
+import ./scenes { aid_file, damage, everyday, refusal, succeed, with_blank_aids, with_paired_aids }
 
 const restaurant = "set --program conversation --microphone front --noise-reduction strong "
   + "--left-volume 11 --right-tone bright"
@@ -61,5 +62,112 @@ test "a solo adjustment is merged before a switch, which an aid can't make alone
       right: {everyday}; volume 6 of 8, tone neutral
 
       """
+  })
+}
+
+// These write a file as it was before programs were kept, with ' for ". An ear is its volume and
+// its ceiling.
+fn old_settings(program: Str, left: (Int, Int), right: (Int, Int)) -> Text {
+  paired = "\{'program': '{program}', 'microphone': 'surround', 'noise_reduction': 'mild'}"
+  "\{'paired': {paired}, 'left': {old_ear(left)}, 'right': {old_ear(right)}}"
+}
+
+fn old_ear(ear: (Int, Int)) -> Text {
+  "\{'ceiling': {ear.1}, 'volume': {ear.0}, 'tone': 'neutral'}"
+}
+
+fn old_version(number: Int, settings: Str, solo: Str = "\{'steps': 0}") -> Text {
+  "\{'agreed': \{'number': {number}, 'settings': {settings}}, 'solo': {solo}}"
+}
+
+fn store_old(side: Str, current: Str, staged: Str? = none) {
+  doubt = staged.map(next => ", 'staged': {next}") else ""
+  held = "\{'side': '{side}', 'current': {current}{doubt}}"
+  body = "\{'pair_id': 'a', 'aid': {held}, 'history': []}\n".replace("'", `"`)
+  write_file(aid_file(side), "twoears crc32 {Int(crc.crc32(0, body)).hex(8)}\n{body}")
+}
+
+fn store_old_pair() {
+  for side in ["left", "right"] {
+    store_old(side, old_version(1, old_settings("everyday", (6, 12), (4, 8))))
+  }
+}
+
+// The list of a pair that has used only everyday.
+fn only_everyday(left: Int, right: Int) -> Text {
+  """
+    everyday (running): microphone surround, noise reduction mild; left volume {left}, tone neutral; right volume {right}, tone neutral
+    conversation: not used yet
+    music: not used yet
+    outdoors: not used yet
+
+    """
+}
+
+test "a new pair has used only everyday" with scenarios {
+  with_paired_aids(() => { expect succeed("programs") == only_everyday(6, 4) })
+}
+
+test "a pair that was already fitted lists each program as it was left" with scenarios {
+  with_blank_aids(() => {
+    store_old_pair()
+    for command in [restaurant, "set --program everyday", "--right nowhere louder 2"] {
+      _ = succeed(command)
+    }
+
+    expect succeed("-q --right nowhere programs") == """
+      everyday (running): microphone surround, noise reduction mild; left volume 8, tone neutral; right volume 4, tone neutral
+      conversation: microphone front, noise reduction strong; left volume 11, tone neutral; right volume 4, tone bright
+      music: not used yet
+      outdoors: not used yet
+
+      """
+    expect succeed("-q set --program music --noise-reduction off --left-ceiling 7") == """
+      left:  music program, microphone surround, noise reduction off; volume 7 of 7, tone neutral
+      right: music program, microphone surround, noise reduction off; volume 6 of 8, tone neutral
+
+      """
+    expect succeed("-q programs") == """
+      everyday: microphone surround, noise reduction mild; left volume 7, tone neutral; right volume 6, tone neutral
+      conversation: microphone front, noise reduction strong; left volume 7, tone neutral; right volume 4, tone bright
+      music (running): microphone surround, noise reduction off; left volume 7, tone neutral; right volume 6, tone neutral
+      outdoors: not used yet
+
+      """
+  })
+}
+
+test "adjusting one such aid alone first doesn't make the memories differ" with scenarios {
+  with_blank_aids(() => {
+    store_old_pair()
+    _ = succeed("--right nowhere louder 2")
+    expect succeed("programs")
+      == """
+        While alone, the left aid's volume went to 8.
+        The right aid follows it 2 steps up.
+        Saved change 2 (left volume from 6 to 8, right volume from 4 to 6).
+
+        """
+        + only_everyday(8, 6)
+  })
+}
+
+test "a standalone aid lists what it committed, and an undone switch leaves no program behind"
+    with scenarios {
+  with_blank_aids(() => {
+    (before, solo) = (old_settings("everyday", (10, 20), (10, 20)), `{"volume": 12, "steps": 8}`)
+    switched = old_settings("music", (4, 20), (4, 20))
+    store_old("left", old_version(1, before, solo), old_version(2, switched, solo))
+    store_old("right", old_version(1, before))
+    expect succeed("-q --right nowhere programs") == only_everyday(12, 10).replace(" (running)", "")
+    expect succeed("-q programs") == only_everyday(12, 12)
+  })
+}
+
+test "with no working aid, `programs` fails as `history` does" with scenarios {
+  with_paired_aids(() => {
+    damage("left")
+    expect refusal("--right nowhere programs") == "there's no working aid in either folder"
+    expect run_command("--right nowhere programs") == run_command("--right nowhere history")
   })
 }

@@ -4,7 +4,7 @@ import time
 import ./aid { Mode, Running }
 import ./explain
 import ./saver { Saver }
-import ./settings { Side }
+import ./settings { Preset, Program, Side }
 import ./slot { Slot }
 
 // What happened in this run, and why an aid is in doubt if it is.
@@ -16,6 +16,29 @@ pub fn story(saver: Saver) -> Text {
 // A line for each ear, with the settings that it runs.
 pub fn status(saver: Saver) -> Text {
   Side.all.map(side => "{"{side}:".pad_end(6)} {slot_status(saver.slot(side))}\n").join("")
+}
+
+// A line for each program. Two aids have been reunited by now, so either can speak for both.
+pub fn programs(saver: Saver) -> Text {
+  held = (saver.left.aid() else saver.right.aid()) else return ""
+  var text = ""
+  for program in Program.all {
+    is_running = held.running().mode is :paired(paired) and paired.program == program
+    mark = if is_running { " (running)" } else { "" }
+    text.add("{program}{mark}: {preset_status(held.own_settings().preset(program))}\n")
+  }
+
+  text
+}
+
+fn preset_status(preset: Preset?) -> Text {
+  used = preset else return "not used yet"
+  var text = "microphone {used.microphone}, noise reduction {used.noise_reduction}"
+  for side in Side.all {
+    text.add("; {side} volume {used.sound(side).volume}, tone {used.sound(side).tone}")
+  }
+
+  text
 }
 
 // What each aid that's present remembers.

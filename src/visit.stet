@@ -11,7 +11,12 @@ import ./saver { Problem, Saver }
 import ./settings { AboveCeiling, Level, Request, Side }
 import ./slot { Places, SameFolder }
 
-pub type Action = fit(left_ceiling: Level, right_ceiling: Level) | apply(Request) | status | history
+pub type Action =
+  | fit(left_ceiling: Level, right_ceiling: Level)
+  | apply(Request)
+  | status
+  | programs
+  | history
 
 pub data Visit {
   story: Text = "",
@@ -53,7 +58,11 @@ pub fn run(places: Places, action: Action) -> Visit {
 
   Visit {
     story: report.story(saver),
-    answer: if action is :history { report.history(saver) } else { report.status(saver) },
+    answer: match action {
+      :programs => report.programs(saver)
+      :history => report.history(saver)
+      :fit(..) | :apply(_) | :status => report.status(saver)
+    },
     failure: failed,
     in_reach: in_reach(saver),
     has_failing_aid: saver.left.is_failing() or saver.right.is_failing(),
@@ -75,7 +84,7 @@ fn perform(edit saver: Saver, action: Action) {
   claim is_recovered(saver)
 
   // A command that only looks, as each of `watch`'s visits does, raises no ceiling.
-  claim if action is :status | :history and to_reunite(old saver) is some(found) {
+  claim if action is :status | :programs | :history and to_reunite(old saver) is some(found) {
     spares_ears(saver, found)
   }
 
@@ -101,7 +110,7 @@ fn perform(edit saver: Saver, action: Action) {
   match action {
     :fit(left_ceiling, right_ceiling) => saver.fit(left_ceiling, right_ceiling)
     :apply(request) => saver.apply(request)
-    :status | :history => saver.check_any_aid()
+    :status | :programs | :history => saver.check_any_aid()
   }
 }
 
