@@ -133,6 +133,12 @@ pub fn merged(pair: Pair) -> List<Text> {
       )
     }
 
+    if merge.replaced_tone(pair, side) is some(tone) and tone != pair.aid(side).running().ear.tone {
+      lines.push(
+        "The {side} aid was on another program, so it takes tone {tone}, which its partner remembers."
+      )
+    }
+
     if solo.steps != 0 { lines.push(following(pair, side.other(), solo.steps)) }
   }
 

@@ -4,7 +4,7 @@ must only panic explicitly
 import ./aid { Agreement, Aid, Solo }
 import ./pair { Pair, are_in_step }
 import ./rules { decided, without_lost_outcome }
-import ./settings { Ear, Level, Request, Settings, Side, Steps }
+import ./settings { Ear, Level, Request, Settings, Side, Steps, Tone }
 
 pub fn is_needed(pair: Pair) -> Bool {
   not pair.is_agreed() or pair.left.current.solo != Solo {} or pair.right.current.solo != Solo {}
@@ -42,12 +42,20 @@ pub fn turned_down(pair: Pair, side: Side) -> Level? {
   if remembered < pair.aid(side).running().ear.volume { remembered } else { none }
 }
 
+// The tone that an old copy takes from its partner, if its own belongs to another program.
+pub fn replaced_tone(pair: Pair, side: Side) -> Tone? {
+  newer = pair.aid(newer_side(pair)).current.agreed.settings
+  own = pair.aid(side).current.agreed.settings
+  if own.paired.program == newer.paired.program { none } else { newer.ear(side).tone }
+}
+
 fn merged_ear(pair: Pair, side: Side) -> Ear {
   (own, partner) = (pair.aid(side), pair.aid(side.other()))
   heard = own.running().ear
   ceiling = min(heard.ceiling, partner.current.ceiling(side))
-  Ear { ..heard, volume: turned_down(pair, side) else heard.volume }.with_ceiling(ceiling)
-    .stepped(steps_to_follow(own, partner))
+  volume = turned_down(pair, side) else heard.volume
+  tone = replaced_tone(pair, side) else heard.tone
+  Ear { ..heard, volume, tone }.with_ceiling(ceiling).stepped(steps_to_follow(own, partner))
 }
 
 // The settings that two aids come to, once a recovery runs to its end.
@@ -75,6 +83,22 @@ pub proof fn an_old_copy_makes_no_ear_louder(pair: Pair, side: Side) {
 
     after = settings(pair).ear(side)
     after.volume == min(min(pair.aid(side).running().ear.volume, remembered.volume), after.ceiling)
+  }
+}
+
+// If the memories differ, the later one's program runs. Each ear keeps its own tone, unless it was
+// on another program.
+pub proof fn an_old_copy_brings_no_other_programs_tone(pair: Pair, side: Side) {
+  require pair.is_settled()
+
+  claim {
+    is_right_later = pair.right.current.agreed.number > pair.left.current.agreed.number
+    later = (if is_right_later { pair.right } else { pair.left }).current.agreed.settings
+    own = pair.aid(side).current
+    was_on_it = own.agreed.settings.paired.program == later.paired.program
+    own_tone = own.solo.tone else own.agreed.settings.ear(side).tone
+    settings(pair).paired == later.paired
+      and settings(pair).ear(side).tone == if was_on_it { own_tone } else { later.ear(side).tone }
   }
 }
 

@@ -257,6 +257,7 @@ pub fn reconciled(left: Model, right: Model) -> Model {
   (newer, older_ear) = if right.number > left.number { (right, 0) } else { (left, 1) }
   var agreed = [left.sound(0), right.sound(1)]
   agreed[older_ear].volume = min(agreed[older_ear].volume, newer.agreed[older_ear].volume)
+  if left.paired[0] != right.paired[0] { agreed[older_ear].tone = newer.agreed[older_ear].tone }
   for ear in 0..2 {
     ceiling = min(left.agreed[ear].ceiling, right.agreed[ear].ceiling)
     agreed[ear] = Sound { ..agreed[ear], ceiling }.turned(0)

@@ -1,6 +1,6 @@
 // Each program comes back as it was left.
 import crc
-import server/scenarios { run_command, write_file }
+import server/scenarios { read_file, run_command, write_file }
 import ./scenes { aid_file, damage, everyday, refusal, succeed, with_blank_aids, with_paired_aids }
 
 const restaurant = "set --program conversation --microphone front --noise-reduction strong "
@@ -169,5 +169,49 @@ test "with no working aid, `programs` fails as `history` does" with scenarios {
     damage("left")
     expect refusal("--right nowhere programs") == "there's no working aid in either folder"
     expect run_command("--right nowhere programs") == run_command("--right nowhere history")
+  })
+}
+
+test "an old copy that was on another program takes its partner's record of its tone"
+    with scenarios {
+  with_blank_aids(() => {
+    soft =
+      old_settings("everyday", (9, 12), (4, 8)).replace("9, 'tone': 'neutral'", "9, 'tone': 'soft'")
+    bright = old_settings("music", (11, 12), (7, 8))
+      .replace("11, 'tone': 'neutral'", "11, 'tone': 'bright'")
+      .replace("mild", "off")
+    store_old(
+      "left",
+      old_version(2, soft, each("\{'steps': 0}", "\{'steps': 0, 'tone': 'neutral'}")),
+    )
+    store_old("right", old_version(4, bright))
+    report = succeed("status")
+    expect report.contains(
+      "The left aid was on another program, so it takes tone bright, which its partner remembers.\n"
+    )
+    expect report.ends_with("""
+      left:  music program, microphone surround, noise reduction off; volume 9 of 12, tone bright
+      right: music program, microphone surround, noise reduction off; volume 7 of 8, tone neutral
+
+      """)
+    expect succeed("programs").starts_with("everyday: not used yet\n")
+  })
+}
+
+test "one on the same program keeps its tone, and its lower ceiling takes the others down"
+    with scenarios {
+  with_paired_aids(() => {
+    _ = succeed("set --left-ceiling 7 --left-tone soft")
+    backup = read_file(aid_file("left")) else panic("it's paired")
+    _ = succeed("set --left-ceiling 12 --left-tone neutral")
+    for command in [restaurant, "set --program everyday"] { _ = succeed(command) }
+    write_file(aid_file("left"), backup)
+    expect succeed("-q programs") == """
+      everyday (running): microphone surround, noise reduction mild; left volume 6, tone soft; right volume 4, tone neutral
+      conversation: microphone front, noise reduction strong; left volume 7, tone neutral; right volume 4, tone bright
+      music: not used yet
+      outdoors: not used yet
+
+      """
   })
 }
