@@ -144,7 +144,10 @@ pub fn Aid.settled_quietly(self) -> Aid {
 
   staged = @staged else return self
   (was, wanted) = (@current.agreed.settings, staged.agreed.settings)
-  settings = wanted.with_ears(wanted.left.at_most(was.left), wanted.right.at_most(was.right))
+
+  // A switch has the program that it left, unless it was staged before programs were kept.
+  settings =
+    wanted.keeping(was).with_ears(wanted.left.at_most(was.left), wanted.right.at_most(was.right))
 
   // A solo volume that the change was merging may be above the lower one, so it's solo again.
   volume = (staged.solo.volume else @current.solo.volume).map(_ => @running().ear.volume)

@@ -1,6 +1,6 @@
 // Each program comes back as it was left.
 import crc
-import server/scenarios { read_file, run_command, write_file }
+import server/scenarios { read_file, remove_file, run_command, write_file }
 import ./scenes { aid_file, damage, everyday, refusal, succeed, with_blank_aids, with_paired_aids }
 
 const restaurant = "set --program conversation --microphone front --noise-reduction strong "
@@ -213,5 +213,39 @@ test "one on the same program keeps its tone, and its lower ceiling takes the ot
       outdoors: not used yet
 
       """
+  })
+}
+
+test "a switch whose outcome is unknown keeps the program that it left, even from an old file"
+    with scenarios {
+  with_blank_aids(() => {
+    before = old_version(1, old_settings("everyday", (6, 12), (4, 8)))
+    store_old("right", before, old_version(2, old_settings("music", (5, 5), (7, 8))))
+    _ = succeed("quieter")
+    if each(true, false) {
+      write_file(aid_file("left"), "twoears crc")
+    } else {
+      _ = succeed("pair --left-ceiling 5 --right-ceiling 8")
+    }
+
+    expect succeed("-q programs") == """
+      everyday: microphone surround, noise reduction mild; left volume 5, tone neutral; right volume 4, tone neutral
+      conversation: not used yet
+      music (running): microphone surround, noise reduction mild; left volume 4, tone neutral; right volume 3, tone neutral
+      outdoors: not used yet
+
+      """
+  })
+}
+
+test "a rebuilt or new aid gets every program" with scenarios {
+  with_paired_aids(() => {
+    for command in [restaurant, "set --program music --right-volume 1"] { _ = succeed(command) }
+    before = succeed("programs")
+    (mending, is_blank) =
+      each(("status", false), ("pair --left-ceiling 12 --right-ceiling 8", true))
+    if is_blank { remove_file(aid_file("left")) } else { damage("left") }
+    _ = succeed(mending)
+    expect succeed("--right nowhere programs") == before
   })
 }

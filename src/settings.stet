@@ -92,7 +92,7 @@ pub fn Kept.get(self, program: Program) -> Preset? {
   }
 }
 
-pub fn Kept.replacing(self, program: Program, preset: Preset?) -> Kept {
+fn Kept.replacing(self, program: Program, preset: Preset?) -> Kept {
   match program {
     :everyday => Kept { ..self, everyday: preset }
     :conversation => Kept { ..self, conversation: preset }
@@ -136,6 +136,14 @@ pub fn Settings.preset(self, program: Program) -> Preset? {
 // The running program gets these ears, and the others come down to their ceilings.
 pub fn Settings.with_ears(self, left: Ear, right: Ear) -> Settings {
   Settings { ..self, left, right, kept: @kept.under(left.ceiling, right.ceiling) }
+}
+
+// The same, with the program that `earlier` ran, if this has no record of it.
+pub fn Settings.keeping(self, earlier: Settings) -> Settings {
+  program = earlier.paired.program
+  if @preset(program) is not none { return self }
+  kept = @kept.replacing(program, earlier.preset(program))
+  Settings { ..self, kept: kept.under(@left.ceiling, @right.ceiling) }
 }
 
 // Brings a program back as it was left. One that hasn't been used starts as a copy of this one.
