@@ -2,7 +2,7 @@
 import ./aid { Agreement, Aid }
 import ./merge
 import ./pair { Pair }
-import ./settings { Settings, Side }
+import ./settings { Program, Settings, Side }
 
 // For example, "change 3 (microphone from surround to front)".
 fn change_name(before: Settings, change: Agreement) -> Text {
@@ -41,6 +41,24 @@ fn staged_name(aid: Aid) -> Text? {
 pub fn saved(staged: Pair) -> Text {
   name = staged_name(staged.left) else panic("a change is staged before it's saved")
   "Saved {name}."
+}
+
+// A line for each program that a change turns down, apart from the one that then runs.
+pub fn turned_down(before: Settings, after: Settings) -> List<Text> {
+  var lines = List<Text>()
+  for program in Program.all {
+    (some(was), some(now)) = (before.preset(program), after.kept.get(program)) else continue
+    var parts = List<Text>()
+    for side in Side.all {
+      add_difference(edit parts, "{side} volume", was.sound(side).volume, now.sound(side).volume)
+    }
+
+    if not parts.is_empty() {
+      lines.push("The lower ceiling turns the {program} program down ({parts.join(", ")}).")
+    }
+  }
+
+  lines
 }
 
 // What becomes of a save that was interrupted, on one aid. It's empty if that aid had no doubt.

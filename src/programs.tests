@@ -50,6 +50,25 @@ test "a lowered ceiling takes a program down for good, even as it's left or brou
   })
 }
 
+test "a set names each program that it turns down, apart from the one that then runs"
+    with scenarios {
+  with_paired_aids(() => {
+    for command in [restaurant, "set --program music --right-volume 8", "set --program outdoors"] {
+      _ = succeed(command)
+    }
+
+    _ = succeed("louder")
+    report = succeed("set --program music --left-ceiling 7 --right-ceiling 5")
+    expect report.lines().first_items(3) == [
+      "Saved change 6 (program from outdoors to music, left ceiling from 12 to 7, left volume from 12 to 7, right ceiling from 8 to 5, right volume from 8 to 5).",
+      "The lower ceiling turns the conversation program down (left volume from 11 to 7).",
+      "The lower ceiling turns the outdoors program down (left volume from 12 to 7, right volume from 8 to 5).",
+    ]
+    expect not report.contains("everyday")
+    expect succeed("history").contains(report.lines()[1])
+  })
+}
+
 test "a solo adjustment is merged before a switch, which an aid can't make alone" with scenarios {
   with_paired_aids(() => {
     at_table = succeed("-q {restaurant}")
@@ -206,6 +225,7 @@ test "one on the same program keeps its tone, and its lower ceiling takes the ot
     _ = succeed("set --left-ceiling 12 --left-tone neutral")
     for command in [restaurant, "set --program everyday"] { _ = succeed(command) }
     write_file(aid_file("left"), backup)
+    expect succeed("status").contains("turns the conversation program down")
     expect succeed("-q programs") == """
       everyday (running): microphone surround, noise reduction mild; left volume 6, tone soft; right volume 4, tone neutral
       conversation: microphone front, noise reduction strong; left volume 7, tone neutral; right volume 4, tone bright

@@ -396,7 +396,8 @@ fn Saver.save(edit self, before: Pair, next: Settings, reasons: [Text]) {
 
   staged = before.staging(next)
   @stage(before, staged)
-  lines = reasons + [explain.saved(staged)]
+  newer = before.aid(merge.newer_side(before)).current.agreed.settings
+  lines = reasons + [explain.saved(staged)] + explain.turned_down(newer, next)
   @story.extend(lines)
   @settle(staged, lines, lines)
 }
