@@ -7,21 +7,26 @@ import ./scenes {
   Stop, aid_file, damage, pair_command, refusal, run_stopped, succeed, with_paired_aids,
 }
 
-// What an aid runs with the other out of reach, and the number of the change that it's unsure of.
-data Seen { heard: Heard, doubt: Int? }
+// What an aid runs and lists with the other out of reach, and the number of the change that it's
+// unsure of.
+data Seen { heard: Heard, listing: Text, doubt: Int? }
 
 fn see(ear: Int) -> Seen {
   output = succeed("--{names[1 - ear]} nowhere status")
   doubt = output.cut_text("can't tell whether change ").1?.cut(' ').0
   Seen {
     heard: heard(output, ear),
+    listing: succeed("-q --{names[1 - ear]} nowhere programs"),
     doubt: doubt.map(digits => digits.to_int() else panic("{output}")),
   }
 }
 
 // An aid in doubt may be quieter than the model, or standalone, but keeps what was set on it alone.
 fn Seen.fits(self, model: Model, ear: Int) -> Bool {
-  if @doubt is none { return @heard == model.heard(ear) }
+  if @doubt is none {
+    return @heard == model.heard(ear) and @listing == model.listing([ear])
+  }
+
   (sound, most, apart) = (@heard.sound, model.sound(ear), model.apart[ear])
   (@heard.paired is none or @heard.paired == model.paired)
     and sound.volume <= sound.ceiling <= most.ceiling
@@ -38,10 +43,13 @@ type Day {
   possible: List<Model> = [Model {}],  // each state that fits all that's been seen and reported
   doubted: List<Model> = [],  // each that an aid in doubt may hold, even if it wasn't saved
   backups: List<Backup> = [],
+  is_restless: Bool = false,  // whether about half of the wishes of both aids are switches
   log: Text = "",
 }
 
-fn Day.new(seed: Int) -> Day { Day { rng: random.new(seed), seen: [see(0), see(1)] } }
+fn Day.new(seed: Int, is_restless: Bool = false) -> Day {
+  Day { rng: random.new(seed), seen: [see(0), see(1)], is_restless }
+}
 
 // The wish of one aid, as it was last seen.
 fn Day.alone(self, model: Model, ear: Int, wish: Wish) -> Model? {
@@ -154,6 +162,10 @@ fn Day.pick<T: Copy>(edit self, items: [T]) -> T { items[@rng.below(items.size)]
 
 // Small steps leave room in the range, where a step that's lost or doubled shows.
 fn Day.draw_wish(edit self, reach: Reach) -> Wish {
+  if @is_restless and reach is :both and @rng.chance(0.5) {
+    return :choose(@pick(Choice.all.filter(choice => choice.setting == 0)))
+  }
+
   ear = if @rng.chance(0.9) { @pick(reach.ears()) } else { @rng.below(2) }
   amount = @rng.between(1, 12)
   steps = if @rng.chance(0.8) { @rng.between(1, 2) } else { amount }
@@ -284,8 +296,8 @@ fn Day.suffer(edit self, mishap: Mishap, ear: Int) {
 }
 
 // Returns the mishaps that came while an aid was in doubt.
-fn play_day_of_mishaps(seed: Int) -> List<Mishap> {
-  var day = Day(seed), in_doubt = List<Mishap>()
+fn play_day_of_mishaps(seed: Int, is_restless: Bool = false) -> List<Mishap> {
+  var day = Day(seed, is_restless), in_doubt = List<Mishap>()
   for ear in 0..2 { day.back_up(ear) }
   for _ in 0..24 {
     day.play_any()
@@ -306,6 +318,11 @@ test "a damaged file, a blank aid or an old backup can come between any two cuts
     with scenarios {
   set_time_limit(120s)
   with_paired_aids(() => { _ = play_day_of_mishaps(seed) })
+}
+
+test "so can they on a day of many switches" (seed: u32) with scenarios {
+  set_time_limit(120s)
+  with_paired_aids(() => { _ = play_day_of_mishaps(seed, is_restless: true) })
 }
 
 // This fails if a change to the program's file operations makes the drawn cuts miss its writes.

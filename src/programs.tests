@@ -1,7 +1,10 @@
 // Each program comes back as it was left.
 import crc
 import server/scenarios { read_file, remove_file, run_command, write_file }
-import ./scenes { aid_file, damage, everyday, refusal, succeed, with_blank_aids, with_paired_aids }
+import ./scenes {
+  Stop, aid_file, damage, everyday, last_operation, refusal, run_stopped, succeed, with_blank_aids,
+  with_paired_aids,
+}
 
 const restaurant = "set --program conversation --microphone front --noise-reduction strong "
   + "--left-volume 11 --right-tone bright"
@@ -267,5 +270,33 @@ test "a rebuilt or new aid gets every program" with scenarios {
     if is_blank { remove_file(aid_file("left")) } else { damage("left") }
     _ = succeed(mending)
     expect succeed("--right nowhere programs") == before
+  })
+}
+
+test "wherever a switch is cut off, a solo adjustment goes to the program that's settled on"
+    with scenarios {
+  set_time_limit(120s)
+  with_paired_aids(() => {
+    _ = succeed(restaurant)
+    switch = "set --program everyday --left-ceiling 7"
+    (code, _) = run_stopped(switch, each(Stop.all), each(1..=last_operation))
+    _ = succeed("--left nowhere set --right-volume 1 --right-tone soft")
+    saved = """
+      everyday (running): microphone surround, noise reduction mild; left volume 6, tone neutral; right volume 1, tone soft
+      conversation: microphone front, noise reduction strong; left volume 7, tone neutral; right volume 4, tone bright
+      music: not used yet
+      outdoors: not used yet
+
+      """
+    undone = """
+      everyday: microphone surround, noise reduction mild; left volume 6, tone neutral; right volume 4, tone neutral
+      conversation (running): microphone front, noise reduction strong; left volume 11, tone neutral; right volume 1, tone soft
+      music: not used yet
+      outdoors: not used yet
+
+      """
+    after = succeed("-q programs")
+    expect (after == saved and code != 1) or (after == undone and code != 0)
+    for side in ["left", "right"] { expect succeed("--{side} nowhere programs") == after }
   })
 }
