@@ -3,7 +3,7 @@ must only panic explicitly
 
 import ./settings {
   Choices, Ear, EarChoices, Level, Paired, Request, Settings, Side, Steps, Tone, is_as_chosen,
-  is_too_loud, max_level,
+  is_only_turned_down, is_too_loud, max_level, spares_idle_programs, Program,
 }
 
 // Settings for the whole pair, of which each aid keeps a copy. Each change takes the next number.
@@ -132,6 +132,20 @@ pub fn Aid.settled_quietly(self) -> Aid {
       and now.settings.paired == wanted.settings.paired
       and is_lower_of(was.settings.left, wanted.settings.left, now.settings.left)
       and is_lower_of(was.settings.right, wanted.settings.right, now.settings.right)
+  }
+
+  // The programs that aren't running are the change's, and the one that a switch left is kept.
+  claim if @staged is some(next) {
+    (was, wanted) = (@current.agreed.settings, next.agreed.settings)
+    now = result.current.agreed.settings
+    now.preset(was.paired.program) is not none
+      and (if spares_idle_programs(was, wanted) { spares_idle_programs(was, now) })
+      and (every program: Program {
+        left_behind = if program == was.paired.program { was.preset(program) } else { none }
+        if program != now.paired.program {
+          is_only_turned_down(wanted.preset(program) else left_behind, now.preset(program), now)
+        }
+      })
   }
 
   // This ear sounds as loud as it did in doubt, and its solo adjustments last.

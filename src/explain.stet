@@ -38,13 +38,14 @@ fn staged_name(aid: Aid) -> Text? {
   change_name(aid.current.agreed.settings, try aid.staged_change())
 }
 
-pub fn saved(staged: Pair) -> Text {
+pub fn saved(staged: Pair) -> List<Text> {
   name = staged_name(staged.left) else panic("a change is staged before it's saved")
-  "Saved {name}."
+  newer = staged.aid(merge.newer_side(staged))
+  ["Saved {name}."] + turned_down(newer.current.agreed.settings, newer.latest().settings)
 }
 
 // A line for each program that a change turns down, apart from the one that then runs.
-pub fn turned_down(before: Settings, after: Settings) -> List<Text> {
+fn turned_down(before: Settings, after: Settings) -> List<Text> {
   var lines = List<Text>()
   for program in Program.all {
     (some(was), some(now)) = (before.preset(program), after.kept.get(program)) else continue

@@ -4,7 +4,7 @@ must only panic explicitly
 import ./aid { Agreement, Aid, Solo }
 import ./pair { Pair, are_in_step }
 import ./rules { decided, without_lost_outcome }
-import ./settings { Ear, Level, Request, Settings, Side, Steps, Tone }
+import ./settings { Ear, Level, Request, Settings, Side, Steps, Tone, spares_idle_programs }
 
 pub fn is_needed(pair: Pair) -> Bool {
   not pair.is_agreed() or pair.left.current.solo != Solo {} or pair.right.current.solo != Solo {}
@@ -22,6 +22,14 @@ pub fn settings(pair: Pair) -> Settings {
   claim result.right.volume
     <= result.right.ceiling
     <= pair.right.current.agreed.settings.right.ceiling
+
+  claim if not is_needed(pair) { result == pair.left.current.agreed.settings }
+
+  // The other programs are the later memory's, and no solo adjustment reaches them.
+  claim {
+    (left, right) = (pair.left.current.agreed, pair.right.current.agreed)
+    spares_idle_programs((if right.number > left.number { right } else { left }).settings, result)
+  }
 
   newer = pair.aid(newer_side(pair)).current.agreed.settings
   newer.with_ears(merged_ear(pair, :left), merged_ear(pair, :right))
@@ -59,7 +67,35 @@ fn merged_ear(pair: Pair, side: Side) -> Ear {
 }
 
 // The settings that two aids come to, once a recovery runs to its end.
-pub spec fn outcome(pair: Pair) -> Settings { settings(without_lost_outcome(pair).settled()) }
+pub spec fn outcome(pair: Pair) -> Settings {
+  opaque
+
+  settings(without_lost_outcome(pair).settled())
+}
+
+// A save that reached only one aid changes nothing about the outcome, even beside an old copy.
+pub proof fn a_half_staged_save_changes_nothing(before: Pair, change: Agreement) {
+  require before.is_settled()
+  require change.number > before.left.current.agreed.number
+  require change.number > before.right.current.agreed.number
+  require before.is_agreed() or change.settings == settings(before)
+
+  claim every cut: Pair {
+    if cut.left == before.left and cut.right == before.right { outcome(cut) == outcome(before) }
+  }
+
+  claim every cut: Pair {
+    if cut.left == before.left.staging(change) and cut.right == before.right {
+      outcome(cut) == outcome(before)
+    }
+  }
+
+  claim every cut: Pair {
+    if cut.left == before.left and cut.right == before.right.staging(change) {
+      outcome(cut) == outcome(before)
+    }
+  }
+}
 
 // An ear never gets louder at a reunion, except by as much as the wearer turned up the other.
 pub proof fn no_ear_gets_louder_unasked(pair: Pair, side: Side) {
@@ -116,8 +152,9 @@ pub proof fn solo_adjustments_are_kept(pair: Pair, side: Side) {
   }
 }
 
-// A reunion changes no program or ceiling, and no tone that wasn't set on that aid. An ear that was
-// left alone follows its partner's steps, even those made in doubt, as far as they count.
+// A reunion changes no paired setting, kept program or ceiling, and no tone that wasn't set on that
+// aid. An ear that was left alone follows its partner's steps, even those made in doubt, as far as
+// they count.
 pub proof fn a_reunion_changes_nothing_else(pair: Pair, side: Side) {
   require are_in_step(pair.left, pair.right)
 
@@ -126,6 +163,7 @@ pub proof fn a_reunion_changes_nothing_else(pair: Pair, side: Side) {
     steps = decided(pair.aid(side.other()), pair.aid(side)).solo.steps
     (before, after) = (own.agreed.settings.ear(side), outcome(pair).ear(side))
     outcome(pair).paired == own.agreed.settings.paired
+      and outcome(pair).kept == own.agreed.settings.kept
       and after.ceiling == before.ceiling
       and after.tone == (own.solo.tone else before.tone)
       and after.volume == (own.solo.volume else max(0, min(before.volume + steps, before.ceiling)))

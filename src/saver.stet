@@ -120,6 +120,9 @@ pub fn Saver.recover(edit self) {
       and both.left.running().mode == both.right.running().mode
   }
 
+  // They hold the same four programs, too.
+  claim if @pair() is some(both) { both.left.own_settings() == both.right.own_settings() }
+
   claim if is_in_step(old self) { is_in_step(self) }
 
   // It raises no ceiling, and makes no ear louder unasked. With nobody to reunite, it does nothing.
@@ -395,9 +398,9 @@ fn Saver.save(edit self, before: Pair, next: Settings, reasons: [Text]) {
   }
 
   staged = before.staging(next)
+  proof merge.a_half_staged_save_changes_nothing(before, staged.left.latest())
   @stage(before, staged)
-  newer = before.aid(merge.newer_side(before)).current.agreed.settings
-  lines = reasons + [explain.saved(staged)] + explain.turned_down(newer, next)
+  lines = reasons + explain.saved(staged)
   @story.extend(lines)
   @settle(staged, lines, lines)
 }

@@ -102,7 +102,18 @@ fn Kept.replacing(self, program: Program, preset: Preset?) -> Kept {
 }
 
 fn Kept.fits(self, left_ceiling: Level, right_ceiling: Level) -> Bool {
-  @under(left_ceiling, right_ceiling) == self
+  is_under(@everyday, left_ceiling, right_ceiling)
+    and is_under(@conversation, left_ceiling, right_ceiling)
+    and is_under(@music, left_ceiling, right_ceiling)
+    and is_under(@outdoors, left_ceiling, right_ceiling)
+}
+
+fn is_under(preset: Preset?, left_ceiling: Level, right_ceiling: Level) -> Bool {
+  if preset is some(used) {
+    used.left.volume <= left_ceiling and used.right.volume <= right_ceiling
+  } else {
+    true
+  }
 }
 
 fn Kept.under(self, left_ceiling: Level, right_ceiling: Level) -> Kept {
@@ -191,6 +202,8 @@ pub fn Settings.changed(self, request: Request) -> Settings {
       and is_as_chosen(sounding(@right, had.right), choices.right, result.right)
   }
 
+  claim if succeeds { spares_idle_programs(self, result) }
+
   match request {
     :step(steps) => Settings { ..self, left: @left.stepped(steps), right: @right.stepped(steps) }
     :set(choices) => @switched(choices.program else @paired.program).chosen(choices)
@@ -213,6 +226,44 @@ fn Settings.chosen(self, choices: Choices) -> Settings {
 
 spec fn sounding(ear: Ear, sound: Sound) -> Ear {
   Ear { ..ear, volume: sound.volume, tone: sound.tone }
+}
+
+// Each program that isn't running afterwards is as it was, but for a volume that's above a ceiling.
+pub spec fn spares_idle_programs(before: Settings, after: Settings) -> Bool {
+  every program: Program {
+    if program != after.paired.program {
+      is_only_turned_down(before.preset(program), after.preset(program), after)
+    }
+  }
+}
+
+pub spec fn is_only_turned_down(before: Preset?, after: Preset?, limits: Settings) -> Bool {
+  (some(was), some(now)) = (before, after) else return before is none and after is none
+  now.microphone == was.microphone
+    and now.noise_reduction == was.noise_reduction
+    and now.left.tone == was.left.tone
+    and now.right.tone == was.right.tone
+    and now.left.volume == min(was.left.volume, limits.left.ceiling)
+    and now.right.volume == min(was.right.volume, limits.right.ceiling)
+}
+
+pub proof fn no_program_is_above_a_ceiling(settings: Settings, program: Program, side: Side) {
+  claim if settings.preset(program) is some(used) {
+    used.sound(side).volume <= settings.ear(side).ceiling
+  }
+}
+
+// Whatever is set on another program, the first one sounds the same when the wearer comes back to
+// it, unless a ceiling has come down below its volume.
+pub proof fn a_program_comes_back_as_it_was_left(first: Settings, choices: Choices, side: Side) {
+  require choices.program is some(other) and other != first.paired.program
+
+  claim if first.changed(:set(choices)) returns away {
+    away.changed(:set(Choices { program: first.paired.program })) returns back
+      and back.paired == first.paired
+      and back.ear(side).tone == first.ear(side).tone
+      and back.ear(side).volume == min(first.ear(side).volume, away.ear(side).ceiling)
+  }
 }
 
 pub spec fn is_too_loud(before: Ear, choices: EarChoices) -> Bool {
