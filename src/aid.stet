@@ -2,8 +2,8 @@
 must only panic explicitly
 
 import ./settings {
-  Choices, Ear, EarChoices, Level, Paired, Request, Settings, Side, Steps, Tone, is_as_chosen,
-  is_only_turned_down, is_too_loud, max_level, spares_idle_programs, Program,
+  Choices, Ear, EarChoices, Level, Paired, Program, Request, Settings, Side, Steps, Tone,
+  is_as_chosen, is_only_turned_down, is_too_loud, max_level, spares_idle_programs,
 }
 
 // Settings for the whole pair, of which each aid keeps a copy. Each change takes the next number.

@@ -7,8 +7,9 @@ import ./pair { Pair, are_in_step, can_be_cut }
 import ./record { Record }
 import ./rules {
   belong_together, can_resume_rebuilding, is_between, is_in_step, is_left_with, is_recovered,
-  is_taken_back, is_whole_unless_cut, keeps_ceilings_under, leads_to, leads_to_either,
-  moves_once_at_most, rebuilt, sole_aid, spares_ears, stepped, stepped_alone, to_reunite,
+  is_taken_back, is_whole_unless_cut, keeps_ceilings_under, keeps_step_with_blank, leads_to,
+  leads_to_either, moves_once_at_most, rebuilt, sole_aid, spares_ears, stepped, stepped_alone,
+  to_reunite,
 }
 import ./settings { AboveCeiling, Level, Request, Settings, Side, Steps }
 import ./slot { Places, Slot, Stored }
@@ -299,6 +300,9 @@ pub fn Saver.apply(edit self, request: Request) {
   }
 
   claim if is_in_step(old self) { is_in_step(self) }
+
+  // An empty folder stays empty, and its partner keeps what it had agreed.
+  claim keeps_step_with_blank(old self, self)
 
   // With one aid, an adjustment that's reported as made is stored, and one that's refused isn't.
   claim if (old self).pair() is none and ((old @left).aid() else (old @right).aid()) is some(was) {
