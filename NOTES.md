@@ -78,7 +78,7 @@
   from before the last change that the aid committed, the outcome is unknown. The change is finished,
   but each ear gets the lower of its two possible ceilings and volumes, and the aid's solo adjustments
   last. Its steps in doubt count from that lower volume. This is written to the aid first, so while it
-  can't be written, its partner isn't rebuilt. A switch that's finished so keeps the program it left.
+  can't be written, its partner isn't rebuilt. A switch keeps the program that it left.
 - If that change was a merge, an ear's two possible volumes are the ones before and after it. So an ear
   that would have followed its partner up stays where it was.
 - A copy that had staged the aid's last change isn't from before it. It finishes that change, and can

@@ -2,7 +2,8 @@
 
 A settings saver for a pair of hearing aids. Each aid is a folder, either can vanish in the middle
 of a save, and there's no third copy. The program, microphone direction and noise reduction have to
-match in both ears. Volume, tone and the volume ceiling belong to one ear.
+match in both ears. Volume, tone and the volume ceiling belong to one ear. Each of the four programs
+keeps its own settings, apart from the two ceilings, which they share.
 
 ## Try it
 
@@ -25,6 +26,16 @@ The last command reunites the aids:
     left:  conversation program, microphone front, noise reduction mild; volume 11 of 12, tone neutral
     right: conversation program, microphone front, noise reduction mild; volume 8 of 8, tone neutral
 
+A program comes back as it was left:
+
+    twoears set --program everyday
+    twoears programs
+
+    everyday (running): microphone surround, noise reduction mild; left volume 6, tone neutral; right volume 4, tone neutral
+    conversation: microphone front, noise reduction mild; left volume 11, tone neutral; right volume 8, tone neutral
+    music: not used yet
+    outdoors: not used yet
+
 To cut a save off, have strace kill it at its last write. The right aid alone then can't tell what
 happened, and runs its standalone program. Together, they finish the change.
 
@@ -38,6 +49,7 @@ happened, and runs its standalone program. Together, they finish the change.
 | `status` | Shows what each aid runs |
 | `set` | Changes any settings, all of them or none. `twoears set --help` lists them |
 | `louder [N]`, `quieter [N]` | Moves the volume of each aid that's present, within its own range |
+| `programs` | Shows each program's settings |
 | `history` | Shows what each aid remembers |
 | `watch` | Keeps running, reports changes, and reunites the aids whenever one returns |
 
@@ -45,6 +57,10 @@ Every command recovers first, and explains what it found unless you pass `-q`. `
 `--right` name other folders, such as mount points. An aid that's alone can change its own volume and
 tone, and nothing else. If one aid fails or leaves before `louder` or `quieter` is saved, the other
 carries it out alone, and the first follows once it can be written.
+
+`set --program` switches first, and its other options apply to the new program. One that hasn't been
+used starts as a copy of the one being left. A lowered ceiling takes that ear down in every program,
+and raising it again doesn't restore them.
 
 The exit code is 0 if the work is done, 1 if it's refused or not saved, 2 for a wrong command line,
 and 3 if an aid was lost before the outcome was known.
@@ -54,8 +70,12 @@ and 3 if an aid was lost before the outcome was known.
 Each folder holds one checksummed file, which is replaced by a synced rename under an flock. A save
 stages the change on both aids, and then commits it on both. Recovery finishes a change that reached
 both, and undoes any other. Solo adjustments are kept beside the agreed settings, and a merge is
-saved like any other change. src/aid.stet, src/pair.stet and src/merge.stet have the rules, and
-src/saver.stet makes the writes.
+saved like any other change. So is a switch, since the agreed settings hold all four programs.
+src/settings.stet, src/aid.stet, src/pair.stet and src/merge.stet have the rules, and src/saver.stet
+makes the writes.
+
+Files from before programs were kept still open. Once this version has written to an aid, that
+earlier one counts it as away, and leaves it alone.
 
 ## When an aid is damaged or stale
 
@@ -63,8 +83,10 @@ The files can't always show what happened, and then recovery errs on the quiet s
 
 - If an aid holds a staged change, and its partner is damaged, replaced, or a copy from before the
   aid's last change, the change is finished with each ear's lower ceiling and volume. That goes even
-  for one that was reported as not saved, whose program and tones then appear.
-- If the memories don't match, the aid that's behind is no louder than its partner remembers.
+  for one that was reported as not saved, whose program and tones then appear. A switch keeps the
+  program that it left.
+- If the memories don't match, the aid that's behind is no louder than its partner remembers. It
+  takes its partner's other programs, and its partner's record of its tone if it was on another one.
 
 **Both rules can lose a saved rise** of a volume or a ceiling, which then has to be made again. There
 are two more limits:
@@ -97,13 +119,15 @@ The numbers are those of the rules in NOTES.md.
    next whole recovery comes to the new settings if the code was 0, to the old ones if it was 1, and
    to one or the other if it was 3. If an aid fails, a button's new settings may be the other's
    move, which both follow only as far as that one could go. With one aid, 0 means that it holds the
-   adjustment, and 1 that it doesn't. A request changes just what it names, apart from a volume that
-   a lowered ceiling takes down. One that's allowed is carried out unless a write fails.
+   adjustment, and 1 that it doesn't. A request changes just what it names, apart from what a switch
+   brings back, and volumes that a lowered ceiling takes down. One that's allowed is carried out
+   unless a write fails.
 5. **Solo adjustments last, and steps count once.** An aid records just the steps that moved its
    volume. Between aids that are in step, a reunion keeps each solo volume and tone, even one set in
-   doubt, and an ear whose volume was left alone follows its partner's steps. Steps up that were
-   made in doubt take it no further above a finished change than they took the partner. A reunion
-   changes no other setting, and leaves nothing to merge again.
+   doubt, and an ear whose volume was left alone follows its partner's steps. Steps in doubt that
+   add up to louder take it no further than they took the partner, above the change if that's
+   finished, and above its committed volume if it's undone. A reunion changes no other setting, and
+   leaves nothing to merge again.
 6. **No write goes to the wrong aid.** A run stops before its work if an aid that it can read is on
    the wrong side or from another pair. No write changes a readable aid's pair or side, gives it a
    partner from another pair, or replaces a file from a later version. Only `pair` writes to an empty
@@ -117,6 +141,13 @@ The numbers are those of the rules in NOTES.md.
 9. **A press moves each ear once at most.** A `louder` or `quieter` that begins with both aids moves
    each one that's still there, and fails only if neither is. No ear goes further than the steps that
    were asked for, then or at the next reunion.
+10. **A program that isn't running stays as it was,** except that its volume comes down to a lower
+    ceiling. That holds for every request, merge and change whose outcome is lost, so no solo
+    adjustment reaches it. If the memories don't match, it's as the later one has it. A switch brings
+    a program back as it was left, or copies the running one if it hasn't been used.
+11. **No program holds a volume above that ear's ceiling,** in any settings that are read or made.
+12. **Both aids hold the same four programs** if both can still be read and written at the end of
+    recovery, whatever their files held before. A rebuilt or new aid gets its partner's.
 
 ### Where the proofs stop
 
@@ -130,17 +161,18 @@ The numbers are those of the rules in NOTES.md.
 
 ## What's only tested
 
-The locks, the durability of a save, the file format, telling a damaged file from a good one and
-whose it was, telling which copies are too old to show how a save ended, the command line, all that's
-printed, what `pair` sets up for two blank aids, what it asks for and how it exits, and the timing of
-`watch`. So is how the rules add up over many runs.
+The locks, the durability of a save, the file format and older files, telling a damaged file from a
+good one and whose it was, telling which copies are too old to show how a save ended, the command
+line, all that's printed, what `pair` sets up for two blank aids, what it asks for and how it exits,
+and the timing of `watch`. So is how the rules add up over many runs.
 
 - The tests take either aid or both away before each file operation, simulate kills, power cuts and
   disk errors, and run commands side by side.
-- Drawn days use every setting, and are compared with a plain model (src/plain.tests). In
-  src/days.tests they're cut off again and again, aids are adjusted while in doubt, and damaged
-  files, blank aids and old backups come between the cuts. Each of those three is also tried after a
-  cut at every point of one save, and the recovery from each is cut at every point too.
+- Drawn days use every setting, and what each aid runs and lists is compared with a plain model
+  (src/plain.tests). In src/days.tests they're cut off again and again, aids are adjusted while in
+  doubt, and damaged files, blank aids and old backups come between the cuts. Each of those three is
+  also tried after a cut at every point of one save, and the recovery from each is cut at every point
+  too.
 - Drawn damage checks which aids are rebuilt and which are refused. What a recovery says is compared
   with what it wrote, and what `watch` announces with what really came and went.
 - Scripts put the built program through real kills and kernel errors. Real unmounts and power cuts
