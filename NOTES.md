@@ -1,13 +1,10 @@
 # Notes
 
 ## Open questions
-- **Does a tone that was set alone on an old copy last, if that copy was on another program?** Here it
-  doesn't, and the ear takes its partner's record. The tone was set for the other program, and may have
-  been merged into it already. Keeping it would count it as a solo adjustment to the running one.
-- **Does the limit on steps in doubt reach steps from before the doubt?** Here it does, once those in
-  doubt add up to louder. Say both ears are at 10, and the left alone is set to 2 and turned up 3. Its
-  merge is cut off and later undone, and in between it's turned up 1. The right stays at 10, though
-  without that last press it follows to 13. I took the quieter reading.
+- **What should `reset` on one aid do about the microphone and noise reduction?** The ticket has it work
+  alone, but changing those in one ear would break rule 2. So it resets only that ear's volume and tone,
+  and says that the rest needs both aids. Nor are they reset when the partner returns, which takes
+  another `reset`.
 
 ## Rules that must always hold
 1. When both aids are present, their paired settings agree after recovery.
@@ -25,6 +22,9 @@
 10. A program that isn't running never changes, except that a lower ceiling takes its volume down.
 11. No program holds a volume above that ear's ceiling.
 12. After recovery, both aids hold the same four programs, wherever a switch was cut off.
+13. A reset never changes a ceiling, or which program is running. Rule 2 comes first, so an aid that's
+    left in doubt about a reset of the microphone or noise reduction runs standalone for that time.
+14. With both aids, a second reset straight after a saved one changes nothing.
 
 ## Other rules
 - Volumes and ceilings run from 0 to 20. A new pair starts on the everyday program, with each ear at
@@ -33,6 +33,11 @@
 - `set --program` brings a program back as it was left, in one change. One that hasn't been used starts
   as a copy of the one being left. The other options apply to the new program. Any other request
   adjusts only the running one.
+- `reset` recovers first, and then gives the running program a new pair's settings, under the present
+  ceilings. With both aids it's saved as a `set` is, so if one is lost, the other doesn't go on alone.
+- On one aid, `reset` sets that ear's volume and tone outright, even if they're at the start already.
+  In doubt, it halves the lower of the two possible ceilings. It can't cancel steps whose merge has
+  reached both aids.
 - Solo adjustments go to the program that recovery settles on, even if they were made in doubt about a
   switch. A switch in the same run comes after that merge.
 - Aids that were fitted before programs were kept have used only the one that they run. A switch that
@@ -54,8 +59,8 @@
   that really moved the volume. A volume that's set outright stays in its ear, and cancels that aid's
   earlier steps. An aid whose own volume was adjusted doesn't follow, even if it ended where it began.
 - If an aid's steps in doubt add up to louder, the partner follows by no more than that aid ended above
-  the volume that the change gave it, or above its committed volume if the change is undone. Steps that
-  add up to quieter are passed on in full.
+  the volume that the change gave it, or above its committed volume if the change is undone. That limit
+  covers its steps from before the doubt too. Steps that add up to quieter are passed on in full.
 - A folder that's missing or empty counts as an aid that's away, and only `pair` writes to an empty
   one. An aid that can't be read or written, as on a full disk, is away for the rest of that run.
 - A damaged aid that's alone runs standalone at volume 0 and can't be adjusted. Its partner rebuilds
@@ -73,7 +78,7 @@
   on a tie) comes down to its partner's record of its volume, if that's lower, even from a volume that
   was set on it alone. An aid that was replaced, and then turns up, counts as such a backup.
 - The programs that aren't running come from the aid whose paired settings are used. If the other aid
-  was on another program, it takes its partner's record of its tone.
+  was on another program, it takes its partner's record of its tone, even over one set on it alone.
 - If an aid holds a staged change, and its partner is damaged, or blank and being paired, or a copy
   from before the last change that the aid committed, the outcome is unknown. The change is finished,
   but each ear gets the lower of its two possible ceilings and volumes, and the aid's solo adjustments
