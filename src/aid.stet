@@ -217,6 +217,12 @@ pub fn Aid.adjusted(self, request: Request) -> Aid {
       and (if succeeds { is_as_chosen(@running().ear, own, result.running().ear) })
   }
 
+  // A reset always works too. It halves the ceiling that the aid runs under.
+  claim if request is :reset {
+    ceiling = @running().ear.ceiling
+    succeeds and result.running().ear == Ear { ceiling, volume: ceiling / 2, tone: :neutral }
+  }
+
   // The adjustment goes into both versions, so it lasts however a save in doubt has ended.
   claim if succeeds {
     is_recorded(@side, @running().ear, request, @current.solo, result.current.solo)
@@ -254,6 +260,7 @@ spec fn is_recorded(side: Side, heard: Ear, request: Request, before: Solo, afte
         and after.steps == (if own.volume is none { before.steps } else { 0 })
         and after.tone == (own.tone else before.tone)
     }
+    :reset => after == Solo { volume: heard.ceiling / 2, steps: 0, tone: :neutral }
   }
 }
 
@@ -280,6 +287,11 @@ fn Solo.adjusted(self, side: Side, heard: Ear, request: Request) -> Solo {
 
       // A volume that's set outright replaces any earlier steps, so the partner won't follow them.
       Solo { volume: heard.chosen(side, own).volume, steps: 0, tone }
+    }
+    // The microphone and noise reduction stay, since the partner may be running them.
+    :reset => {
+      start = Ear.new(heard.ceiling)
+      Solo { volume: start.volume, steps: 0, tone: start.tone }
     }
   }
 }

@@ -54,3 +54,10 @@ test "an adjustment made in doubt lasts, however the save ended" {
   expect quieter.settled(Aid { ..partner, side: :right }).current.solo
     == Solo { volume: 3, steps: -1 }
 }
+
+test "a reset in doubt halves the lower ceiling, and lasts however the save ended" {
+  reset = doubting_aid().adjusted(:step(-3)).adjusted(:reset)
+  partner = each(left_aid(), doubting_aid())
+  expect reset.settled(Aid { ..partner, side: :right }).current.solo
+    == Solo { volume: 2, tone: :neutral }
+}

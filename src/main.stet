@@ -47,6 +47,7 @@ type Command =
   | set(Changes)              // change settings, all of them or none
   | louder(steps: Presses?)   // turn the volume up, by one step or more
   | quieter(steps: Presses?)  // turn the volume down, by one step or more
+  | reset                     // put the running program back to how a new pair starts
   | programs                  // show each program's settings
   | history                   // show what each aid remembers
   | watch                     // keep running, and reunite the aids whenever one returns
@@ -106,6 +107,7 @@ fn main() -> u8 {
     :set(changes) => :apply(:set(changes.choices()))
     :louder(steps) => :apply(:step(steps else 1))
     :quieter(steps) => :apply(:step(-(steps else 1)))
+    :reset => :apply(:reset)
     :programs => :programs
     :history => :history
     :watch => {

@@ -223,6 +223,7 @@ pub proof fn what_is_set_alone_lasts(pair: Pair, side: Side, request: Request) {
       :step(_) => after.volume == adjusted.running().ear.volume
       :set(choices) => (if choices.ear(side).volume is some(volume) { after.volume == volume })
         and (if choices.ear(side).tone is some(tone) { after.tone == tone })
+      :reset => after.volume == adjusted.running().ear.volume and after.tone == :neutral
     }
   }
 }

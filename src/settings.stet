@@ -48,7 +48,7 @@ pub data Settings { paired: Paired, left: Ear, right: Ear, kept: Kept = Kept {} 
   where kept.get(paired.program) is none and kept.fits(left.ceiling, right.ceiling)
 
 // What the wearer asks for. A choice that's none leaves its setting as it is.
-pub type Request = set(Choices) | step(Steps)
+pub type Request = set(Choices) | step(Steps) | reset
 
 pub data Choices {
   program: Program? = none,
@@ -68,12 +68,10 @@ pub fn Side.other(self) -> Side {
 
 // The settings of a newly fitted pair.
 pub fn Settings.new(left_ceiling: Level, right_ceiling: Level) -> Settings {
-  Settings {
-    paired: Paired {},
-    left: Ear { ceiling: left_ceiling, volume: left_ceiling / 2 },
-    right: Ear { ceiling: right_ceiling, volume: right_ceiling / 2 },
-  }
+  Settings { paired: Paired {}, left: Ear.new(left_ceiling), right: Ear.new(right_ceiling) }
 }
+
+pub fn Ear.new(ceiling: Level) -> Ear { Ear { ceiling, volume: ceiling / 2 } }
 
 pub fn Settings.ear(self, side: Side) -> Ear {
   if side is :left { @left } else { @right }
@@ -207,6 +205,12 @@ pub fn Settings.changed(self, request: Request) -> Settings {
   match request {
     :step(steps) => Settings { ..self, left: @left.stepped(steps), right: @right.stepped(steps) }
     :set(choices) => @switched(choices.program else @paired.program).chosen(choices)
+    :reset => Settings {
+      ..self,
+      paired: Paired { program: @paired.program },
+      left: Ear.new(@left.ceiling),
+      right: Ear.new(@right.ceiling),
+    }
   }
 }
 

@@ -1,0 +1,161 @@
+// `reset` puts the running program back to how a new pair starts.
+import server/scenarios { CommandResult, read_file, run_command }
+import ./scenes {
+  aid_file, damage, everyday, refusal, set_writable, succeed, with_blank_aids, with_paired_aids,
+}
+
+fn play(commands: [Str]) {
+  for command in commands { _ = succeed(command) }
+}
+
+fn files() -> List<Text?> { ["left", "right"].map(side => read_file(aid_file(side))) }
+
+// Three programs have been used, and nothing in the running one is as it started.
+fn with_fiddled_aids(scene: fn()) {
+  with_blank_aids(() => {
+    play([
+      "pair --left-ceiling 13 --right-ceiling 9",
+      "set --left-volume 8 --right-volume 3 --right-tone soft",
+      "set --program music --microphone back --noise-reduction off --left-volume 12 --left-tone bright",
+      "set --right-volume 9 --right-tone neutral",
+      "set --program conversation --microphone front --noise-reduction strong --left-volume 11 "
+        + "--left-tone soft --right-volume 2 --right-tone bright",
+    ])
+    scene()
+  })
+}
+
+const after_reset = """
+  left:  conversation program, microphone surround, noise reduction mild; volume 6 of 13, tone neutral
+  right: conversation program, microphone surround, noise reduction mild; volume 4 of 9, tone neutral
+
+  """
+
+test "a reset is one change to the running program, and a second changes nothing" with scenarios {
+  with_fiddled_aids(() => {
+    saved =
+      "Saved change 6 (microphone from front to surround, noise reduction from strong to mild, "
+        + "left volume from 11 to 6, left tone from soft to neutral, "
+        + "right volume from 2 to 4, right tone from bright to neutral).\n"
+    expect succeed("reset") == saved + after_reset
+    expect succeed("history").count(saved) == 2
+
+    before = files()
+    expect succeed("reset") == "Nothing needed changing.\n{after_reset}"
+    expect files() == before
+    expect succeed("programs") == """
+      everyday: microphone surround, noise reduction mild; left volume 8, tone neutral; right volume 3, tone soft
+      conversation (running): microphone surround, noise reduction mild; left volume 6, tone neutral; right volume 4, tone neutral
+      music: microphone back, noise reduction off; left volume 12, tone bright; right volume 9, tone neutral
+      outdoors: not used yet
+
+      """
+  })
+}
+
+test "`reset` is in the help, and takes no arguments" with scenarios {
+  with_fiddled_aids(() => {
+    expect succeed("--help").lines().any(line => line.trim().starts_with("reset "))
+    done = run_command("reset music")
+    expect done.exit_code == 2 and done.stdout == ""
+  })
+}
+
+test "solo adjustments are merged before they're reset" with scenarios {
+  with_blank_aids(() => {
+    play([
+      "pair --left-ceiling 20 --right-ceiling 1",
+      "set --program outdoors",
+      "set --microphone back",
+      "louder 4",
+      "--right nowhere louder 2",
+    ])
+    expect succeed("reset") == """
+      While alone, the left aid's volume went to 16.
+      The right aid follows it 2 steps up, but stops at its ceiling of 1.
+      Saved change 5 (left volume from 14 to 16).
+      Saved change 6 (microphone from back to surround, left volume from 16 to 10, right volume from 1 to 0).
+      left:  outdoors program, microphone surround, noise reduction mild; volume 10 of 20, tone neutral
+      right: outdoors program, microphone surround, noise reduction mild; volume 0 of 1, tone neutral
+
+      """
+  })
+}
+
+test "like a `set`, a reset isn't saved if one aid can't be written" with scenarios {
+  with_fiddled_aids(() => {
+    (stuck, before) = (each("left", "right"), succeed("status"))
+    set_writable(stuck, false)
+    expect refusal("reset").starts_with("the change wasn't saved")
+    set_writable(stuck, true)
+    expect succeed("status") == before
+  })
+}
+
+test "a reset on one aid cancels its steps, and leaves the other ear alone" with scenarios {
+  with_blank_aids(() => {
+    play([
+      "pair --left-ceiling 12 --right-ceiling 10",
+      "set --left-volume 7 --right-volume 7 --right-tone soft",
+      "--right nowhere louder 3",
+      "--right nowhere set --left-tone bright",
+    ])
+    expect succeed("--right nowhere reset") == """
+      Adjusted the left aid alone (volume from 10 to 6, tone from bright to neutral).
+      left:  {everyday}; volume 6 of 12, tone neutral
+      right: away ("nowhere": no such file or folder)
+
+      """
+    expect succeed("--right nowhere reset").starts_with("Nothing needed changing.\nleft:")
+    expect succeed("-q status") == """
+      left:  {everyday}; volume 6 of 12, tone neutral
+      right: {everyday}; volume 7 of 10, tone soft
+
+      """
+  })
+}
+
+test "it cancels steps that had brought the ear to its starting volume, too" with scenarios {
+  with_paired_aids(() => {
+    play(["quieter 2", "--left nowhere louder 2"])
+    expect succeed("--left nowhere reset")
+      .starts_with("The right aid stays at volume 4, tone neutral.\nleft:")
+    expect succeed("-q status") == """
+      left:  {everyday}; volume 4 of 12, tone neutral
+      right: {everyday}; volume 4 of 8, tone neutral
+
+      """
+  })
+}
+
+test "one aid keeps the microphone and noise reduction that its partner runs" with scenarios {
+  with_fiddled_aids(() => {
+    play(["--right nowhere reset"])
+    ears = """
+      left:  conversation program, microphone front, noise reduction strong; volume 6 of 13, tone neutral
+      right: conversation program, microphone front, noise reduction strong; volume 2 of 9, tone bright
+
+      """
+    expect succeed("-q --right nowhere status").lines()[0] == ears.lines()[0]
+    expect succeed("-q status") == ears
+    expect succeed("-q reset") == after_reset
+  })
+}
+
+test "with no working aid, `reset` fails as `set` does" with scenarios {
+  with_paired_aids(() => {
+    expect run_command("-q --left nowhere --right gone reset") == CommandResult {
+      exit_code: 1,
+      stdout: """
+        left:  away ("nowhere": no such file or folder)
+        right: away ("gone": no such file or folder)
+
+        """,
+      stderr: "twoears: there's no working aid in either folder\n",
+    }
+
+    damage("left")
+    expect run_command("--right nowhere reset")
+      == run_command("--right nowhere set --left-volume 0")
+  })
+}
