@@ -37,7 +37,8 @@
   ceilings. With both aids it's saved as a `set` is, so if one is lost, the other doesn't go on alone.
 - On one aid, `reset` sets that ear's volume and tone outright, even if they're at the start already.
   In doubt, it halves the lower of the two possible ceilings. It can't cancel steps whose merge has
-  reached both aids.
+  reached both aids. Unless the aid runs the starting microphone and noise reduction, a line says that
+  resetting those needs both aids, in place of any "Nothing needed changing." The exit code is still 0.
 - Solo adjustments go to the program that recovery settles on, even if they were made in doubt about a
   switch. A switch in the same run comes after that merge.
 - Aids that were fitted before programs were kept have used only the one that they run. A switch that

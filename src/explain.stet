@@ -2,7 +2,7 @@
 import ./aid { Agreement, Aid }
 import ./merge
 import ./pair { Pair }
-import ./settings { Program, Settings, Side }
+import ./settings { Paired, Program, Request, Settings, Side }
 
 // For example, "change 3 (microphone from surround to front)".
 fn change_name(before: Settings, change: Agreement) -> Text {
@@ -123,6 +123,14 @@ pub fn adjusted(before: Aid, after: Aid) -> Text {
   }
 
   "Adjusted the {after.side} aid alone ({parts.join(", ")})."
+}
+
+// What a request leaves undone on an aid that's alone, if anything.
+pub fn left_undone(aid: Aid, request: Request) -> Text? {
+  if request is not :reset { return none }
+  start = Paired { program: aid.current.agreed.settings.paired.program }
+  if aid.running().mode == :paired(start) { return none }
+  "The microphone and noise reduction have to match in both ears, so resetting them needs both aids."
 }
 
 // What each aid did while they were apart, and what the other makes of it.

@@ -142,6 +142,17 @@ test "one aid keeps the microphone and noise reduction that its partner runs" wi
   })
 }
 
+test "it says so, and not that nothing needed changing" with scenarios {
+  with_paired_aids(() => {
+    play(["set --left-volume 9 {each("--microphone back", "--noise-reduction off")}"])
+    undone = "The microphone and noise reduction have to match in both ears, "
+      + "so resetting them needs both aids.\n"
+    expect succeed("--right nowhere reset")
+      .starts_with("Adjusted the left aid alone (volume from 9 to 6).\n{undone}left:")
+    expect succeed("--right nowhere reset").starts_with("{undone}left:")
+  })
+}
+
 test "with no working aid, `reset` fails as `set` does" with scenarios {
   with_paired_aids(() => {
     expect run_command("-q --left nowhere --right gone reset") == CommandResult {

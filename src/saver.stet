@@ -372,10 +372,12 @@ fn Saver.apply_alone(edit self, request: Request) {
 
   before = (@left.aid() else @right.aid()) else fail Problem.no_aid
   after = before.adjusted(request)
-  if after == before { return @story.push("Nothing needed changing.") }
+  undone = explain.left_undone(before, request)
+  if after == before { return @story.push(undone else "Nothing needed changing.") }
   line = explain.adjusted(before, after)
   if not @update(after, [line]) { fail Problem.maybe_saved }
   @story.push(line)
+  if undone is some(why) { @story.push(why) }
 }
 
 // The change is certain from the moment that `stage` returns, even if both aids then vanish.
