@@ -37,18 +37,22 @@ fn Seen.fits(self, model: Model, ear: Int) -> Bool {
 
 data Run { reach: Reach, wish: Wish, stop: Stop?, code: Int? }
 
+// On a restless day, about half of the wishes of both aids are switches. On a fussy one, about a
+// quarter of all wishes are resets.
+type Habit = plain | restless | fussy
+
 type Day {
   rng: Rng,
   seen: [Seen; 2],
   possible: List<Model> = [Model {}],  // each state that fits all that's been seen and reported
   doubted: List<Model> = [],  // each that an aid in doubt may hold, even if it wasn't saved
   backups: List<Backup> = [],
-  is_restless: Bool = false,  // whether about half of the wishes of both aids are switches
+  habit: Habit = :plain,
   log: Text = "",
 }
 
-fn Day.new(seed: Int, is_restless: Bool = false) -> Day {
-  Day { rng: random.new(seed), seen: [see(0), see(1)], is_restless }
+fn Day.new(seed: Int, habit: Habit = :plain) -> Day {
+  Day { rng: random.new(seed), seen: [see(0), see(1)], habit }
 }
 
 // The wish of one aid, as it was last seen.
@@ -162,7 +166,8 @@ fn Day.pick<T: Copy>(edit self, items: [T]) -> T { items[@rng.below(items.size)]
 
 // Small steps leave room in the range, where a step that's lost or doubled shows.
 fn Day.draw_wish(edit self, reach: Reach) -> Wish {
-  if @is_restless and reach is :both and @rng.chance(0.5) {
+  if @habit is :fussy and @rng.chance(0.25) { return :reset }
+  if @habit is :restless and reach is :both and @rng.chance(0.5) {
     return :choose(@pick(Choice.all.filter(choice => choice.setting == 0)))
   }
 
@@ -296,8 +301,8 @@ fn Day.suffer(edit self, mishap: Mishap, ear: Int) {
 }
 
 // Returns the mishaps that came while an aid was in doubt.
-fn play_day_of_mishaps(seed: Int, is_restless: Bool = false) -> List<Mishap> {
-  var day = Day(seed, is_restless), in_doubt = List<Mishap>()
+fn play_day_of_mishaps(seed: Int, habit: Habit = :plain) -> List<Mishap> {
+  var day = Day(seed, habit), in_doubt = List<Mishap>()
   for ear in 0..2 { day.back_up(ear) }
   for _ in 0..24 {
     day.play_any()
@@ -322,7 +327,12 @@ test "a damaged file, a blank aid or an old backup can come between any two cuts
 
 test "so can they on a day of many switches" (seed: u32) with scenarios {
   set_time_limit(120s)
-  with_paired_aids(() => { _ = play_day_of_mishaps(seed, is_restless: true) })
+  with_paired_aids(() => { _ = play_day_of_mishaps(seed, :restless) })
+}
+
+test "and on a day of many resets" (seed: u32) with scenarios {
+  set_time_limit(120s)
+  with_paired_aids(() => { _ = play_day_of_mishaps(seed, :fussy) })
 }
 
 // This fails if a change to the program's file operations makes the drawn cuts miss its writes.

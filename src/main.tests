@@ -89,7 +89,7 @@ test "no command writes to a stranger's aid or a misplaced one, even with a merg
     folders = ["left", "right", "other-left", "other-right", "blank"]
     before = folders.map(name => read_file("{name}/twoears.aid"))
     _ = refusal(
-      "{places} {each("status", "programs", "history", "louder", "set --program music", pair_command)}"
+      "{places} {each("status", "programs", "history", "louder", "reset", "set --program music", pair_command)}"
     )
     expect folders.map(name => read_file("{name}/twoears.aid")) == before
   })

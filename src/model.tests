@@ -62,7 +62,7 @@ test "however many runs are cut off, the rules hold after each" (day: List<(Reac
     for (reach, wish, cut) in day {
       code = run_cut(command(reach, wish), cut)
       if reach is :both and code != 1 {
-        if wish is :choose(_) {
+        if wish is :choose(_) | :reset {
           granted = chosen.filter_map(model => model.together(wish))
           if code == 0 { chosen.clear() }
           for model in granted { chosen.push_unique(Model { ..model, number: 1 }) }

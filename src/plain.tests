@@ -39,6 +39,7 @@ pub type Wish =
   | volume(Ear, Amount)
   | tone(Ear, Tone)
   | ceiling(Ear, Amount)
+  | reset
 
 pub const names: List<Text> = ["left", "right"]
 
@@ -51,6 +52,7 @@ pub fn command(reach: Reach, wish: Wish) -> Text {
     :volume(ear, amount) => "set --{names[ear]}-volume {amount}"
     :tone(ear, tone) => "set --{names[ear]}-tone {tone}"
     :ceiling(ear, amount) => "set --{names[ear]}-ceiling {amount}"
+    :reset => "reset"
   }
 
   "-q {reach.options} {words}"
@@ -189,6 +191,12 @@ pub fn Model.together(self, wish: Wish) -> Model? {
     }
     :tone(ear, tone) => next.agreed[ear].tone = tone
     :ceiling(ear, amount) => next.agreed[ear] = Sound { ..@agreed[ear], ceiling: amount }.turned(0)
+    :reset => {
+      next.paired = [@paired[0], :surround, :mild]
+      for edit sound in next.agreed {
+        sound = Sound { ..sound, volume: sound.ceiling / 2, tone: :neutral }
+      }
+    }
   }
 
   next.share_ceilings()
@@ -213,6 +221,7 @@ pub fn Model.alone(self, own: Int, from: Sound, wish: Wish, is_unsure: Bool = fa
       pressed_unsure: 0,
     }
     :tone(ear, tone) if ear == own => apart.tone = tone
+    :reset => apart = Apart { volume: from.ceiling / 2, tone: :neutral }
     else => return none
   }
 

@@ -1,7 +1,10 @@
 // `reset` puts the running program back to how a new pair starts.
-import server/scenarios { CommandResult, read_file, run_command }
+import server/scenarios {
+  CommandResult, check_all_or_nothing, check_concurrent, read_file, run_command,
+}
 import ./scenes {
-  aid_file, damage, everyday, refusal, set_writable, succeed, with_blank_aids, with_paired_aids,
+  aid_file, bring_back, damage, everyday, last_operation, refusal, run_losing, set_writable,
+  succeed, with_blank_aids, with_paired_aids,
 }
 
 fn play(commands: [Str]) {
@@ -90,6 +93,64 @@ test "like a `set`, a reset isn't saved if one aid can't be written" with scenar
     set_writable(stuck, true)
     expect succeed("status") == before
   })
+}
+
+// The status after that aid has been reset alone.
+fn after_reset_alone(before: Str, side: Str) -> Text {
+  if side == "left" {
+    before.replace("11 of 13, tone soft", "6 of 13, tone neutral")
+  } else {
+    before.replace("2 of 9, tone bright", "4 of 9, tone neutral")
+  }
+}
+
+// An aid that's lost before it has been read is away, so its partner is reset alone.
+test "wherever an aid leaves, a reset does just what it says, and a second adds nothing to one saved"
+    with scenarios {
+  set_time_limit(120s)
+  with_fiddled_aids(() => {
+    (lost, other) = each(("left", "right"), ("right", "left"))
+    before = succeed("status")
+    done = run_losing([lost], each(1..=last_operation), "reset")
+    bring_back(lost)
+    if done.stdout.starts_with("Saved change 6") {
+      expect done.exit_code == 0
+      expect succeed("reset").ends_with("Nothing needed changing.\n{after_reset}")
+    } else if done.stdout.starts_with("Adjusted the {other} aid alone") {
+      expect done.exit_code == 0 and succeed("-q status") == after_reset_alone(before, other)
+    } else {
+      expect done.exit_code == 1 and succeed("-q status") == before
+    }
+  })
+}
+
+test "whatever fault hits a reset, it's all there or not at all, and its exit code is true"
+    with scenarios {
+  set_time_limit(120s)
+  with_fiddled_aids(() => {
+    before = succeed("status")
+    done = simulate(() => run_command("reset"))
+    scenarios.power_loss()
+    after = succeed("-q status")
+    alone = ["left", "right"].first_where(side => after == after_reset_alone(before, side))
+    expect after == before or after == after_reset or alone is not none
+    if done.exit_code == 1 { expect after == before }
+    if done.exit_code == 0 {
+      said = alone.map(side => "Adjusted the {side} aid alone") else "Saved change 6"
+      expect after != before and done.stdout.starts_with(said)
+    }
+  })
+}
+
+test "so is a reset on one aid" with scenarios {
+  with_fiddled_aids(() => check_all_or_nothing("--left nowhere reset", reads: ["-q programs"]))
+}
+
+test "a reset and another command at once act as if one ran after the other" with scenarios {
+  set_time_limit(120s)
+  first = each("-q reset", "-q --right nowhere reset")
+  second = each("-q reset", "-q set --program music --left-ceiling 5", "-q --left nowhere louder 3")
+  with_fiddled_aids(() => check_concurrent(first, second, reads: ["-q programs"]))
 }
 
 test "a reset on one aid cancels its steps, and leaves the other ear alone" with scenarios {
