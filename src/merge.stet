@@ -4,7 +4,10 @@ must only panic explicitly
 import ./aid { Agreement, Aid, Solo }
 import ./pair { Pair, are_in_step }
 import ./rules { decided, without_lost_outcome }
-import ./settings { Ear, Level, Request, Settings, Side, Steps, Tone, spares_idle_programs }
+import ./settings {
+  Ear, Level, Request, Settings, Side, Steps, Tone, has_same_program_and_ceilings,
+  spares_idle_programs,
+}
 
 pub fn is_needed(pair: Pair) -> Bool {
   not pair.is_agreed() or pair.left.current.solo != Solo {} or pair.right.current.solo != Solo {}
@@ -225,6 +228,29 @@ pub proof fn what_is_set_alone_lasts(pair: Pair, side: Side, request: Request) {
         and (if choices.ear(side).tone is some(tone) { after.tone == tone })
       :reset => after.volume == adjusted.running().ear.volume and after.tone == :neutral
     }
+  }
+}
+
+// After a reset on one aid, the other ear follows no steps, and keeps its tone. The reunion comes
+// to the paired settings, ceilings and other programs that it would have without that reset.
+pub proof fn a_reset_alone_stays_in_its_ear(pair: Pair, side: Side) {
+  require are_in_step(pair.left, pair.right)
+
+  claim if pair.aid(side).adjusted(:reset) returns adjusted {
+    apart = if side is :left {
+      Pair { ..pair, left: adjusted }
+    } else {
+      Pair { ..pair, right: adjusted }
+    }
+
+    (without, after) = (outcome(pair), outcome(apart))
+    partner = decided(pair.aid(side.other()), pair.aid(side))
+    had = partner.agreed.settings.ear(side.other())
+    after.ear(side.other()).volume == (partner.solo.volume else had.volume)
+      and after.ear(side.other()).tone == (partner.solo.tone else had.tone)
+      and has_same_program_and_ceilings(without, after)
+      and after.paired == without.paired
+      and after.kept == without.kept
   }
 }
 

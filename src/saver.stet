@@ -253,7 +253,7 @@ pub fn Saver.apply(edit self, request: Request) {
 
   // With both aids, a change that's reported as saved is what the next recovery comes to, and one
   // that's refused or reported as not saved isn't.
-  claim if (old self).pair() is some(both) and request is :set(_) {
+  claim if (old self).pair() is some(both) and request is :set(_) | :reset {
     was = both.left.current.agreed.settings
     if was.changed(request) returns wanted {
       if succeeds {
@@ -282,6 +282,14 @@ pub fn Saver.apply(edit self, request: Request) {
         and (leads_to_either(self, was, wanted)
           or leads_to_either(self, was, by_left)
           or leads_to_either(self, was, by_right))
+    }
+  }
+
+  // One that has nothing to change, as a second reset hasn't, writes nothing.
+  claim if (old self).pair() is some(both) {
+    was = both.left.current.agreed.settings
+    if was.changed(request) returns wanted and wanted == was {
+      succeeds and identical((@left, @right), (old @left, old @right))
     }
   }
 

@@ -200,6 +200,21 @@ pub fn Settings.changed(self, request: Request) -> Settings {
       and is_as_chosen(sounding(@right, had.right), choices.right, result.right)
   }
 
+  // A reset always works, and gives the running program a new pair's settings.
+  claim if request is :reset {
+    succeeds
+      and result.paired.microphone == :surround
+      and result.paired.noise_reduction == :mild
+      and (every side: Side {
+        result.ear(side).volume == @ear(side).ceiling / 2 and result.ear(side).tone == :neutral
+      })
+  }
+
+  // It changes no ceiling and no other program, and the same one goes on running.
+  claim if request is :reset and succeeds {
+    has_same_program_and_ceilings(self, result) and result.kept == @kept
+  }
+
   claim if succeeds { spares_idle_programs(self, result) }
 
   match request {
@@ -230,6 +245,12 @@ fn Settings.chosen(self, choices: Choices) -> Settings {
 
 spec fn sounding(ear: Ear, sound: Sound) -> Ear {
   Ear { ..ear, volume: sound.volume, tone: sound.tone }
+}
+
+pub spec fn has_same_program_and_ceilings(before: Settings, after: Settings) -> Bool {
+  after.paired.program == before.paired.program
+    and after.left.ceiling == before.left.ceiling
+    and after.right.ceiling == before.right.ceiling
 }
 
 // Each program that isn't running afterwards is as it was, but for a volume that's above a ceiling.
@@ -268,6 +289,10 @@ pub proof fn a_program_comes_back_as_it_was_left(first: Settings, choices: Choic
       and back.ear(side).tone == first.ear(side).tone
       and back.ear(side).volume == min(first.ear(side).volume, away.ear(side).ceiling)
   }
+}
+
+pub proof fn a_second_reset_has_nothing_to_change(first: Settings) {
+  claim first.changed(:reset) returns once and once.changed(:reset) returns twice and twice == once
 }
 
 pub spec fn is_too_loud(before: Ear, choices: EarChoices) -> Bool {
