@@ -49,6 +49,7 @@ happened, and runs its standalone program. Together, they finish the change.
 | `status` | Shows what each aid runs |
 | `set` | Changes any settings, all of them or none. `twoears set --help` lists them |
 | `louder [N]`, `quieter [N]` | Moves the volume of each aid that's present, within its own range |
+| `reset` | Puts the running program back to how a new pair starts |
 | `programs` | Shows each program's settings |
 | `history` | Shows what each aid remembers |
 | `watch` | Keeps running, reports changes, and reunites the aids whenever one returns |
@@ -61,6 +62,11 @@ carries it out alone, and the first follows once it can be written.
 `set --program` switches first, and its other options apply to the new program. One that hasn't been
 used starts as a copy of the one being left. A lowered ceiling takes that ear down in every program,
 and raising it again doesn't restore them.
+
+`reset` gives the running program microphone surround, noise reduction mild, tone neutral, and each
+ear half its ceiling, rounded down. That may be louder than it was. On an aid that's alone, it resets
+just that ear's volume and tone, and cancels its earlier steps. Resetting the microphone and noise
+reduction needs both aids.
 
 The exit code is 0 if the work is done, 1 if it's refused or not saved, 2 for a wrong command line,
 and 3 if an aid was lost before the outcome was known.
@@ -115,13 +121,13 @@ The numbers are those of the rules in NOTES.md.
    finishing a change that both aids had. Nor does it make an ear louder than that version says, but
    for the steps that its partner recorded. A damaged aid counts as having its partner's copy. If
    the memories don't match, no ear ends up louder than the later one has it.
-4. **The exit code of a change is true.** After a `set`, `louder` or `quieter` with both aids, the
-   next whole recovery comes to the new settings if the code was 0, to the old ones if it was 1, and
-   to one or the other if it was 3. If an aid fails, a button's new settings may be the other's
-   move, which both follow only as far as that one could go. With one aid, 0 means that it holds the
-   adjustment, and 1 that it doesn't. A request changes just what it names, apart from what a switch
-   brings back, and volumes that a lowered ceiling takes down. One that's allowed is carried out
-   unless a write fails.
+4. **The exit code of a change is true.** After a `set`, `reset`, `louder` or `quieter` with both
+   aids, the next whole recovery comes to the new settings if the code was 0, to the old ones if it
+   was 1, and to one or the other if it was 3. If an aid fails, a button's new settings may be the
+   other's move, which both follow only as far as that one could go. With one aid, 0 means that it
+   holds the adjustment, and 1 that it doesn't. A `set` or a button changes just what it names, apart
+   from what a switch brings back, and volumes that a lowered ceiling takes down. A request that's
+   allowed is carried out unless a write fails.
 5. **Solo adjustments last, and steps count once.** An aid records just the steps that moved its
    volume. Between aids that are in step, a reunion keeps each solo volume and tone, even one set in
    doubt, and an ear whose volume was left alone follows its partner's steps. Steps in doubt that
@@ -148,6 +154,14 @@ The numbers are those of the rules in NOTES.md.
 11. **No program holds a volume above that ear's ceiling,** in any settings that are read or made.
 12. **Both aids hold the same four programs** if both can still be read and written at the end of
     recovery, whatever their files held before. A rebuilt or new aid gets its partner's.
+13. **A reset changes no ceiling, no other program, and not which program is chosen.** The recovery
+    before it still may, and rule 2 still holds if it's cut off. With both aids, it gives the running
+    program a new pair's settings. On one, it gives that ear tone neutral and half the ceiling that it
+    runs under. If the aids are in step, their reunion keeps both of those, and the other ear keeps
+    its tone and follows no steps, apart from any in a merge that had reached both aids.
+14. **A second reset changes nothing.** The settings that a reset makes have nothing to put back, and
+    with both aids, a request that has nothing to change writes nothing. That the second run finds
+    what the first saved is only tested.
 
 ### Where the proofs stop
 
@@ -168,11 +182,11 @@ and the timing of `watch`. So is how the rules add up over many runs.
 
 - The tests take either aid or both away before each file operation, simulate kills, power cuts and
   disk errors, and run commands side by side.
-- Drawn days use every setting, and what each aid runs and lists is compared with a plain model
-  (src/plain.tests). In src/days.tests they're cut off again and again, aids are adjusted while in
-  doubt, and damaged files, blank aids and old backups come between the cuts. Each of those three is
-  also tried after a cut at every point of one save, and the recovery from each is cut at every point
-  too.
+- Drawn days use every setting and `reset`, and what each aid runs and lists is compared with a plain
+  model (src/plain.tests). In src/days.tests they're cut off again and again, aids are adjusted while
+  in doubt, and damaged files, blank aids and old backups come between the cuts. Each of those three
+  is also tried after a cut at every point of one save, and the recovery from each is cut at every
+  point too.
 - Drawn damage checks which aids are rebuilt and which are refused. What a recovery says is compared
   with what it wrote, and what `watch` announces with what really came and went.
 - Scripts put the built program through real kills and kernel errors. Real unmounts and power cuts

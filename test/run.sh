@@ -66,6 +66,15 @@ for _ in $(seq 60); do "$PROGRAM" quieter > /dev/null; "$PROGRAM" louder > /dev/
 expect_exit 0 "$PROGRAM" history
 test "$(wc -l < out)" = 202
 
+# A reset works with the highest ceilings and a full history, on one aid or both.
+expect_exit 0 "$PROGRAM" set --microphone back --left-volume 20 --right-volume 20
+expect_exit 0 "$PROGRAM" --right nowhere reset
+expect_text out 'Adjusted the left aid alone (volume from 20 to 10).'
+expect_exit 0 "$PROGRAM" reset
+expect_text out '(microphone from back to surround, right volume from 20 to 10).'
+expect_exit 0 "$PROGRAM" reset
+expect_text out 'Nothing needed changing.'
+
 # A file whose length has gone wild doesn't take the other aid down with it. This one is sparse.
 mkdir huge
 truncate -s 200G huge/twoears.aid
