@@ -104,53 +104,60 @@ are two more limits:
 
 ## What's proved
 
-The claims about a run hold whichever of its writes fail, and whether or not those reached the
-folder. So they cover an aid that leaves, a kill and a power cut. src/rules.stet defines their terms.
-The numbers are those of the rules in NOTES.md.
+These rules hold whichever of a run's writes fail, so they cover an aid that leaves, a kill and a
+power cut. They're numbered as in NOTES.md, and src/rules.stet has the exact terms. In short:
+
+- The *paired settings* are the program, microphone and noise reduction.
+- An aid is *in doubt* while it holds a staged change, and doesn't know how that save ended.
+- Two aids are *in step* if they differ only by solo adjustments and a save that was cut off. An old
+  backup can put them out of step. The *later* aid is then the one with the higher change number, or
+  the left on a tie.
+- *With both aids* means that both still work once the command's recovery is over. If one fails during
+  that, the command goes on as it would with one aid, and may exit with 0.
 
 1. **The ears agree.** If both aids can still be read and written at the end of recovery, they run
    the same paired settings, whatever their files held before. An aid that was read is only left out
    if a write fails. No status is worked out for two aids that haven't been reunited.
-2. **An aid in doubt runs standalone.** An aid with a readable file does so exactly when it holds a
-   staged change to the paired settings. A new pair is *in step*, and every command leaves it so,
-   through recovery, the request and the write that takes a change back. Two aids that are in step
-   never run different paired programs, and one that runs a paired program alone has the one that
-   recovery settles on.
-3. **Ceilings hold.** The volume chosen for an aid is never above its ceiling, nor above one that it
-   has staged. Recovery leaves no ear with a ceiling above the one that it had committed, except by
-   finishing a change that both aids had. Nor does it make an ear louder than that version says, but
-   for the steps that its partner recorded. A damaged aid counts as having its partner's copy. If
-   the memories don't match, no ear ends up louder than the later one has it.
+2. **An aid in doubt about the paired settings runs standalone,** and no other aid with a readable
+   file does. A new pair is in step, and every command leaves it so. Two aids that are in step never
+   run different paired programs, and one that runs a paired program alone has the one that recovery
+   settles on.
+3. **Ceilings hold.** An aid's volume is never above the ceiling in its own file, or the lower of
+   the two if it's in doubt. Recovery takes a ceiling or a volume above what that aid had saved only
+   by finishing a change that both aids had or, for a volume, by following the partner's steps. A
+   damaged aid starts from its partner's record of it, which may be louder than it was. If the aids
+   are out of step, no ear ends up louder than the later aid remembers.
 4. **The exit code of a change is true.** After a `set`, `reset`, `louder` or `quieter` with both
    aids, the next whole recovery comes to the new settings if the code was 0, to the old ones if it
-   was 1, and to one or the other if it was 3. If an aid fails, a button's new settings may be the
-   other's move, which both follow only as far as that one could go. With one aid, 0 means that it
+   was 1, and to one or the other if it was 3. But an aid that fails during `louder` or `quieter` may
+   move only as far as the other could, even if that's not at all. With one aid, 0 means that it
    holds the adjustment, and 1 that it doesn't. A `set` or a button changes just what it names, apart
    from what a switch brings back, and volumes that a lowered ceiling takes down. A request that's
    allowed is carried out unless a write fails.
 5. **Solo adjustments last, and steps count once.** An aid records just the steps that moved its
    volume. Between aids that are in step, a reunion keeps each solo volume and tone, even one set in
-   doubt, and an ear whose volume was left alone follows its partner's steps. Steps in doubt that
-   add up to louder take it no further than they took the partner, above the change if that's
-   finished, and above its committed volume if it's undone. A reunion changes no other setting, and
-   leaves nothing to merge again.
+   doubt, and an ear whose volume was left alone follows its partner's steps. If steps in doubt add
+   up to louder, it follows only as far as they took the partner above the volume that recovery
+   settles on. A reunion changes no other setting, and leaves nothing to merge again.
 6. **No write goes to the wrong aid.** A run stops before its work if an aid that it can read is on
    the wrong side or from another pair. No write changes a readable aid's pair or side, gives it a
-   partner from another pair, or replaces a file from a later version. Only `pair` writes to an empty
-   folder, or goes on when a damaged aid still shows that it isn't the other's partner. The program
-   has no other way to change a file.
+   partner from another pair, or replaces a file that's recognized as a later version's. Only `pair`
+   writes to an empty folder, or goes on when a damaged aid still shows that it isn't the other's
+   partner. The program has no other way to change a file.
 7. **Rebuilding or replacing an aid raises no ceiling** above what its partner had committed. A change
    whose outcome is lost gives each ear the lower of its two ceilings and volumes, before any steps are
-   followed, and the surviving aid stays as loud as it was.
+   followed. That leaves the aid that was in doubt as loud as it was, though an old copy's lower
+   ceiling can then turn it down.
 8. **Cutting a recovery off,** however often, doesn't change the settings that it comes to. The same
    goes for joining a blank aid to a pair.
 9. **A press moves each ear once at most.** A `louder` or `quieter` that begins with both aids moves
    each one that's still there, and fails only if neither is. No ear goes further than the steps that
    were asked for, then or at the next reunion.
 10. **A program that isn't running stays as it was,** except that its volume comes down to a lower
-    ceiling. That holds for every request, merge and change whose outcome is lost, so no solo
-    adjustment reaches it. If the memories don't match, it's as the later one has it. A switch brings
-    a program back as it was left, or copies the running one if it hasn't been used.
+    ceiling. That holds for every request, merge and change whose outcome is lost, so solo adjustments
+    reach only the program that recovery settles on. If the aids are out of step, the other programs
+    are as the later aid has them. A switch brings a program back as it was left, or copies the running
+    one if it hasn't been used. But if the switch's outcome is lost, rule 7 can turn that program down.
 11. **No program holds a volume above that ear's ceiling,** in any settings that are read or made.
 12. **Both aids hold the same four programs** if both can still be read and written at the end of
     recovery, whatever their files held before. A rebuilt or new aid gets its partner's.
@@ -170,15 +177,18 @@ The numbers are those of the rules in NOTES.md.
   else changes the folders during a run.
 - Each is about one run. That the next run finds what this one left isn't proved, and is false if a
   file is damaged, replaced or restored from a backup in between. NOTES.md says what happens then.
-- An aid alone can't tell that it's a stranger's, and nor can a damaged file that has lost its id. So
-  rule 6 covers only strangers that are seen together, and that still show whose they are.
+- An aid alone can't tell that it's a stranger's, and nor can a damaged file that has lost its id,
+  which can take just one wrong character. So rule 6 covers only strangers that are seen together,
+  and that still show whose they are.
+- They're about the settings, and not the sentences that explain them. After an old backup, those can
+  be wrong, as REVIEWS.md shows.
 
 ## What's only tested
 
 The locks, the durability of a save, the file format and older files, telling a damaged file from a
-good one and whose it was, telling which copies are too old to show how a save ended, the command
-line, all that's printed, what `pair` sets up for two blank aids, what it asks for and how it exits,
-and the timing of `watch`. So is how the rules add up over many runs.
+good one or a later version's, and whose it was, telling which copies are too old to show how a save
+ended, the command line, all that's printed, what `pair` sets up for two blank aids, what it asks for
+and how it exits, and the timing of `watch`. So is how the rules add up over many runs.
 
 - The tests take either aid or both away before each file operation, simulate kills, power cuts and
   disk errors, and run commands side by side.
