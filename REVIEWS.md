@@ -74,3 +74,56 @@ I saw each of these. All but the last are as README.md or NOTES.md describes, bu
   before it. With `-q`, no line says that anything was left.
 - **One aid's lock stops the other's volume buttons.** While `flock right sleep 12` ran, `quieter`
   waited with no message until I ended it after 10 seconds. A run that's stuck on one aid would do that.
+
+## 2027-01-09, a second look, at 94d7cab
+
+**I found no new bug.** The code is as it was at bbaa038, so the two above still stand. I tried:
+
+- An error or a signal at each system call of a `set`, a `reset`, a `quieter` and a merge, in about
+  4,500 runs. No exit code was false, though a `reset` could be half done, as listed above.
+- About 3,700 commands beside a `watch`, while the folders were really being moved away and back. No
+  step was lost or counted twice, the exit codes were true, and the ears agreed after each.
+- 400 drawn days that mix this version with the one from before programs were kept (1bf1f64), with
+  kills and disk errors. The aids never fell out of step, or ran two different paired programs.
+- A `watch` through links that appear or are pointed elsewhere, with both folders gone, and under 80
+  seconds of constant file events, in which its memory and open files stayed level.
+- Signals while waiting for a lock, files left by killed saves, closed output, folder names that
+  aren't UTF-8, a later version's extra fields, and odd dates and text in the history.
+
+### For the owner to decide
+
+I saw each of these. None breaks what README.md or NOTES.md describes, but each could hurt a wearer.
+Each begins with the same pair as above, and the worst come first.
+
+- **A `watch` destroys a good file that's still being copied in.** The right aid was set to volume 1
+  alone, and its file was brought back by an `mv` from another disk, slowed by 50 ms. The watch took the
+  empty file for damage, and rebuilt the aid at volume 4. `mv` exited with 0 and removed the only good
+  copy, with its history. `(sleep 0.05; cat theirs) > right/twoears.aid` likewise gets a stranger's aid,
+  with a ceiling of 3, rebuilt at 4 of 8. It never happened in 360 copies at full speed.
+- **A replaced aid can overwrite every program, even after it has gone to somebody else.** I replaced
+  the right aid, and paired the old one with a blank left aid. That second pair ran `reset` and
+  `set --program outdoors --left-ceiling 5`. Beside my left aid, the old one wasn't refused, and plain
+  `status` took its settings. My music program lost its microphone and tone, on my new right aid too
+  once that was back. The old aid counts as a backup, and wins if it has been changed more often.
+- **`pair` takes an empty mount point for a new aid, though the real one is only away.** It exits with
+  0. Then `set --program music --right-ceiling 2` says "Saved", while the real right aid goes on running
+  everyday at 4 of 8. So the ears run two different paired programs until it's back.
+- **Muting one aid and turning it back up takes the other ear to its ceiling.** With the right aid away,
+  `set --left-volume 0` and `louder 6` leave the left at 6, where it began. The reunion takes the right
+  from 4 to 8 of 8, since it follows the steps up and not the fall.
+- **A save that's cut off loses its reasons for good.** `set --left-ceiling 4`, killed at its third
+  rename, is finished by the next command. That takes music from 12 to 4, but no output or history names
+  music. If the merge with an old backup is cut there, nothing ever says that the memories didn't match.
+  The old right aid's history has just "Finished change 3, since both aids had staged it.", though that
+  change took its ceiling from 18 to 8.
+- **A failing aid doesn't always follow `quieter` later.** The right aid went up to 8 alone, and came
+  back with a full disk. `quieter 5` exited with 0 and took the left to 1, but the right stayed at 8 of 8
+  once it could be written. NOTES.md has that rule, but README.md says only that such an aid follows.
+- **A stranger's aid that's alone can be turned up,** as README.md warns. `louder 10` took one to 20,
+  and its own partner later followed to its ceiling. Rule 6 in NOTES.md doesn't have that exception.
+- **`programs` can mark a volume as running that isn't.** A right aid that missed the commit of
+  `set --right-ceiling 2` runs at 2 of 2 alone, but lists "everyday (running)" with right volume 8.
+- **A `watch` hides an aid that keeps losing its memory.** With every read of the right aid's file coming
+  back empty, it rebuilt that aid each second, but said so only once, and showed it as healthy.
+- **One error makes a `watch` wait 30 seconds.** After a single ENODEV in a merge, as from an aid that's
+  unplugged and put straight back, the right ear waited that long to follow a `quieter 3`.
