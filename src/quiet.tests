@@ -303,3 +303,53 @@ test "steps from before an undone merge count in full, unless it's turned up in 
     expect succeed("-q status") == ears("{own} of 20", "{partners} of 20")
   })
 }
+
+test "unmuting one aid leaves the other where it was" with scenarios {
+  with_paired_aids(() => {
+    for command in ["set --left-volume 0", "louder 6"] { _ = succeed("--right nowhere {command}") }
+    expect succeed("status")
+      == "While alone, the left aid's volume went to 6.\nSaved change 2.\n"
+        + ears("6 of 12", "4 of 8")
+  })
+}
+
+test "the partner follows just the steps that went above the agreed volume" with scenarios {
+  with_paired_aids(() => {
+    for command in ["set --right-volume 0", "louder 6"] { _ = succeed("--left nowhere {command}") }
+    expect succeed("status")
+      == """
+        While alone, the right aid's volume went to 6.
+        The left aid follows it 2 steps up.
+        Saved change 2 (left volume from 6 to 8, right volume from 4 to 6).
+
+        """
+        + ears("8 of 12", "6 of 8")
+  })
+}
+
+test "so it does after a reset on one aid" with scenarios {
+  with_paired_aids(() => {
+    _ = succeed("set --left-volume 9")
+    for command in ["reset", "louder 4"] { _ = succeed("--right nowhere {command}") }
+    report = succeed("status")
+    expect report.contains("follows it 1 step up.\n")
+      and report.ends_with(ears("10 of 12", "5 of 8"))
+  })
+}
+
+test "steps down are passed on in full, even by an aid that ends louder" with scenarios {
+  with_paired_aids(() => {
+    for command in ["set --left-volume 12", "quieter 3"] {
+      _ = succeed("--right nowhere {command}")
+    }
+
+    expect succeed("status")
+      == """
+        While alone, the left aid's volume went to 9.
+        The right aid follows it 3 steps down.
+        Saved change 2 (left volume from 6 to 9, right volume from 4 to 1).
+
+        """
+        + ears("9 of 12", "1 of 8")
+  })
+}
