@@ -106,6 +106,16 @@ pub proof fn no_ear_gets_louder_unasked(pair: Pair, side: Side) {
     <= pair.aid(side).running().ear.volume + max(pair.aid(side.other()).current.solo.steps, 0)
 }
 
+// Nor by more than the other ends above the volume that was agreed for it, whatever the aids held.
+pub proof fn no_ear_rises_further_than_its_partner(pair: Pair, side: Side) {
+  claim {
+    (found, after) = (without_lost_outcome(pair).settled(), outcome(pair))
+    agreed = found.aid(side.other()).current.agreed.settings.ear(side.other())
+    after.ear(side).volume - found.aid(side).running().ear.volume
+      <= max(after.ear(side.other()).volume - agreed.volume, 0)
+  }
+}
+
 // If the memories differ, no ear is louder than the later one has it, nor than it was. Within that
 // and its ceiling, it keeps its volume. The left aid's memory is the later one on a tie.
 pub proof fn an_old_copy_makes_no_ear_louder(pair: Pair, side: Side) {

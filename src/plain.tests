@@ -168,7 +168,10 @@ pub fn Model.told(self, ear: Int) -> Model {
 pub fn Model.reunited(self) -> Model {
   var next = Model { ..self, apart: [Apart {}, Apart {}] }
   for ear in 0..2 {
-    steps = if @apart[ear].volume is none { @told(1 - ear).apart[1 - ear].pressed } else { 0 }
+    other = 1 - ear
+    pressed = if @apart[ear].volume is none { @told(other).apart[other].pressed } else { 0 }
+    risen = @sound(other).volume - @agreed[other].volume
+    steps = if pressed > 0 { risen.clamp(0, pressed) } else { pressed }
     next.agreed[ear] = @sound(ear).turned(steps)
   }
 
