@@ -25,6 +25,7 @@
 13. A reset never changes a ceiling, or which program is running. Rule 2 comes first, so an aid that's
     left in doubt about a reset of the microphone or noise reduction runs standalone for that time.
 14. With both aids, a second reset straight after a saved one changes nothing.
+15. An ear follows its partner up no further than that partner ended above its agreed volume.
 
 ## Other rules
 - Volumes and ceilings run from 0 to 20. A new pair starts on the everyday program, with each ear at
@@ -59,9 +60,10 @@
 - Steps of `louder` and `quieter` on one aid are passed on when its partner returns, but only those
   that really moved the volume. A volume that's set outright stays in its ear, and cancels that aid's
   earlier steps. An aid whose own volume was adjusted doesn't follow, even if it ended where it began.
-- If an aid's steps in doubt add up to louder, the partner follows by no more than that aid ended above
-  the volume that the change gave it, or above its committed volume if the change is undone. That limit
-  covers its steps from before the doubt too. Steps that add up to quieter are passed on in full.
+- Rule 15 also limits steps after a solo `set` or `reset`. For an aid that was in doubt, the agreed
+  volume is the one that the change gave it, or its committed one if the change is undone. Steps that
+  add up to quieter are passed on in full. The explanation counts only the steps within that limit, and
+  says nothing of following if there are none.
 - A folder that's missing or empty counts as an aid that's away, and only `pair` writes to an empty
   one. An aid that can't be read or written, as on a full disk, is away for the rest of that run.
 - A damaged aid that's alone runs standalone at volume 0 and can't be adjusted. Its partner rebuilds

@@ -52,16 +52,25 @@ fn Version.ear(self, side: Side) -> Ear {
   Ear { ..ear, volume: @solo.volume else ear.volume, tone: @solo.tone else ear.tone }
 }
 
-// The version that's kept when a doubt ends. Steps up that were made in doubt may only have made up
-// for the lower volume that it brought, so the partner follows no further than this ear is above
-// the agreed one.
+// Steps up may only have made up for a fall that the partner didn't share, so they count no further
+// than this ear is above its agreed volume. Steps down count in full.
+fn Version.steps_to_pass_on(self, side: Side) -> Steps {
+  require @fits(side)
+
+  above = max(@ear(side).volume - @agreed.settings.ear(side).volume, 0)
+  min(@solo.steps, above)
+}
+
+// The version that's kept when a doubt ends. Steps that only made up for the lower volume that it
+// brought are forgotten, so they can't cancel later steps down.
 fn Version.after_doubt(self, side: Side, steps_in_doubt: Steps) -> Version {
   require @fits(side)
 
   if steps_in_doubt <= 0 { return self }
-  above = max(@ear(side).volume - @agreed.settings.ear(side).volume, 0)
-  Version { ..self, solo: Solo { ..@solo, steps: min(@solo.steps, above) } }
+  Version { ..self, solo: Solo { ..@solo, steps: @steps_to_pass_on(side) } }
 }
+
+pub fn Aid.steps_to_pass_on(self) -> Steps { @current.steps_to_pass_on(@side) }
 
 pub fn Aid.running(self) -> Running {
   // An aid runs its standalone program exactly when it doesn't know how a paired change ended.

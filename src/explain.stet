@@ -166,7 +166,8 @@ pub fn merged(pair: Pair) -> List<Text> {
       )
     }
 
-    if solo.steps != 0 { lines.push(following(pair, side.other(), solo.steps)) }
+    steps = pair.aid(side).steps_to_pass_on()
+    if steps != 0 { lines.push(following(pair, side.other(), steps)) }
   }
 
   lines

@@ -43,7 +43,7 @@ pub fn settings(pair: Pair) -> Settings {
 // since steps from an old copy may have been followed already.
 pub fn steps_to_follow(own: Aid, partner: Aid) -> Steps {
   follows = own.current.solo.volume is none and own.current.agreed == partner.current.agreed
-  if follows { partner.current.solo.steps } else { 0 }
+  if follows { partner.steps_to_pass_on() } else { 0 }
 }
 
 // The volume that an old copy comes down to, if its partner remembers a lower one for that ear.
@@ -151,7 +151,8 @@ pub proof fn an_old_copy_brings_no_other_programs_tone(pair: Pair, side: Side) {
   }
 }
 
-// A reunion keeps what the wearer set on either aid, and an ear that was left alone follows.
+// A reunion keeps what the wearer set on either aid, and an ear that was left alone follows: all
+// the way down, or up as far as its partner rose.
 pub proof fn solo_adjustments_are_kept(pair: Pair, side: Side) {
   require pair.is_agreed()
 
@@ -159,8 +160,11 @@ pub proof fn solo_adjustments_are_kept(pair: Pair, side: Side) {
   claim settings(pair).ear(side).volume == match pair.aid(side).current.solo.volume {
     some(volume) => volume
     none => {
-      before = pair.left.current.agreed.settings.ear(side)
-      max(0, min(before.volume + pair.aid(side.other()).current.solo.steps, before.ceiling))
+      (agreed, partner) = (pair.left.current.agreed.settings, pair.aid(side.other()))
+      risen = partner.running().ear.volume - agreed.ear(partner.side).volume
+      pressed = partner.current.solo.steps
+      steps = if pressed > 0 { max(0, min(pressed, risen)) } else { pressed }
+      max(0, min(agreed.ear(side).volume + steps, agreed.ear(side).ceiling))
     }
   }
 }

@@ -290,15 +290,15 @@ test "making up for a doubt doesn't turn the partner up when the change is undon
 }
 
 // The left ear is below its committed volume, though its steps add up to louder.
-test "steps from before an undone merge count in full, unless it's turned up in doubt"
-    with scenarios {
+test "steps from before an undone merge have the same limit" with scenarios {
   with_blank_aids(() => {
     before = Pair.new(Settings.new(20, 20))
     left = before.left.adjusted(:set(Choices { left: EarChoices { volume: 2 } })).adjusted(:step(3))
     apart = Pair { ..before, left }
     store(apart.staging(merge.settings(apart)).left)
     store(before.right)
-    (command, own, partners) = each(("status", 5, 13), ("quieter", 4, 12), ("louder", 6, 10))
+    (command, own, partners) =
+      each(("status", 5, 10), ("quieter", 4, 10), ("louder", 6, 10), ("louder 7", 12, 12))
     _ = succeed("--right nowhere {command}")
     expect succeed("-q status") == ears("{own} of 20", "{partners} of 20")
   })

@@ -142,12 +142,11 @@ pub spec fn keeps_ceilings_under(saver: Saver, limits: Settings) -> Bool {
 
 // The version that an aid has to go by. A staged one only counts if the partner had it too.
 pub spec fn decided(own: Aid, partner: Aid) -> Version {
-  next = own.staged else return own.current
+  next = own.staged else own.current
   counts = partner.current.agreed == next.agreed or partner.staged_change() == next.agreed
   version = if counts { next } else { own.current }
-  if next.solo.steps <= 0 { return version }
 
-  // After steps up in doubt, only those count that took the aid above that version's volume.
+  // Of steps up, only those count that took the aid above that version's volume.
   given = version.agreed.settings.ear(own.side).volume
   above = max((version.solo.volume else given) - given, 0)
   Version { ..version, solo: Solo { ..version.solo, steps: min(above, version.solo.steps) } }
