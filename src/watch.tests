@@ -116,3 +116,41 @@ test "a watch outlasts a full disk, and merges once there's room" with scenarios
     watch.signal(:term)
   })
 }
+
+// Begins to copy a file into the right folder, and takes that long to deliver its bytes. If the
+// file has been replaced by then, they go to one that has no name.
+fn copy_in(file: Str, delay: Duration) {
+  write_file(aid_file("right"), "")
+  wait(delay)
+  if file_of("right").is_empty() { write_file(aid_file("right"), file) }
+}
+
+test "an aid that's copied in under a watch comes back as it was" with scenarios {
+  with_paired_aids(() => {
+    _ = succeed("--left nowhere set --right-volume 1")
+    saved = file_of("right")
+    remove_file(aid_file("right"))
+    watch = start_command("watch")
+    wait(5s)
+    copy_in(saved, each(50ms, 1500ms))
+    wait(5s)
+    watch.signal(:term)
+    expect watch.stdout().ends_with("volume 1 of 8, tone neutral\n")
+    expect file_of("right").contains("Adjusted the right aid alone (volume from 4 to 1).")
+  })
+}
+
+test "a stranger's aid that's copied in is refused" with scenarios {
+  with_paired_aids(() => {
+    for name in ["other-left", "other-right"] { make_folder("./{name}") }
+    _ = succeed("--left other-left --right other-right pair --left-ceiling 3 --right-ceiling 3")
+    remove_file(aid_file("right"))
+    watch = start_command("watch")
+    wait(5s)
+    copy_in(file_of("other-right"), each(50ms, 1500ms))
+    wait(5s)
+    watch.signal(:term)
+    expect watch.stderr() == "twoears: these two aids belong to different pairs\n"
+    expect file_of("right") == file_of("other-right") and not watch.stdout().contains("Rebuilt")
+  })
+}

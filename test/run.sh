@@ -49,6 +49,16 @@ mv pocket right
 wait_for 'The right aid follows it 6 steps up, but stops at its ceiling of 8.'
 wait_for 'volume 8 of 8'
 
+# It leaves a file alone that's still being copied in, but does rebuild one that stays damaged.
+mkdir spare
+mv right/twoears.aid spare
+expect_exit 0 "$PROGRAM" --left nowhere --right spare set --right-volume 1
+wait_for 'its folder holds no aid'
+(sleep 0.05; cat spare/twoears.aid) > right/twoears.aid
+wait_for 'volume 1 of 8'
+: > right/twoears.aid
+wait_for "Rebuilt the right aid's damaged memory"
+
 # Runs that race each other lose no step.
 expect_exit 0 "$PROGRAM" set --left-ceiling 20 --right-ceiling 20 --left-volume 0 --right-volume 2
 runs=
