@@ -1,10 +1,13 @@
 import server/scenarios {
   becomes_true, read_file, remove_file, set_disk_fault, start_command, wait, write_file,
 }
+import ./aid { Agreement }
+import ./record { Record }
 import ./scenes {
   aid_file, bring_back, everyday, make_folder, move_folder, pair_command, succeed, take_away,
   with_paired_aids,
 }
+import ./settings { Settings }
 
 test "a watch reports each departure, adjustment and reunion once" with scenarios {
   with_paired_aids(() => {
@@ -152,5 +155,44 @@ test "a stranger's aid that's copied in is refused" with scenarios {
     watch.signal(:term)
     expect watch.stderr() == "twoears: these two aids belong to different pairs\n"
     expect file_of("right") == file_of("other-right") and not watch.stdout().contains("Rebuilt")
+  })
+}
+
+// What a copy may have delivered so far. Some set the file's length first, and some start again.
+type Progress = nothing | part(u16) | padded(u16)
+type Pause = Int where 0 <= it <= 1900
+
+fn Progress.of(self, whole: Str) -> Text {
+  match self {
+    :nothing => ""
+    :part(drawn) => whole.first_bytes(Int(drawn) % whole.size)
+    :padded(drawn) => whole.first_bytes(Int(drawn) % whole.size).pad_end(whole.size, '?')
+  }
+}
+
+// The partner is in doubt, so a rebuild would begin by writing to it.
+test "a watch writes to neither aid until a damaged file has stayed the same for two seconds" (
+  side: Side,
+  copying: List<(Progress, Pause)>,
+  last: Progress,
+) with scenarios {
+  with_paired_aids(() => {
+    (own, other) = (side.name, side.other().name)
+    whole = file_of(own)
+    held = record.decode(file_of(other))
+    unsure = held.aid.staging(Agreement { number: 2, settings: Settings.new(10, 6) })
+    partner = record.encode(Record { ..held, aid: unsure })
+    write_file(aid_file(other), partner)
+    remove_file(aid_file(own))
+    watch = start_command("watch")
+    wait(3s)
+    for (progress, pause) in copying + [(last, 1900)] {
+      write_file(aid_file(own), progress.of(whole))
+      wait(Duration.from_ms(pause))
+      expect file_of(own) == progress.of(whole) and file_of(other) == partner
+    }
+
+    expect becomes_true(2s, () => watch.stdout().contains("Rebuilt the {side} aid"))
+    watch.signal(:term)
   })
 }
