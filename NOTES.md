@@ -96,3 +96,5 @@
 - Each aid keeps its latest 100 lines of history.
 - `watch` sees a returning aid within about a second. While an aid is present but failing, it looks
   only every 30 seconds, to spare the other's flash.
+- For `watch`, a damaged file has stayed the same only if it's the same file, with the same bytes and
+  modification time. Its two seconds start again if it was out of sight.

@@ -102,6 +102,14 @@ are two more limits:
 - A damaged aid that has lost its id is still rebuilt, with this pair's ceiling, even if it was
   somebody else's.
 
+A file that's still being copied in looks damaged, and nothing shows whether a copy has finished. So
+`watch` rebuilds a damaged aid only once it has seen that file stay the same for two seconds. Until
+then it writes to neither aid, and may show that one as damaged. That leaves two ways to lose the
+file, even a stranger's:
+
+- A copy that stalls for two seconds is taken for damage, and `watch` rebuilds the aid.
+- Every other command rebuilds at once, so don't run one during a copy.
+
 ## What's proved
 
 These rules hold whichever of a run's writes fail, so they cover an aid that leaves, a kill and a

@@ -12,7 +12,11 @@ const max_file_bytes = 1 << 20
 pub type Device { path: Path, folder: io.Folder, identity: io.Stat, lock: io.Lock? = none }
 
 // An empty folder is `blank`. That's also how a mount point looks while its aid is away.
-pub type Contents = fitted(Record) | blank | damaged(Remains) | unknown
+pub type Contents = fitted(Record) | blank | damaged(Damage) | unknown
+
+// A file that fails its checksum. Two reads of it are equal only if it hasn't changed in between.
+// That takes `stat` too, since a copy that starts again can leave the same bytes.
+pub data Damage { remains: Remains, file: List<u8>, stat: io.Stat? }
 
 pub fn Device.open(path: Path) -> Device {
   folder = io.Folder.open_to_edit(path)
@@ -38,7 +42,8 @@ pub fn Device.lock_and_read(edit self) -> Contents {
 
   found = record.decode(file) catch problem {
     return match problem {
-      :damaged => :damaged(record.remains(file))
+      :damaged =>
+        :damaged(Damage { remains: record.remains(file), file, stat: @folder.stat(file_name) })
       :unknown => :unknown
     }
   }

@@ -3,6 +3,7 @@
 // A run's claims hold whichever of its writes fail, and whether or not those land. That covers a
 // kill or a power cut too, which leaves what a failure of one write and of every later one would.
 import ./aid { Agreement, Aid, Solo, Version }
+import ./device { Damage }
 import ./merge
 import ./pair { Pair, are_in_step }
 import ./record
@@ -111,7 +112,7 @@ spec fn is_to_rebuild(own: Slot, partner: Slot) -> Bool {
 
 // `own` is damaged, and what's left of it names the side that `partner` is for, or another pair.
 pub spec fn shows_other_owner(own: Slot, partner: Slot) -> Bool {
-  own is :here(_, :damaged(remains))
+  own is :here(_, :damaged(Damage { remains, .. }))
     and partner.record() is some(held)
     and (remains.side == held.aid.side
       or (remains.pair_id is some(id) and not record.is_alike(id, held.pair_id)))

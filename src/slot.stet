@@ -1,7 +1,7 @@
 // The place where one aid should be, and what's there now.
 import io
 import ./aid { Aid }
-import ./device { Contents, Device }
+import ./device { Contents, Damage, Device }
 import ./record { Record }
 
 pub data Places { left: Path, right: Path }
@@ -67,11 +67,15 @@ pub fn Slot.is_failing(self) -> Bool { self is :away(cause, _) and cause.reason 
 
 pub fn Slot.is_damaged(self) -> Bool { self is :here(_, :damaged(_)) }
 
+pub fn Slot.damage(self) -> Damage? {
+  if self is :here(_, :damaged(found)) { found } else { none }
+}
+
 // Whether this aid is damaged, but still shows that it can't be that one's partner.
 pub fn Slot.is_damaged_stranger_to(self, other: Slot) -> Bool {
-  self is :here(_, :damaged(remains))
+  self is :here(_, :damaged(found))
     and other.record() is some(survivor)
-    and not remains.may_be_partner_of(survivor)
+    and not found.remains.may_be_partner_of(survivor)
 }
 
 pub fn Slot.can_be_paired(self) -> Bool { self is :here(_, :blank | :damaged(_) | :fitted(_)) }

@@ -1,6 +1,7 @@
 // One visit to the aids: lock them, recover, do one thing, and say how it went.
 import io
 import ./aid { NeedsPartner }
+import ./device { Damage }
 import ./failure { Failure }
 import ./report
 import ./rules {
@@ -9,7 +10,7 @@ import ./rules {
 }
 import ./saver { Problem, Saver }
 import ./settings { AboveCeiling, Level, Request, Side }
-import ./slot { Places, SameFolder }
+import ./slot { Places, SameFolder, Slot }
 
 pub type Action =
   | fit(left_ceiling: Level, right_ceiling: Level)
@@ -17,6 +18,8 @@ pub type Action =
   | status
   | programs
   | history
+  // A status that rebuilds only these damaged files. Any other may be a copy that's still arriving.
+  | watch(steady: List<Damage>)
 
 pub data Visit {
   story: Text = "",
@@ -25,6 +28,8 @@ pub data Visit {
   // This is none if the aids are mixed up, since either may be the wrong one.
   in_reach: List<Side>? = none,
   has_failing_aid: Bool = false,
+  // The damaged files as they were read, before any was rebuilt.
+  damage: List<Damage> = [],
 }
 
 // This prints nothing, so that a slow reader can't keep the aids locked.
@@ -47,6 +52,7 @@ pub fn run(places: Places, action: Action) -> Visit {
     }
   }
 
+  damage = Side.all.filter_map(side => saver.slot(side).damage())
   var failed: Failure? = none
   perform(edit saver, action) catch e {
     failed = match e {
@@ -61,11 +67,12 @@ pub fn run(places: Places, action: Action) -> Visit {
     answer: match action {
       :programs => report.programs(saver)
       :history => report.history(saver)
-      :fit(..) | :apply(_) | :status => report.status(saver)
+      :fit(..) | :apply(_) | :status | :watch(_) => report.status(saver)
     },
     failure: failed,
     in_reach: in_reach(saver),
     has_failing_aid: saver.left.is_failing() or saver.right.is_failing(),
+    damage,
   }
 }
 
@@ -84,8 +91,19 @@ fn perform(edit saver: Saver, action: Action) {
   claim is_recovered(saver)
 
   // A command that only looks, as each of `watch`'s visits does, raises no ceiling.
-  claim if action is :status | :programs | :history and to_reunite(old saver) is some(found) {
+  claim if action is :status | :programs | :history | :watch(_)
+      and to_reunite(old saver) is some(found) {
     spares_ears(saver, found)
+      or (action is :watch(_) and saver.pair() is none and identical(saver, old saver))
+  }
+
+  // A watch writes to neither aid while one has a damaged file that it hasn't seen stay the same.
+  claim every side: Side {
+    if action is :watch(steady)
+        and (old saver).slot(side) is :here(_, :damaged(found))
+        and not steady.has(found) {
+      identical(saver, old saver) and Slot.write never called
+    }
   }
 
   // Only `pair` touches two aids if one is damaged, and shows that it isn't the other's partner.
@@ -106,12 +124,22 @@ fn perform(edit saver: Saver, action: Action) {
     fail Problem.damaged_stranger(side)
   }
 
-  saver.recover()
+  if not is_put_off(saver, action) { saver.recover() }
   match action {
     :fit(left_ceiling, right_ceiling) => saver.fit(left_ceiling, right_ceiling)
     :apply(request) => saver.apply(request)
-    :status | :programs | :history => saver.check_any_aid()
+    :status | :programs | :history | :watch(_) => saver.check_any_aid()
   }
+}
+
+// Whether recovery has to wait for a later visit.
+fn is_put_off(saver: Saver, action: Action) -> Bool {
+  action is :watch(steady)
+    and (may_be_arriving(saver.left, steady) or may_be_arriving(saver.right, steady))
+}
+
+fn may_be_arriving(slot: Slot, steady: [Damage]) -> Bool {
+  slot.damage() is some(found) and not steady.has(found)
 }
 
 pub fn Visit.print(self, is_quiet: Bool) {

@@ -1,5 +1,6 @@
 import server/scenarios {
-  becomes_true, read_file, remove_file, set_disk_fault, start_command, wait, write_file,
+  becomes_true, consistently, read_file, remove_file, set_disk_fault, start_command, wait,
+  write_file,
 }
 import ./aid { Agreement }
 import ./record { Record }
@@ -193,6 +194,34 @@ test "a watch writes to neither aid until a damaged file has stayed the same for
     }
 
     expect becomes_true(2s, () => watch.stdout().contains("Rebuilt the {side} aid"))
+    watch.signal(:term)
+  })
+}
+
+test "a damaged file that goes away and returns has to stay the same afresh" with scenarios {
+  with_paired_aids(() => {
+    write_file(aid_file("right"), "")
+    watch = start_command("watch")
+    wait(1500ms)
+    take_away("right")
+    wait(5s)
+    bring_back("right")
+    expect consistently(1900ms, () => file_of("right").is_empty())
+    expect becomes_true(2s, () => watch.stdout().ends_with("volume 4 of 8, tone neutral\n"))
+    watch.signal(:term)
+  })
+}
+
+test "a watch that can't rebuild an aid on a full disk says so once, and tries again"
+    with scenarios {
+  with_paired_aids(() => {
+    write_file(aid_file("right"), "")
+    set_disk_fault(:full)
+    watch = start_command("watch")
+    wait(2m)
+    expect watch.stdout().count("right: away") == 1
+    set_disk_fault(:ok)
+    expect becomes_true(31s, () => watch.stdout().contains("Rebuilt the right aid"))
     watch.signal(:term)
   })
 }
