@@ -1,7 +1,7 @@
 // What a recovery says, against what it did to the two files.
 import server/scenarios { read_file_bytes, write_file }
 import ./record { Record }
-import ./scenes { aid_file, bring_back, run_losing, with_blank_aids }
+import ./scenes { aid_file, bring_back, run_losing, succeed, with_blank_aids, with_paired_aids }
 import ./settings { Choices }
 
 // What an aid may hold of a change of program. A backup can bring any two of these together.
@@ -57,3 +57,32 @@ test "wherever a recovery loses an aid, it says that a doubt ended just where on
 fn is_verdict(line: Str) -> Bool { line.starts_with("Finished") or line.starts_with("Undid") }
 
 fn is_about(line: Str, side: Side) -> Bool { not line.contains("on the {side.other()} aid") }
+
+const mismatch = "The aids' memories don't match, as if one had been restored from an old copy. "
+
+fn file_of(side: Side) -> List<u8> {
+  read_file_bytes(aid_file(side.name)) else panic("it's paired")
+}
+
+test "what an old copy takes away is reported as a fall" with scenarios {
+  with_paired_aids(() => {
+    (options, differences) = each(
+      (
+        "--right-ceiling 18 --right-volume 16",
+        "right ceiling from 18 to 8, right volume from 16 to 8",
+      ),
+      (
+        "--left-ceiling 18 --left-volume 16 --left-tone bright",
+        "left ceiling from 18 to 12, left volume from 16 to 6, left tone from bright to neutral",
+      ),
+    )
+
+    backup = file_of(:left)
+    _ = succeed("set {options}")
+    write_file(aid_file("left"), backup)
+    expect succeed("status").lines().first_items(2) == [
+      mismatch + "Using the right aid's paired settings, and the lower of any two ceilings.",
+      "Saved change 3 ({differences}).",
+    ]
+  })
+}
