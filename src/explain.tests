@@ -1,5 +1,6 @@
 // What a recovery says, against what it did to the two files.
-import server/scenarios { read_file_bytes, write_file }
+import server/scenarios { read_file_bytes, run_command, write_file }
+import ./plain { Model, Reach, Wish, command, reconciled }
 import ./record { Record }
 import ./scenes { aid_file, bring_back, run_losing, succeed, with_blank_aids, with_paired_aids }
 import ./settings { Choices }
@@ -84,5 +85,62 @@ test "what an old copy takes away is reported as a fall" with scenarios {
       mismatch + "Using the right aid's paired settings, and the lower of any two ceilings.",
       "Saved change 3 ({differences}).",
     ]
+  })
+}
+
+type Day = List<(Reach, Wish)> where it.size <= 8
+
+// Plays the day on a new pair, and returns what the plain model makes of it.
+fn play(day: Day) -> Model {
+  var model = Model {}
+  for (reach, wish) in day {
+    _ = run_command(command(reach, wish))
+    if reach is :both { model = model.reunited() }
+    granted = match reach.ears() {
+      [ear] => model.alone(ear, model.sound(ear), wish)
+      else => model.together(wish)
+    }
+
+    model = granted else model
+  }
+
+  model
+}
+
+fn files() -> List<List<u8>> { Side.all.map(side => file_of(side)) }
+
+fn restore(copies: [List<u8>]) {
+  for at, side in Side.all { write_file(aid_file(side.name), copies[at]) }
+}
+
+// Gives a new pair a left aid that has lived through one day, and a right aid that has lived
+// through the other.
+fn play_apart(left_day: Day, right_day: Day) -> (Model, Model) {
+  fitted = files()
+  left = play(left_day)
+  left_file = file_of(:left)
+  restore(fitted)
+  right = play(right_day)
+  write_file(aid_file("left"), left_file)
+  (left, right)
+}
+
+test "whatever each aid remembers, a merge names just how it differs from the later memory" (
+  left_day: Day,
+  right_day: Day,
+) with scenarios {
+  with_paired_aids(() => {
+    (left, right) = play_apart(left_day, right_day)
+    (later, merged) =
+      (if right.number > left.number { right } else { left }, reconciled(left, right))
+    expected: List<Text> = if merged.number == later.number {
+      []
+    } else {
+      ["Saved {later.change_name(merged)}."]
+    }
+
+    report = succeed("status")
+    expect report.lines().map(line => copy line).filter(line => line.starts_with("Saved"))
+      == expected
   })
 }

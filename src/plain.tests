@@ -155,6 +155,24 @@ pub fn Model.listing(self, ears: [Int]) -> Text {
   text
 }
 
+// How a change from this pair's agreed settings to those of `next` is named.
+pub fn Model.change_name(self, next: Model) -> Text {
+  var rows = List<(Text, Text, Text)>()
+  for at, setting in ["program", "microphone", "noise reduction"] {
+    rows.push((setting, @paired[at].name, next.paired[at].name))
+  }
+
+  for ear, name in names {
+    (was, now) = (@agreed[ear], next.agreed[ear])
+    rows.push(("{name} ceiling", "{was.ceiling}", "{now.ceiling}"))
+    rows.push(("{name} volume", "{was.volume}", "{now.volume}"))
+    rows.push(("{name} tone", was.tone.name, now.tone.name))
+  }
+
+  parts = rows.filter(row => row.1 != row.2).map(row => "{row.0} from {row.1} to {row.2}")
+  "change {next.number}" + if parts.is_empty() { "" } else { " ({parts.join(", ")})" }
+}
+
 // That aid hears how a change ended, so steps up that only made up for its doubt aren't passed on.
 pub fn Model.told(self, ear: Int) -> Model {
   var next = Model { ..self }
