@@ -38,9 +38,10 @@ fn staged_name(aid: Aid) -> Text? {
   change_name(aid.current.agreed.settings, try aid.staged_change())
 }
 
+// If the memories differ, the change is compared with the one whose paired settings it uses.
 pub fn saved(staged: Pair) -> List<Text> {
-  name = staged_name(staged.left) else panic("a change is staged before it's saved")
   newer = staged.aid(merge.newer_side(staged))
+  name = staged_name(newer) else panic("a change is staged before it's saved")
   ["Saved {name}."] + turned_down(newer.current.agreed.settings, newer.latest().settings)
 }
 
