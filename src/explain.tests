@@ -2,7 +2,10 @@
 import server/scenarios { read_file_bytes, run_command, write_file }
 import ./plain { Model, Reach, Wish, command, reconciled }
 import ./record { Record }
-import ./scenes { aid_file, bring_back, run_losing, succeed, with_blank_aids, with_paired_aids }
+import ./scenes {
+  aid_file, bring_back, last_operation, run_losing, run_stopped, succeed, with_blank_aids,
+  with_paired_aids,
+}
 import ./settings { Choices }
 
 // What an aid may hold of a change of program. A backup can bring any two of these together.
@@ -142,5 +145,77 @@ test "whatever each aid remembers, a merge names just how it differs from the la
     report = succeed("status")
     expect report.lines().map(line => copy line).filter(line => line.starts_with("Saved"))
       == expected
+  })
+}
+
+// A save stages its change on the left and on the right, and then commits it in the same order.
+table Cut     | is_left_in_doubt: Bool | ending: Str {
+  both_staged | true                   | ", since both aids had staged it."
+  left_done   | false                  | " on the right aid, since the left aid had committed it."
+}
+
+fn is_in_doubt(side: Side) -> Bool { stored(side).aid.staged is not none }
+
+// Kills the command at that point of its first save. Returns false if it never gets there.
+fn kill_at(cut: Cut, arguments: Str) -> Bool {
+  before = files()
+  for operation in 1..=last_operation by 3 {
+    _ = run_stopped(arguments, :kill, operation)
+    if is_in_doubt(:right) and is_in_doubt(:left) == cut.is_left_in_doubt { return true }
+    restore(before)
+  }
+
+  false
+}
+
+// What a command says before the status of the two ears.
+fn story(arguments: Str) -> List<Text> {
+  run_command(arguments).stdout
+    .lines()
+    .map(line => copy line)
+    .filter(line => not line.starts_with("left:") and not line.starts_with("right:"))
+}
+
+test "a lowered ceiling that's cut off still names the programs that it turns down" with scenarios {
+  with_paired_aids(() => {
+    for options in ["--program music --left-volume 12", "--program everyday"] {
+      _ = succeed("set {options}")
+    }
+
+    cut = each(Cut.all)
+    expect kill_at(cut, "set --left-ceiling 4")
+    music = "The lower ceiling turns the music program down (left volume from 12 to 4)."
+    expect story("status") == [
+      "Finished change 4 (left ceiling from 12 to 4, left volume from 6 to 4){cut.ending}",
+      music,
+    ]
+    for side in Side.all { expect succeed("--{side} nowhere history").count(music) == 1 }
+  })
+}
+
+test "a merge that's cut off still says what was done alone" with scenarios {
+  with_paired_aids(() => {
+    _ = succeed("--right nowhere louder 2")
+    cut = each(Cut.all)
+    expect kill_at(cut, "status")
+    expect story("status") == [
+      "While alone, the left aid's volume went to 8.",
+      "The right aid follows it 2 steps up.",
+      "Finished change 2 (left volume from 6 to 8, right volume from 4 to 6){cut.ending}",
+    ]
+  })
+}
+
+test "one with an old copy still says so, and what that took away" with scenarios {
+  with_paired_aids(() => {
+    (side, cut) = (each(Side.all), each(Cut.all))
+    (backup, later) = (file_of(side), side.other())
+    _ = succeed("set --{later}-ceiling 18")
+    write_file(aid_file(side.name), backup)
+    expect kill_at(cut, "status")
+    expect story("status") == [
+      mismatch + "Using the {later} aid's paired settings, and the lower of any two ceilings.",
+      "Finished change 3 ({later} ceiling from 18 to {if later is :left { 12 } else { 8 }}){cut.ending}",
+    ]
   })
 }
