@@ -3,7 +3,7 @@ import server/scenarios { read_file_bytes, run_command, write_file }
 import ./plain { Model, Reach, Wish, command, reconciled }
 import ./record { Record }
 import ./scenes {
-  aid_file, bring_back, last_operation, run_losing, run_stopped, succeed, with_blank_aids,
+  Stop, aid_file, bring_back, last_operation, run_losing, run_stopped, succeed, with_blank_aids,
   with_paired_aids,
 }
 import ./settings { Choices }
@@ -217,5 +217,72 @@ test "one with an old copy still says so, and what that took away" with scenario
       mismatch + "Using the {later} aid's paired settings, and the lower of any two ceilings.",
       "Finished change 3 ({later} ceiling from 18 to {if later is :left { 12 } else { 8 }}){cut.ending}",
     ]
+  })
+}
+
+fn forget_history(side: Side) {
+  write_file(aid_file(side.name), record.encode(Record { ..stored(side), history: [] }))
+}
+
+// What happens between a cut and the run that ends all doubt: the right aid is used alone, and then
+// a recovery is cut off too.
+data Meanwhile { wish: Wish, stop: Stop, operation: Operation }
+type Operation = Int where 1 <= it <= 40
+
+fn finishing(line: Str, cut: Cut) -> Text {
+  name = line.strip_prefix("Saved ") else return line
+  "Finished {name.trim_suffix(".")}{cut.ending}"
+}
+
+// The line as an uncut run has it.
+fn as_saved(line: Str) -> Text {
+  rest = line.strip_prefix("Finished ") else return line
+  "Saved {rest.cut_text(", since").0.cut_text(" on the ").0}."
+}
+
+// Compares a command that makes one save at most with itself, cut off and then finished. It leaves
+// the aids as the uncut run did.
+fn check_finishing(arguments: Str, meanwhile: Meanwhile) {
+  for side in Side.all { forget_history(side) }
+  before = files()
+  uncut = story(arguments)
+  after = files()
+  if not uncut.any(line => line.starts_with("Saved")) { return }
+  for cut in Cut.all {
+    restore(before)
+    expect kill_at(cut, arguments)
+    _ = run_command(command(:right_only, meanwhile.wish))
+    is_adjusted = not stored(:right).history.is_empty()
+    forget_history(:right)
+
+    // An adjustment is merged afterwards, with lines of its own.
+    (in_doubt, finished) = (files(), uncut.map(line => finishing(line, cut)))
+    told = story("status")
+    expect told.first_items(uncut.size) == finished and (is_adjusted or told.size == uncut.size)
+
+    restore(in_doubt)
+    _ = run_stopped("status", meanwhile.stop, meanwhile.operation)
+    _ = succeed("status")
+    for side in Side.all {
+      remembered = stored(side).history.map(entry => as_saved(entry.text))
+      expect remembered.filter(line => not line.starts_with("Undid"))
+        == told.map(line => as_saved(line))
+    }
+  }
+
+  restore(after)
+}
+
+test "wherever a save is cut off, finishing it gives its lines, and once in each history" (
+  left_day: Day,
+  right_day: Day?,
+  wish: Wish,
+  meanwhile: Meanwhile,
+) with scenarios {
+  set_time_limit(120s)
+  with_paired_aids(() => {
+    if right_day is some(other) { _ = play_apart(left_day, other) } else { _ = play(left_day) }
+    check_finishing("status", meanwhile)
+    check_finishing(command(:both, wish).trim_prefix("-q"), meanwhile)
   })
 }
