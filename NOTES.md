@@ -26,6 +26,7 @@
     left in doubt about a reset of the microphone or noise reduction runs standalone for that time.
 14. With both aids, a second reset straight after a saved one changes nothing.
 15. An ear follows its partner up no further than that partner ended above its agreed volume.
+16. Wherever a save is cut off, finishing it leaves its reasons once in each aid's history.
 
 ## Other rules
 - Volumes and ceilings run from 0 to 20. A new pair starts on the everyday program, with each ear at
@@ -54,6 +55,10 @@
   isn't left in doubt. If it leaves later, the change is saved, and it catches up when it returns.
 - If `louder` or `quieter` is taken back like that, or one aid can't be written, the other carries it
   out alone in the same run, with the explanation and exit code of an aid that's alone. `set` doesn't.
+- A run that finishes a change gives all of that change's lines, with "Finished" in place of "Saved",
+  even if one aid had committed it. It doesn't repeat what the cut run had completed before that change,
+  such as a rebuild or a merge, which is in the history already. A change that's undone, whose outcome
+  is unknown, or that was staged before reasons were stored, gets only the line that says how it ended.
 - A volume above the ceiling is refused. A ceiling that's lowered, by `set` or by recovery, takes that
   ear's volume down in every program, and raising it again doesn't restore them. A `set` names each
   program that it turns down, apart from the one that then runs.

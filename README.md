@@ -75,13 +75,14 @@ and 3 if an aid was lost before the outcome was known.
 
 Each folder holds one checksummed file, which is replaced by a synced rename under an flock. A save
 stages the change on both aids, and then commits it on both. Recovery finishes a change that reached
-both, and undoes any other. Solo adjustments are kept beside the agreed settings, and a merge is
-saved like any other change. So is a switch, since the agreed settings hold all four programs.
-src/settings.stet, src/aid.stet, src/pair.stet and src/merge.stet have the rules, and src/saver.stet
-makes the writes.
+both, and undoes any other. A change is staged with its explanation, so the run that finishes it can
+give that. Solo adjustments are kept beside the agreed settings, and a merge is saved like any other
+change. So is a switch, since the agreed settings hold all four programs. src/settings.stet,
+src/aid.stet, src/pair.stet and src/merge.stet have the rules, and src/saver.stet makes the writes.
 
 Files from before programs were kept still open. Once this version has written to an aid, that
-earlier one counts it as away, and leaves it alone.
+earlier one counts it as away, and leaves it alone. A version from before explanations were staged
+does the same, but only while the aid holds a change that this one staged.
 
 ## When an aid is damaged or stale
 

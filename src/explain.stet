@@ -2,6 +2,7 @@
 import ./aid { Agreement, Aid }
 import ./merge
 import ./pair { Pair }
+import ./record { Account }
 import ./settings { Paired, Program, Request, Settings, Side }
 
 // For example, "change 3 (microphone from surround to front)".
@@ -39,10 +40,19 @@ fn staged_name(aid: Aid) -> Text? {
 }
 
 // If the memories differ, the change is compared with the one whose paired settings it uses.
-pub fn saved(staged: Pair) -> List<Text> {
-  newer = staged.aid(merge.newer_side(staged))
-  name = staged_name(newer) else panic("a change is staged before it's saved")
-  ["Saved {name}."] + turned_down(newer.current.agreed.settings, newer.latest().settings)
+pub fn account(before: Pair, change: Agreement) -> Account {
+  was = before.aid(merge.newer_side(before)).current.agreed.settings
+  Account {
+    reasons: merged(before),
+    name: change_name(was, change),
+    effects: turned_down(was, change.settings),
+  }
+}
+
+pub fn saved(change: Account) -> List<Text> { completed(change, "Saved {change.name}.") }
+
+fn completed(change: Account, verdict: Text) -> List<Text> {
+  change.reasons + [verdict] + change.effects
 }
 
 // A line for each program that a change turns down, apart from the one that then runs.
@@ -64,29 +74,34 @@ fn turned_down(before: Settings, after: Settings) -> List<Text> {
 }
 
 // What becomes of a save that was interrupted, on one aid. It's empty if that aid had no doubt.
-pub fn settled(pair: Pair, side: Side) -> List<Text> {
+pub fn settled(pair: Pair, side: Side, stored: Account?) -> List<Text> {
   (aid, partner) = (pair.aid(side), pair.aid(side.other()))
   change = aid.staged_change() else return []
   name = change_name(aid.current.agreed.settings, change)
-  line = if partner.current.agreed == change {
-    "Finished {name} on the {side} aid, since the {side.other()} aid had committed it."
-  } else if partner.has_received(change) {
-    "Finished {name}, since both aids had staged it."
-  } else {
-    "Undid {name} on the {side} aid, since the {side.other()} aid didn't have it."
+  if not partner.has_received(change) {
+    return ["Undid {name} on the {side} aid, since the {side.other()} aid didn't have it."]
   }
 
-  [line]
+  finished = stored else Account { reasons: [], name, effects: [] }
+  verdict = if partner.current.agreed == change {
+    "Finished {finished.name} on the {side} aid, since the {side.other()} aid had committed it."
+  } else {
+    "Finished {finished.name}, since both aids had staged it."
+  }
+
+  completed(finished, verdict)
 }
 
-// The same for both aids, once the writes are over and only those in `present` are left.
-pub fn recovery(found: Pair, present: [Side]) -> List<Text> {
+// Both aids' lines from `settled`, once the writes are over and only those in `present` are left.
+pub fn recovery(found: Pair, present: [Side], left: [Text], right: [Text]) -> List<Text> {
   var lines = List<Text>()
   for side in Side.all {
-    lines.extend(if present.has(side) { settled(found, side) } else { lost(found.aid(side)) })
+    own = if side is :left { left } else { right }
+    for line in if present.has(side) { own } else { lost(found.aid(side)) } {
+      lines.push_unique(line)
+    }
   }
 
-  lines.dedup()
   lines
 }
 
@@ -134,8 +149,9 @@ pub fn left_undone(aid: Aid, request: Request) -> Text? {
   "The microphone and noise reduction have to match in both ears, so resetting them needs both aids."
 }
 
-// What each aid did while they were apart, and what the other makes of it.
-pub fn merged(pair: Pair) -> List<Text> {
+// What each aid did while they were apart, and what the other makes of it. It's empty if there's
+// nothing to merge.
+fn merged(pair: Pair) -> List<Text> {
   var lines = List<Text>()
   if not pair.is_agreed() {
     lines.push(

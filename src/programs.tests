@@ -300,3 +300,15 @@ test "wherever a switch is cut off, a solo adjustment goes to the program that's
     for side in ["left", "right"] { expect succeed("--{side} nowhere programs") == after }
   })
 }
+
+test "a change that an earlier version staged is still finished, with its one line" with scenarios {
+  with_blank_aids(() => {
+    before = old_version(1, old_settings("everyday", (6, 12), (4, 8)))
+    staged = old_version(2, old_settings("everyday", (4, 4), (4, 8)))
+    for side in ["left", "right"] { store_old(side, before, staged) }
+    expect succeed("status").starts_with(
+      "Finished change 2 (left ceiling from 12 to 4, left volume from 6 to 4), "
+        + "since both aids had staged it.\nleft:"
+    )
+  })
+}

@@ -7,9 +7,14 @@ import ./settings { Side }
 
 // `pair_id` is the same in two aids that were fitted together.
 // `history` is for people to read, oldest first. Recovery depends on neither it nor the clock.
-pub data Record { pair_id: Text, aid: Aid, history: List<Entry> = [] }
+// `account` explains the change that's staged, unless an earlier version staged it.
+pub data Record { pair_id: Text, aid: Aid, history: List<Entry> = [], account: Account? = none }
 
 pub data Entry { at: Moment, text: Text }
+
+// What's said of a change, by whichever run completes it. It's stored because the first aid to
+// commit forgets what it was worked out from.
+pub data Account { reasons: List<Text>, name: Text, effects: List<Text> }
 
 pub Record is Json { is_saved = true }
 
@@ -27,9 +32,21 @@ const max_change_number = 1 << 62
 const max_entries = 100
 
 // The lines go into the same write as the change that they describe, so a crash can't part them.
-pub fn Record.updated(self, next: Aid, lines: [Text], now: Moment) -> Record {
+// An account comes with the write that stages its change, and lasts until that doubt ends.
+pub fn Record.updated(
+  self,
+  next: Aid,
+  lines: [Text],
+  now: Moment,
+  account: Account? = none,
+) -> Record {
   history = @history + lines.map(text => Entry { at: now, text })
-  Record { ..self, aid: next, history: history.last_items(max_entries) }
+  Record {
+    ..self,
+    aid: next,
+    history: history.last_items(max_entries),
+    account: if next.staged is none { none } else { account else @account },
+  }
 }
 
 pub fn encode(record: Record) -> Text { with_checksum(json.pretty(json.encode(record)) + "\n") }

@@ -7,10 +7,11 @@ import ./saver { Saver }
 import ./settings { Preset, Program, Side }
 import ./slot { Slot }
 
-// What happened in this run, and why an aid is in doubt if it is.
+// What happened in this run, and why an aid is in doubt if it is. Some of the lines may have come
+// from a file.
 pub fn story(saver: Saver) -> Text {
   doubts = Side.all.filter_map(side => explain.doubt(try saver.slot(side).aid()))
-  (saver.story + doubts).map(line => "{line}\n").join("")
+  (saver.story + doubts).map(line => "{printf.replace_control_chars(line)}\n").join("")
 }
 
 // A line for each ear, with the settings that it runs.

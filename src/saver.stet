@@ -4,7 +4,7 @@ import ./aid { Aid }
 import ./explain
 import ./merge
 import ./pair { Pair, are_in_step, can_be_cut }
-import ./record { Record }
+import ./record { Account, Record }
 import ./rules {
   belong_together, can_resume_rebuilding, is_between, is_in_step, is_left_with, is_recovered,
   is_taken_back, is_whole_unless_cut, keeps_ceilings_under, keeps_step_with_blank, leads_to,
@@ -165,8 +165,10 @@ fn Saver.reunite(edit self, found: Pair) {
   claim leads_to(self, merge.outcome(found))
   claim is_whole_unless_cut(self)
 
-  @settle(found, explain.settled(found, :left), explain.settled(found, :right))
-  @story.extend(explain.recovery(found, @present()))
+  left_lines = explain.settled(found, :left, @left.record()?.account)
+  right_lines = explain.settled(found, :right, @right.record()?.account)
+  @settle(found, left_lines, right_lines)
+  @story.extend(explain.recovery(found, @present(), left_lines, right_lines))
   apart = @pair() else return
   if merge.is_needed(apart) { @save_merge(apart) }
 }
@@ -183,7 +185,7 @@ fn Saver.save_merge(edit self, apart: Pair) {
   claim leads_to(self, merge.outcome(apart))
   claim is_whole_unless_cut(self)
 
-  @save(apart, merge.settings(apart), explain.merged(apart)) catch _ {
+  @save(apart, merge.settings(apart)) catch _ {
     @story.push("An aid was lost during the merge, so that waits until both are back.")
   }
 }
@@ -332,7 +334,7 @@ pub fn Saver.apply(edit self, request: Request) {
   before = both.left.current.agreed.settings
   after = before.changed(request)
   if after == before { return @story.push("Nothing needed changing.") }
-  @save(both, after, []) catch :not_saved {
+  @save(both, after) catch :not_saved {
     :step(steps) = request else fail Problem.not_saved
     @step_alone(steps, proof_only(before))
   }
@@ -389,7 +391,7 @@ fn Saver.apply_alone(edit self, request: Request) {
 }
 
 // The change is certain from the moment that `stage` returns, even if both aids then vanish.
-fn Saver.save(edit self, before: Pair, next: Settings, reasons: [Text]) {
+fn Saver.save(edit self, before: Pair, next: Settings) {
   proved require @pair() == before and before.is_settled()
   proved require before.is_agreed() or next == merge.settings(before)
   claim if are_in_step(before.left, before.right) { is_in_step(self) }
@@ -413,13 +415,14 @@ fn Saver.save(edit self, before: Pair, next: Settings, reasons: [Text]) {
 
   staged = before.staging(next)
   proof merge.a_half_staged_save_changes_nothing(before, staged.left.latest())
-  @stage(before, staged)
-  lines = reasons + explain.saved(staged)
+  account = explain.account(before, staged.left.latest())
+  @stage(before, staged, account)
+  lines = explain.saved(account)
   @story.extend(lines)
   @settle(staged, lines, lines)
 }
 
-fn Saver.stage(edit self, before: Pair, staged: Pair) {
+fn Saver.stage(edit self, before: Pair, staged: Pair, account: Account) {
   proved require @pair() == before and can_be_cut(before, staged)
   claim if succeeds { @pair() == staged } else { @pair() is none }
   claim is_between(self, before, staged)
@@ -430,8 +433,8 @@ fn Saver.stage(edit self, before: Pair, staged: Pair) {
   claim succeeds or fails :not_saved or fails :maybe_saved
   claim if are_in_step(before.left, before.right) { is_in_step(self) }
 
-  if not @update(staged.left) { fail Problem.not_saved }
-  if @update(staged.right) { return }
+  if not @update(staged.left, account: account) { fail Problem.not_saved }
+  if @update(staged.right, account: account) { return }
 
   // The right aid may have staged the change as it left, but it can't commit alone. So taking the
   // change back from the left aid decides the outcome, and spares that aid its standalone program.
@@ -452,7 +455,7 @@ fn Saver.settle(edit self, before: Pair, left_lines: [Text], right_lines: [Text]
   if after.right != before.right { _ = @update(after.right, right_lines) }
 }
 
-fn Saver.update(edit self, next: Aid, lines: [Text] = []) -> Bool {
+fn Saver.update(edit self, next: Aid, lines: [Text] = [], account: Account? = none) -> Bool {
   claim @slot(next.side).aid() == if result { some(next) } else { none }
   claim if (old self).slot(next.side).aid() is some(held) {
     @slot(next.side).stored()
@@ -465,7 +468,7 @@ fn Saver.update(edit self, next: Aid, lines: [Text] = []) -> Bool {
   claim if (old self).slot(next.side).aid() is not none { result or Slot.write returned false }
 
   held = @slot(next.side).record() else return false
-  @write(held.updated(next, lines, Clock.now()))
+  @write(held.updated(next, lines, Clock.now(), account))
 }
 
 // Every write goes through here, to the side that its record names.

@@ -57,3 +57,14 @@ press() {
 
 for at in 1 2 3 4; do press "error=ENOSPC:when=$at" '0 4 2'; done
 press error=ENOSPC:when=1+ '3 6 4'
+
+# A merge that's killed before either commit still leaves its reasons once in each history.
+for at in 3 4; do
+  "$PROGRAM" --right nowhere set --left-volume "$at" > /dev/null
+  strace -f -o /dev/null -e "inject=/^rename:signal=KILL:when=$at" "$PROGRAM" status > out 2>&1 || true
+  "$PROGRAM" history > out
+  if [ "$(grep -c "While alone, the left aid's volume went to $at" out)" != 3 ]; then
+    echo "killed at $at: expected the reason in the story and both histories, but got: $(cat out)"
+    exit 1
+  fi
+done
