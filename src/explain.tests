@@ -286,3 +286,36 @@ test "wherever a save is cut off, finishing it gives its lines, and once in each
     check_finishing(command(:both, wish).trim_prefix("-q"), meanwhile)
   })
 }
+
+test "a change that's still in force isn't said to be undone" with scenarios {
+  with_paired_aids(() => {
+    expect kill_at(:left_done, "set --microphone front")
+    backup = file_of(:right)
+    for arguments in ["status", "louder"] { _ = succeed(arguments) }
+    write_file(aid_file("right"), backup)
+    expect succeed("status") == """
+      The right aid was still unsure of change 2 (microphone from surround to front), but the left aid's memory is later.
+      {mismatch}Using the left aid's paired settings, and the lower of any two ceilings.
+      Saved change 4 (right volume from 5 to 4).
+      left:  everyday program, microphone front, noise reduction mild; volume 7 of 12, tone neutral
+      right: everyday program, microphone front, noise reduction mild; volume 4 of 8, tone neutral
+
+      """
+  })
+}
+
+test "nor is one whose number the partner has given to another" with scenarios {
+  with_paired_aids(() => {
+    fitted = files()
+    expect kill_at(:both_staged, "set --microphone front --right-volume 7")
+    backup = file_of(:left)
+    restore(fitted)
+    _ = succeed("set --microphone front")
+    write_file(aid_file("left"), backup)
+    expect story("status") == [
+      "The left aid was still unsure of change 2 (microphone from surround to front, right volume from 4 to 7), but the right aid's memory is later.",
+      mismatch + "Using the right aid's paired settings, and the lower of any two ceilings.",
+      "Saved change 3.",
+    ]
+  })
+}
