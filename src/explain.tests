@@ -58,9 +58,13 @@ test "wherever a recovery loses an aid, it says that a doubt ended just where on
   })
 }
 
-fn is_verdict(line: Str) -> Bool { line.starts_with("Finished") or line.starts_with("Undid") }
+fn is_verdict(line: Str) -> Bool {
+  line.starts_with("Finished") or line.starts_with("Undid") or line.contains("was still unsure")
+}
 
-fn is_about(line: Str, side: Side) -> Bool { not line.contains("on the {side.other()} aid") }
+fn is_about(line: Str, side: Side) -> Bool {
+  not line.contains("on the {side.other()} aid") and not line.starts_with("The {side.other()} aid")
+}
 
 const mismatch = "The aids' memories don't match, as if one had been restored from an old copy. "
 
@@ -94,7 +98,7 @@ test "what an old copy takes away is reported as a fall" with scenarios {
 type Day = List<(Reach, Wish)> where it.size <= 8
 
 // Plays the day on a new pair, and returns what the plain model makes of it.
-fn play(day: Day) -> Model {
+fn play(day: [(Reach, Wish)]) -> Model {
   var model = Model {}
   for (reach, wish) in day {
     _ = run_command(command(reach, wish))
@@ -317,5 +321,39 @@ test "nor is one whose number the partner has given to another" with scenarios {
       mismatch + "Using the right aid's paired settings, and the lower of any two ceilings.",
       "Saved change 3.",
     ]
+  })
+}
+
+test "whatever its partner has done since, a copy in doubt is told only what's known of its change" (
+  earlier: Day,
+  wish: Wish,
+  later: Day,
+  side: Side,
+  was_saved: Bool,
+) with scenarios {
+  set_time_limit(120s)
+  with_paired_aids(() => {
+    _ = play(earlier + [(Reach.both, Wish.look)])
+    before = files()
+    if not kill_at(:both_staged, command(:both, wish)) { return }
+    (backup, change) = (file_of(side), stored(side).aid.latest())
+    if was_saved { _ = succeed("status") } else { restore(before) }
+    _ = play(later)
+    write_file(aid_file(side.name), backup)
+    forget_history(side)
+
+    committed = stored(side.other()).aid.current.agreed
+    opening = if committed == change {
+      "Finished"
+    } else if committed.number < change.number {
+      "Undid"
+    } else {
+      "The {side} aid was still unsure of"
+    }
+
+    verdicts = story("status").filter(line => is_verdict(line))
+    expect verdicts.size == 1 and verdicts[0].starts_with("{opening} change {change.number} (")
+    expect stored(side).history.count(entry => entry.text == verdicts[0]) == 1
+    if was_saved { expect not verdicts[0].starts_with("Undid") }
   })
 }
