@@ -87,9 +87,12 @@
   was set on it alone. An aid that was replaced, and then turns up, counts as such a backup.
 - The programs that aren't running come from the aid whose paired settings are used. If the other aid
   was on another program, it takes its partner's record of its tone, even over one set on it alone.
-- That merge's "Saved" line also compares with the aid whose paired settings are used. A line about one
-  aid's doubt, or about a change that's undone or whose outcome is unknown, compares with that aid's
-  own memory.
+- If an aid holds a staged change, and its partner has committed a different one with that number or a
+  higher one, the aid drops it and counts as an old copy. It's said to have been still unsure of that
+  change, and not to have undone it, since the change may be in force.
+- If the memories don't match, the "Saved" or "Finished" line compares with the aid whose paired
+  settings are used. A line about one aid's doubt, or about a change that's undone or whose outcome is
+  unknown, compares with that aid's own memory.
 - If an aid holds a staged change, and its partner is damaged, or blank and being paired, or a copy
   from before the last change that the aid committed, the outcome is unknown. The change is finished,
   but each ear gets the lower of its two possible ceilings and volumes, and the aid's solo adjustments

@@ -79,7 +79,14 @@ pub fn settled(pair: Pair, side: Side, stored: Account?) -> List<Text> {
   change = aid.staged_change() else return []
   name = change_name(aid.current.agreed.settings, change)
   if not partner.has_received(change) {
-    return ["Undid {name} on the {side} aid, since the {side.other()} aid didn't have it."]
+    // A partner that has moved on no longer shows whether it had the change.
+    line = if partner.current.agreed.number >= change.number {
+      "The {side} aid was still unsure of {name}, but the {side.other()} aid's memory is later."
+    } else {
+      "Undid {name} on the {side} aid, since the {side.other()} aid didn't have it."
+    }
+
+    return [line]
   }
 
   finished = stored else Account { reasons: [], name, effects: [] }
