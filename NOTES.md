@@ -1,10 +1,10 @@
 # Notes
 
 ## Open questions
-- **What should `reset` on one aid do about the microphone and noise reduction?** The ticket has it work
-  alone, but changing those in one ear would break rule 2. So it resets only that ear's volume and tone,
-  and says that the rest needs both aids. Nor are they reset when the partner returns, which takes
-  another `reset`.
+- **Should a run that finishes a change repeat what the cut run had completed before it,** such as a
+  rebuild, or the merge before a `set`? The ticket asks for "every line that the uncut run would have".
+  I took that to mean every line of that change. The earlier ones are in the history already, so
+  they're neither printed nor stored again.
 
 ## Rules that must always hold
 1. When both aids are present, their paired settings agree after recovery.
@@ -41,6 +41,7 @@
   In doubt, it halves the lower of the two possible ceilings. It can't cancel steps whose merge has
   reached both aids. Unless the aid runs the starting microphone and noise reduction, a line says that
   resetting those needs both aids, in place of any "Nothing needed changing." The exit code is still 0.
+  Nor are they reset when the partner returns, which takes another `reset`.
 - Solo adjustments go to the program that recovery settles on, even if they were made in doubt about a
   switch. A switch in the same run comes after that merge.
 - Aids that were fitted before programs were kept have used only the one that they run. A switch that
@@ -56,9 +57,8 @@
 - If `louder` or `quieter` is taken back like that, or one aid can't be written, the other carries it
   out alone in the same run, with the explanation and exit code of an aid that's alone. `set` doesn't.
 - A run that finishes a change gives all of that change's lines, with "Finished" in place of "Saved",
-  even if one aid had committed it. It doesn't repeat what the cut run had completed before that change,
-  such as a rebuild or a merge, which is in the history already. A change that's undone, whose outcome
-  is unknown, or that was staged before reasons were stored, gets only the line that says how it ended.
+  even if one aid had committed it. A change that's undone, whose outcome is unknown, or that was staged
+  before reasons were stored, gets only the line that says how it ended.
 - A volume above the ceiling is refused. A ceiling that's lowered, by `set` or by recovery, takes that
   ear's volume down in every program, and raising it again doesn't restore them. A `set` names each
   program that it turns down, apart from the one that then runs.

@@ -57,7 +57,9 @@ happened, and runs its standalone program. Together, they finish the change.
 Every command recovers first, and explains what it found unless you pass `-q`. `--left` and
 `--right` name other folders, such as mount points. An aid that's alone can change its own volume and
 tone, and nothing else. If one aid fails or leaves before `louder` or `quieter` is saved, the other
-carries it out alone, and the first follows once it can be written.
+carries it out alone, and the first follows once it can be written, unless its own volume was adjusted
+alone too. An aid follows steps up no further than its partner ended above its agreed volume, so muting
+one aid and turning it back up leaves the other where it was.
 
 `set --program` switches first, and its other options apply to the new program. One that hasn't been
 used starts as a copy of the one being left. A lowered ceiling takes that ear down in every program,
@@ -145,9 +147,9 @@ power cut. They're numbered as in NOTES.md, and src/rules.stet has the exact ter
    allowed is carried out unless a write fails.
 5. **Solo adjustments last, and steps count once.** An aid records just the steps that moved its
    volume. Between aids that are in step, a reunion keeps each solo volume and tone, even one set in
-   doubt, and an ear whose volume was left alone follows its partner's steps. If steps in doubt add
-   up to louder, it follows only as far as they took the partner above the volume that recovery
-   settles on. A reunion changes no other setting, and leaves nothing to merge again.
+   doubt, and an ear whose volume was left alone follows its partner's steps. If they add up to
+   louder, it follows only as far as the partner ended above the volume that recovery settles on. A
+   reunion changes no other setting, and leaves nothing to merge again.
 6. **No write goes to the wrong aid.** A run stops before its work if an aid that it can read is on
    the wrong side or from another pair. No write changes a readable aid's pair or side, gives it a
    partner from another pair, or replaces a file that's recognized as a later version's. Only `pair`
@@ -178,6 +180,11 @@ power cut. They're numbered as in NOTES.md, and src/rules.stet has the exact ter
 14. **A second reset changes nothing.** The settings that a reset makes have nothing to put back, and
     with both aids, a request that has nothing to change writes nothing. That the second run finds
     what the first saved is only tested.
+15. **An ear rises no further than its partner did.** Once any doubt has ended, a reunion turns an ear
+    up by no more than the other ends above its agreed volume, whatever their files held.
+
+It's also proved that a visit by `watch` writes nothing if it finds a damaged file that it wasn't told
+has stayed the same. Noticing that a file has changed, and timing the two seconds, are only tested.
 
 ### Where the proofs stop
 
@@ -189,8 +196,8 @@ power cut. They're numbered as in NOTES.md, and src/rules.stet has the exact ter
 - An aid alone can't tell that it's a stranger's, and nor can a damaged file that has lost its id,
   which can take just one wrong character. So rule 6 covers only strangers that are seen together,
   and that still show whose they are.
-- They're about the settings, and not the sentences that explain them. After an old backup, those can
-  be wrong, as REVIEWS.md shows.
+- They're about the settings, and not the sentences that explain them. So rule 16, that a finished save
+  leaves its reasons once in each history, is only tested.
 
 ## What's only tested
 
@@ -207,7 +214,10 @@ and how it exits, and the timing of `watch`. So is how the rules add up over man
   is also tried after a cut at every point of one save, and the recovery from each is cut at every
   point too.
 - Drawn damage checks which aids are rebuilt and which are refused. What a recovery says is compared
-  with what it wrote, and what `watch` announces with what really came and went.
+  with what it wrote, and what `watch` announces with what really came and went. Drawn slow copies
+  check that `watch` waits.
+- On drawn days, a merge's "Saved" line is compared with the model, a save that's cut off and finished
+  with the same save uncut, and what an old copy in doubt is told with what its partner had committed.
 - Scripts put the built program through real kills and kernel errors. Real unmounts and power cuts
   aren't tried.
 

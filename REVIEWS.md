@@ -1,5 +1,8 @@
 # Reviews
 
+Both bugs below have since been fixed, and so have three of the risks: a `watch` that destroys a file
+that's being copied in, unmuting that takes the other ear to its ceiling, and a cut save's lost reasons.
+
 ## 2027-01-09, at bbaa038
 
 I tried the built program with about 50,000 drawn commands, with kills, disk errors and absent aids,
