@@ -1,32 +1,27 @@
 # Notes
 
-## Open questions
-- **Should a run that finishes a change repeat what the cut run had completed before it,** such as a
-  rebuild, or the merge before a `set`? The ticket asks for "every line that the uncut run would have".
-  I took that to mean every line of that change. The earlier ones are in the history already, so
-  they're neither printed nor stored again.
-
 ## Rules that must always hold
-1. When both aids are present, their paired settings agree after recovery.
+1. When both aids are present, recovery leaves them with the same paired settings and the same four
+   programs, wherever a save was cut off.
 2. An aid that can't tell whether a paired change committed runs its standalone program. So my two
    ears never run two different paired programs, wherever a save was cut off.
-3. Neither ear is ever louder than its own ceiling, whatever is merged.
+3. Neither ear is ever louder than its own ceiling, in any program, whatever is merged.
 4. A change that I was told is saved stays saved, and one that I was told isn't saved never appears.
    The exceptions are a change whose outcome is lost, and an old backup, as README.md describes.
-5. A reunion doesn't undo what I set on one aid alone, or count a step twice. The exceptions are an
-   aid that's rebuilt, and one that's behind its partner.
-6. Somebody else's aid, or an aid on the wrong side, is never written to, unless damage took its id.
+5. A reunion doesn't undo what I set on one aid alone. The exceptions are an aid that's rebuilt, and
+   one that's behind its partner.
+6. Somebody else's aid, or an aid on the wrong side, is never written to. The exceptions are an aid
+   whose id was lost to damage, and a stranger's aid that's alone, which can't tell that it's one.
 7. Rebuilding or replacing an aid never raises a ceiling above what its partner had committed.
 8. Cutting a recovery off doesn't change what it comes to.
-9. One press of a volume button moves each ear once at most, wherever the run is cut off.
-10. A program that isn't running never changes, except that a lower ceiling takes its volume down.
-11. No program holds a volume above that ear's ceiling.
-12. After recovery, both aids hold the same four programs, wherever a switch was cut off.
-13. A reset never changes a ceiling, or which program is running. Rule 2 comes first, so an aid that's
-    left in doubt about a reset of the microphone or noise reduction runs standalone for that time.
-14. With both aids, a second reset straight after a saved one changes nothing.
-15. An ear follows its partner up no further than that partner ended above its agreed volume.
-16. Wherever a save is cut off, finishing it leaves its reasons once in each aid's history.
+9. One press of a volume button moves each ear once at most, wherever the run is cut off, and no
+   reunion counts a step twice.
+10. An ear follows its partner up no further than that partner ended above its agreed volume.
+11. A program that isn't running never changes, except that a lower ceiling takes its volume down.
+12. A reset never changes a ceiling, or which program is running. With both aids, a second reset
+    straight after a saved one changes nothing. Rule 2 comes first, so an aid that's left in doubt
+    about a reset of the microphone or noise reduction runs standalone for that time.
+13. Wherever a save is cut off, finishing it leaves its reasons once in each aid's history.
 
 ## Other rules
 - Volumes and ceilings run from 0 to 20. A new pair starts on the everyday program, with each ear at
@@ -57,7 +52,8 @@
 - If `louder` or `quieter` is taken back like that, or one aid can't be written, the other carries it
   out alone in the same run, with the explanation and exit code of an aid that's alone. `set` doesn't.
 - A run that finishes a change gives all of that change's lines, with "Finished" in place of "Saved",
-  even if one aid had committed it. A change that's undone, whose outcome is unknown, or that was staged
+  even if one aid had committed it. It doesn't repeat what the cut run had completed before that change,
+  such as a rebuild or a merge. A change that's undone, whose outcome is unknown, or that was staged
   before reasons were stored, gets only the line that says how it ended.
 - A volume above the ceiling is refused. A ceiling that's lowered, by `set` or by recovery, takes that
   ear's volume down in every program, and raising it again doesn't restore them. A `set` names each
@@ -65,7 +61,7 @@
 - Steps of `louder` and `quieter` on one aid are passed on when its partner returns, but only those
   that really moved the volume. A volume that's set outright stays in its ear, and cancels that aid's
   earlier steps. An aid whose own volume was adjusted doesn't follow, even if it ended where it began.
-- Rule 15 also limits steps after a solo `set` or `reset`. For an aid that was in doubt, the agreed
+- Rule 10 also limits steps after a solo `set` or `reset`. For an aid that was in doubt, the agreed
   volume is the one that the change gave it, or its committed one if the change is undone. Steps that
   add up to quieter are passed on in full. The explanation counts only the steps within that limit, and
   says nothing of following if there are none.

@@ -98,12 +98,18 @@ The files can't always show what happened, and then recovery errs on the quiet s
   takes its partner's other programs, and its partner's record of its tone if it was on another one.
 
 **Both rules can lose a saved rise** of a volume or a ceiling, which then has to be made again. There
-are two more limits:
+are more limits:
 
 - A copy from just before a save can still undo it, even a lowered ceiling, if the other aid missed
   the commit. That looks like a change that was taken back.
 - A damaged aid that has lost its id is still rebuilt, with this pair's ceiling, even if it was
-  somebody else's.
+  somebody else's. That can take just one wrong character.
+- An aid that's alone can't tell that it's a stranger's, so it can be adjusted like your own.
+- A rebuilt aid starts from its partner's record of it, which may be louder than it was.
+- If a switch's outcome is lost, the lower volumes can turn the new program down for good.
+- An aid that fails during `louder` or `quieter` may move only as far as the other could, even if
+  that's not at all.
+- If an aid fails during recovery, the command goes on as it would with one aid, and may exit with 0.
 
 A file that's still being copied in looks damaged, and nothing shows whether a copy has finished. So
 `watch` rebuilds a damaged aid only once it has seen that file stay the same for two seconds. Until
@@ -115,89 +121,41 @@ file, even a stranger's:
 
 ## What's proved
 
-These rules hold whichever of a run's writes fail, so they cover an aid that leaves, a kill and a
-power cut. They're numbered as in NOTES.md, and src/rules.stet has the exact terms. In short:
+These rules are proved for any one run, whichever of its writes fail. That covers an aid that leaves,
+a kill and a power cut. They're numbered as in NOTES.md. The claims in src/ give the exact terms.
 
-- The *paired settings* are the program, microphone and noise reduction.
-- An aid is *in doubt* while it holds a staged change, and doesn't know how that save ended.
-- Two aids are *in step* if they differ only by solo adjustments and a save that was cut off. An old
-  backup can put them out of step. The *later* aid is then the one with the higher change number, or
-  the left on a tie.
-- *With both aids* means that both still work once the command's recovery is over. If one fails during
-  that, the command goes on as it would with one aid, and may exit with 0.
+1. **The ears agree.** If both aids still work after recovery, they run the same program, microphone
+   and noise reduction, and hold the same four programs.
+2. **An aid that's unsure plays safe.** It runs its standalone program if it can't tell whether a
+   change of program, microphone or noise reduction was saved. Otherwise the two ears never differ in
+   those, unless an aid has been replaced or put back from an old copy.
+3. **Ceilings hold.** No aid runs or keeps a volume above the ceiling that it has saved for that ear.
+4. **The exit code is true.** A change that's reported as saved is kept, and one that's refused or
+   reported as not saved isn't, unless an aid's memory is then lost or put back from an old copy.
+5. **What you set on one aid lasts.** A reunion keeps the volume and tone that were set on each aid
+   alone, unless that aid was damaged or the two memories don't match.
+6. **No write goes to the wrong aid.** Nothing is written if a readable aid is on the wrong side, or if
+   two are from different pairs. Only `pair` writes to an empty folder, or to a damaged aid that still
+   shows that it isn't the other's partner.
+7. **Rebuilding or replacing an aid raises no ceiling** above what its partner had saved.
+8. **Cutting a recovery off,** however often, doesn't change the settings that it comes to.
+9. **A press counts once.** With both aids, `louder` and `quieter` move neither ear further than you
+   asked. A reunion that's saved leaves no steps to count again.
+10. **An ear rises no further than its partner did.** It follows steps up only as far as the other ear
+    ended above the volume that the two had agreed for it.
+11. **A program that isn't running stays as it was,** except that a lower ceiling turns it down. If the
+    memories don't match, it stays as the later aid has it.
+12. **A reset changes no ceiling and no other program,** nor which program is chosen. With both aids,
+    it leaves nothing for a second reset to change.
 
-1. **The ears agree.** If both aids can still be read and written at the end of recovery, they run
-   the same paired settings, whatever their files held before. An aid that was read is only left out
-   if a write fails. No status is worked out for two aids that haven't been reunited.
-2. **An aid in doubt about the paired settings runs standalone,** and no other aid with a readable
-   file does. A new pair is in step, and every command leaves it so. Two aids that are in step never
-   run different paired programs, and one that runs a paired program alone has the one that recovery
-   settles on.
-3. **Ceilings hold.** An aid's volume is never above the ceiling in its own file, or the lower of
-   the two if it's in doubt. Recovery takes a ceiling or a volume above what that aid had saved only
-   by finishing a change that both aids had or, for a volume, by following the partner's steps. A
-   damaged aid starts from its partner's record of it, which may be louder than it was. If the aids
-   are out of step, no ear ends up louder than the later aid remembers.
-4. **The exit code of a change is true.** After a `set`, `reset`, `louder` or `quieter` with both
-   aids, the next whole recovery comes to the new settings if the code was 0, to the old ones if it
-   was 1, and to one or the other if it was 3. But an aid that fails during `louder` or `quieter` may
-   move only as far as the other could, even if that's not at all. With one aid, 0 means that it
-   holds the adjustment, and 1 that it doesn't. A `set` or a button changes just what it names, apart
-   from what a switch brings back, and volumes that a lowered ceiling takes down. A request that's
-   allowed is carried out unless a write fails.
-5. **Solo adjustments last, and steps count once.** An aid records just the steps that moved its
-   volume. Between aids that are in step, a reunion keeps each solo volume and tone, even one set in
-   doubt, and an ear whose volume was left alone follows its partner's steps. If they add up to
-   louder, it follows only as far as the partner ended above the volume that recovery settles on. A
-   reunion changes no other setting, and leaves nothing to merge again.
-6. **No write goes to the wrong aid.** A run stops before its work if an aid that it can read is on
-   the wrong side or from another pair. No write changes a readable aid's pair or side, gives it a
-   partner from another pair, or replaces a file that's recognized as a later version's. Only `pair`
-   writes to an empty folder, or goes on when a damaged aid still shows that it isn't the other's
-   partner. The program has no other way to change a file.
-7. **Rebuilding or replacing an aid raises no ceiling** above what its partner had committed. A change
-   whose outcome is lost gives each ear the lower of its two ceilings and volumes, before any steps are
-   followed. That leaves the aid that was in doubt as loud as it was, though an old copy's lower
-   ceiling can then turn it down.
-8. **Cutting a recovery off,** however often, doesn't change the settings that it comes to. The same
-   goes for joining a blank aid to a pair.
-9. **A press moves each ear once at most.** A `louder` or `quieter` that begins with both aids moves
-   each one that's still there, and fails only if neither is. No ear goes further than the steps that
-   were asked for, then or at the next reunion.
-10. **A program that isn't running stays as it was,** except that its volume comes down to a lower
-    ceiling. That holds for every request, merge and change whose outcome is lost, so solo adjustments
-    reach only the program that recovery settles on. If the aids are out of step, the other programs
-    are as the later aid has them. A switch brings a program back as it was left, or copies the running
-    one if it hasn't been used. But if the switch's outcome is lost, rule 7 can turn that program down.
-11. **No program holds a volume above that ear's ceiling,** in any settings that are read or made.
-12. **Both aids hold the same four programs** if both can still be read and written at the end of
-    recovery, whatever their files held before. A rebuilt or new aid gets its partner's.
-13. **A reset changes no ceiling, no other program, and not which program is chosen.** The recovery
-    before it still may, and rule 2 still holds if it's cut off. With both aids, it gives the running
-    program a new pair's settings. On one, it gives that ear tone neutral and half the ceiling that it
-    runs under. If the aids are in step, their reunion keeps both of those, and the other ear keeps
-    its tone and follows no steps, apart from any in a merge that had reached both aids.
-14. **A second reset changes nothing.** The settings that a reset makes have nothing to put back, and
-    with both aids, a request that has nothing to change writes nothing. That the second run finds
-    what the first saved is only tested.
-15. **An ear rises no further than its partner did.** Once any doubt has ended, a reunion turns an ear
-    up by no more than the other ends above its agreed volume, whatever their files held.
+It's also proved that `watch` writes nothing while it's waiting for a damaged file to stay the same.
+Noticing that a file has changed, and timing the two seconds, are only tested.
 
-It's also proved that a visit by `watch` writes nothing if it finds a damaged file that it wasn't told
-has stayed the same. Noticing that a file has changed, and timing the two seconds, are only tested.
-
-### Where the proofs stop
-
-- They begin with what was read from each folder, and end at the call that saves a file. They take
-  it that a save leaves the old file or the new, that one which succeeds lasts, and that nothing
-  else changes the folders during a run.
-- Each is about one run. That the next run finds what this one left isn't proved, and is false if a
-  file is damaged, replaced or restored from a backup in between. NOTES.md says what happens then.
-- An aid alone can't tell that it's a stranger's, and nor can a damaged file that has lost its id,
-  which can take just one wrong character. So rule 6 covers only strangers that are seen together,
-  and that still show whose they are.
-- They're about the settings, and not the sentences that explain them. So rule 16, that a finished save
-  leaves its reasons once in each history, is only tested.
+The proofs begin with what was read from each folder, and end at the call that saves a file. They take
+it that a save leaves the old file or the new, that one which succeeds lasts, and that nothing else
+changes the folders during a run. That the next run finds what this one left is only tested. So are the
+sentences that explain a change, and with them rule 13, that a finished save leaves its reasons once in
+each history.
 
 ## What's only tested
 
