@@ -1,15 +1,24 @@
 # twoears
 
-A settings saver for a pair of hearing aids. Each aid is a folder, either can vanish in the middle
-of a save, and there's no third copy. The program, microphone direction and noise reduction have to
-match in both ears. Volume, tone and the volume ceiling belong to one ear. Each of the four programs
-keeps its own settings, apart from the two ceilings, which they share.
+twoears saves the settings of a pair of hearing aids, and keeps both ears on the same program even if
+one aid vanishes in the middle of a save. It's a Linux command. Each aid is a folder, and there's no
+third copy of the settings. You can adjust one aid while the other is away, and when that one returns,
+twoears reunites them and tells you what it did.
+
+The program, microphone direction and noise reduction have to match in both ears, and are called the
+paired settings. Each ear has its own volume and tone, and a ceiling that its volume can't go above.
+There are four programs, and each keeps its own settings, apart from the two ceilings, which they share.
 
 ## Try it
+
+Build the program, and make two empty folders to stand for the aids:
 
     stet build -o tmp/twoears
     PATH=$PWD/tmp:$PATH
     cd "$(mktemp -d)" && mkdir left right
+
+Pair the aids and choose a program. Then put the right aid in your pocket, turn the left one up, and
+bring the right one back:
 
     twoears pair --left-ceiling 12 --right-ceiling 8
     twoears set --program conversation --microphone front
@@ -18,7 +27,7 @@ keeps its own settings, apart from the two ceilings, which they share.
     mv pocket right
     twoears status
 
-The last command reunites the aids:
+The last command reunites the aids, and prints this:
 
     While alone, the left aid's volume went to 11.
     The right aid follows it 5 steps up, but stops at its ceiling of 8.
@@ -26,22 +35,26 @@ The last command reunites the aids:
     left:  conversation program, microphone front, noise reduction mild; volume 11 of 12, tone neutral
     right: conversation program, microphone front, noise reduction mild; volume 8 of 8, tone neutral
 
-A program comes back as it was left:
+Now switch back to the first program, and list all four:
 
     twoears set --program everyday
     twoears programs
+
+Each is as it was left:
 
     everyday (running): microphone surround, noise reduction mild; left volume 6, tone neutral; right volume 4, tone neutral
     conversation: microphone front, noise reduction mild; left volume 11, tone neutral; right volume 8, tone neutral
     music: not used yet
     outdoors: not used yet
 
-To cut a save off, have strace kill it at its last write. The right aid alone then can't tell what
-happened, and runs its standalone program. Together, they finish the change.
+If you have strace, you can kill a save at its last write. The right aid alone then can't tell what
+happened, and runs its standalone program. Together, the aids finish the change.
 
     strace -o /dev/null -e inject=/^rename:signal=KILL:when=4 twoears set --program music
     twoears --left nowhere status
     twoears status
+
+## Commands
 
 | Command | What it does |
 |-|-|
@@ -54,16 +67,19 @@ happened, and runs its standalone program. Together, they finish the change.
 | `history` | Shows what each aid remembers |
 | `watch` | Keeps running, reports changes, and reunites the aids whenever one returns |
 
-Every command recovers first, and explains what it found unless you pass `-q`. `--left` and
-`--right` name other folders, such as mount points. An aid that's alone can change its own volume and
-tone, and nothing else. If one aid fails or leaves before `louder` or `quieter` is saved, the other
-carries it out alone, and the first follows once it can be written, unless its own volume was adjusted
-alone too. An aid follows steps up no further than its partner ended above its agreed volume, so muting
-one aid and turning it back up leaves the other where it was.
+Every command begins with a recovery, which finishes or undoes a save that was cut off, rebuilds a
+damaged aid from its partner, and reunites the two. It explains what it found unless you pass `-q`.
+`--left` and `--right` name other folders, such as mount points.
 
-`set --program` switches first, and its other options apply to the new program. One that hasn't been
-used starts as a copy of the one being left. A lowered ceiling takes that ear down in every program,
-and raising it again doesn't restore them.
+An aid that's alone can change its own volume and tone, and nothing else. Its partner follows its
+`louder` and `quieter` steps when it returns, unless its own volume was adjusted alone too. An aid
+follows steps up no further than the other ended above the volume that the two had agreed, so muting
+one aid and turning it back up leaves the other where it was. If one aid fails or leaves before
+`louder` or `quieter` is saved, the other carries it out alone.
+
+`set --program` switches first, and its other options apply to the new program. A program that hasn't
+been used starts as a copy of the one being left. A lowered ceiling takes that ear down in every
+program, and raising it again doesn't restore them.
 
 `reset` gives the running program microphone surround, noise reduction mild, tone neutral, and each
 ear half its ceiling, rounded down. That may be louder than it was. On an aid that's alone, it resets
@@ -73,51 +89,49 @@ reduction needs both aids.
 The exit code is 0 if the work is done, 1 if it's refused or not saved, 2 for a wrong command line,
 and 3 if an aid was lost before the outcome was known.
 
-## How it works
+## Limits
 
-Each folder holds one checksummed file, which is replaced by a synced rename under an flock. A save
-stages the change on both aids, and then commits it on both. Recovery finishes a change that reached
-both, and undoes any other. A change is staged with its explanation, so the run that finishes it can
-give that. Solo adjustments are kept beside the agreed settings, and a merge is saved like any other
-change. So is a switch, since the agreed settings hold all four programs. src/settings.stet,
-src/aid.stet, src/pair.stet and src/merge.stet have the rules, and src/saver.stet makes the writes.
+Some mix-ups can't be seen from the folders:
 
-Files from before programs were kept still open. Once this version has written to an aid, that
-earlier one counts it as away, and leaves it alone. A version from before explanations were staged
-does the same, but only while the aid holds a change that this one staged.
-
-## When an aid is damaged or stale
-
-The files can't always show what happened, and then recovery errs on the quiet side.
-
-- If an aid holds a staged change, and its partner is damaged, replaced, or a copy from before the
-  aid's last change, the change is finished with each ear's lower ceiling and volume. That goes even
-  for one that was reported as not saved, whose program and tones then appear. A switch keeps the
-  program that it left.
-- If the memories don't match, the aid that's behind is no louder than its partner remembers. It
-  takes its partner's other programs, and its partner's record of its tone if it was on another one.
-
-**Both rules can lose a saved rise** of a volume or a ceiling, which then has to be made again. There
-are more limits:
-
-- A copy from just before a save can still undo it, even a lowered ceiling, if the other aid missed
-  the commit. That looks like a change that was taken back.
-- A damaged aid that has lost its id is still rebuilt, with this pair's ceiling, even if it was
-  somebody else's. That can take just one wrong character.
+- `pair` can't tell an empty mount point from a new aid. If your aid is only away, it pairs the empty
+  folder, and the real aid misses every change until it's back.
+- An aid that was replaced still counts as this pair's. If it comes back after more changes than its
+  old partner has had, it can overwrite the pair's programs.
 - An aid that's alone can't tell that it's a stranger's, so it can be adjusted like your own.
-- A rebuilt aid starts from its partner's record of it, which may be louder than it was.
-- If a switch's outcome is lost, the lower volumes can turn the new program down for good.
+- A damaged aid that has lost its id is rebuilt with this pair's ceiling, even if it was somebody
+  else's. That can take just one wrong character.
+- A file that's still being copied in looks damaged, and a rebuild loses it, even a stranger's. So
+  `watch` writes to neither aid until a damaged file has stayed the same for two seconds, and may show
+  that aid as damaged meanwhile. A copy that stalls for that long is taken for damage. Every other
+  command rebuilds at once, so don't run one during a copy.
+
+After damage or an old backup, the files can't always show what happened. Recovery then errs on the
+quiet side where it can, so you may have to raise a volume or a ceiling again:
+
+- If a save was cut off, and the other aid is then damaged, replaced or put back from an older copy,
+  the save's outcome is lost. It's finished with each ear's lower ceiling and volume. That goes even
+  for a change that was reported as not saved, whose program and tones then appear. A switch keeps the
+  program that it left, but can turn the new one down.
+- If the memories don't match, the paired settings and the other programs come from the later aid,
+  which is the one that has had more changes, or the left on a tie. The aid that's behind is no louder
+  than its partner remembers, and takes its partner's record of its tone if it was on another program.
+- A copy from just before a save can still undo it, even a lowered ceiling, if the other aid missed
+  the end of that save. That looks like a change that was taken back.
+- A rebuilt aid loses its history and whatever was adjusted on it alone. It starts from its partner's
+  record of it, which may be louder than it was.
+
+Trouble with one aid can affect the other:
+
+- A lock that's held on one aid holds up commands for both. They wait for it, with no message.
 - An aid that fails during `louder` or `quieter` may move only as far as the other could, even if
   that's not at all.
 - If an aid fails during recovery, the command goes on as it would with one aid, and may exit with 0.
 
-A file that's still being copied in looks damaged, and nothing shows whether a copy has finished. So
-`watch` rebuilds a damaged aid only once it has seen that file stay the same for two seconds. Until
-then it writes to neither aid, and may show that one as damaged. That leaves two ways to lose the
-file, even a stranger's:
+Files from earlier versions still open, but going back has limits:
 
-- A copy that stalls for two seconds is taken for damage, and `watch` rebuilds the aid.
-- Every other command rebuilds at once, so don't run one during a copy.
+- A version from before programs were kept counts an aid as away once this one has written to it, and
+  leaves it alone. A version from before explanations were stored does the same, but only while the
+  aid holds a save that this one left unfinished.
 
 ## What's proved
 
@@ -159,24 +173,33 @@ each history.
 
 ## What's only tested
 
-The locks, the durability of a save, the file format and older files, telling a damaged file from a
-good one or a later version's, and whose it was, telling which copies are too old to show how a save
-ended, the command line, all that's printed, what `pair` sets up for two blank aids, what it asks for
-and how it exits, and the timing of `watch`. So is how the rules add up over many runs.
+The locks, the durability of a save, the file format and older files are only tested. So are the
+command line, all that's printed, the timing of `watch`, and what `pair` asks for, what it sets up for
+two blank aids and how it exits. So is telling a damaged file from a good one or a later version's,
+whose it was, and which copies are too old to show how a save ended. A file's checksum, ranges and
+ceilings are checked each time it's read.
 
 - The tests take either aid or both away before each file operation, simulate kills, power cuts and
   disk errors, and run commands side by side.
-- Drawn days use every setting and `reset`, and what each aid runs and lists is compared with a plain
-  model (src/plain.tests). In src/days.tests they're cut off again and again, aids are adjusted while
-  in doubt, and damaged files, blank aids and old backups come between the cuts. Each of those three
-  is also tried after a cut at every point of one save, and the recovery from each is cut at every
-  point too.
-- Drawn damage checks which aids are rebuilt and which are refused. What a recovery says is compared
-  with what it wrote, and what `watch` announces with what really came and went. Drawn slow copies
-  check that `watch` waits.
-- On drawn days, a merge's "Saved" line is compared with the model, a save that's cut off and finished
-  with the same save uncut, and what an old copy in doubt is told with what its partner had committed.
+- They play random days that use every setting and `reset`, and compare what each aid runs and lists
+  with a plain model. Runs are cut off again and again, and damaged files, blank aids and old backups
+  come between the cuts.
+- Random damage checks which aids are rebuilt and which are refused, and random slow copies check that
+  `watch` waits.
+- What a recovery says is compared with what it wrote, with the model, and with the same save uncut.
+  What `watch` announces is compared with what really came and went.
 - Scripts put the built program through real kills and kernel errors. Real unmounts and power cuts
   aren't tried.
 
-A file's checksum, ranges and ceilings are checked at run time, each time it's read.
+## For programmers
+
+Each folder holds one checksummed file, which is replaced by a synced rename under an flock. A save
+stages the change on both aids, and then commits it on both. An aid that holds a staged change is in
+doubt. Recovery finishes a change that reached both, and undoes one that didn't. A change is staged with
+its explanation, so the run that finishes it can give that. Solo adjustments are kept beside the agreed
+settings, and a merge is saved like any other change. So is a switch, since the agreed settings hold all
+four programs.
+
+src/settings.stet, src/aid.stet, src/pair.stet and src/merge.stet have the rules, and src/saver.stet
+makes the writes. NOTES.md has the rules that must always hold, and the finer ones that this page leaves
+out. To check a change, run `stet prove --thorough` and `stet test --thorough --scripts`.
