@@ -1,7 +1,9 @@
 // Whose aid may be rebuilt, over drawn damage to its file.
-import server/scenarios { read_file_bytes, run_command, write_file }
+import server/scenarios { run_command, write_file }
 import ./plain { Wish, command }
-import ./scenes { aid_file, make_folder, succeed, with_paired_aids }
+import ./scenes {
+  aid_file, file_of, files_in, make_folder, pair_strangers, succeed, with_paired_aids,
+}
 
 type Harm = cut | flipped_bits(Mask) | wiped(Length) | dropped(Length)
 type Mask = u8 where it != 0
@@ -9,7 +11,7 @@ type Length = Int where 1 <= it <= 64
 
 // Harms the folder's file at a byte that's drawn from `first` on. It's always changed.
 fn harm_file(folder: Str, harm: Harm, drawn: u16, first: Int) {
-  var file = read_file_bytes(aid_file(folder)) else panic("there's an aid to damage")
+  var file = file_of(folder).into_bytes()
   at = first + Int(drawn) % (file.size - first)
   match harm {
     :cut => file.truncate(at)
@@ -23,8 +25,7 @@ fn harm_file(folder: Str, harm: Harm, drawn: u16, first: Int) {
 
 // A file begins by saying which pair and which side it's for.
 fn end_of_owner(folder: Str) -> Int {
-  file = read_file_bytes(aid_file(folder)) else panic("it's paired")
-  file.find_bytes(`"current"`) else panic("every aid has a current version")
+  file_of(folder).find_bytes(`"current"`) else panic("every aid has a current version")
 }
 
 // Two aids that mustn't be joined. `spare` is a second left aid of my own pair.
@@ -42,16 +43,16 @@ test "an aid that still shows its owner isn't joined to another, whatever else i
   wish: Wish,
 ) with scenarios {
   with_paired_aids(() => {
-    for name in ["other-left", "other-right", "spare"] { make_folder("./{name}") }
-    _ = succeed("--left other-left --right other-right pair --left-ceiling 3 --right-ceiling 2")
-    write_file(aid_file("spare"), read_file_bytes(aid_file("left")) else panic("it's paired"))
+    pair_strangers(3, 2)
+    make_folder("spare")
+    write_file(aid_file("spare"), file_of("left"))
     mixup = each(Mixup.all)
     harm_file(mixup.damaged, harm, drawn, end_of_owner(mixup.damaged))
 
-    before = [mixup.left, mixup.right].map(name => read_file_bytes(aid_file(name)))
+    before = files_in([mixup.left, mixup.right])
     done = run_command("--left {mixup.left} --right {mixup.right} {command(:both, wish)}")
     expect done.exit_code == 1
-    expect [mixup.left, mixup.right].map(name => read_file_bytes(aid_file(name))) == before
+    expect files_in([mixup.left, mixup.right]) == before
   })
 }
 

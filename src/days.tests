@@ -1,10 +1,10 @@
 // Long days in which most runs are cut off, checked against every state that the plain model could
 // be in. A cut run may have done its work or not, but only all of it, and only once.
 import random { Rng }
-import server/scenarios { read_file, remove_file, run_command, write_file }
+import server/scenarios { remove_file, run_command, write_file }
 import ./plain { Choice, Heard, Model, Reach, Tone, Wish, command, heard, names, reconciled }
 import ./scenes {
-  Stop, aid_file, damage, pair_command, refusal, run_stopped, succeed, with_paired_aids,
+  Stop, aid_file, damage, file_of, pair_command, refusal, run_stopped, succeed, with_paired_aids,
 }
 
 // What an aid runs and lists with the other out of reach, and the number of the change that it's
@@ -244,13 +244,13 @@ fn Memory.settled(self, partner: Memory) -> List<Model> {
 }
 
 fn Day.back_up(edit self, ear: Int) {
-  file = read_file(aid_file(names[ear])) else panic("it's paired")
+  file = file_of(names[ear])
   @log.add("backup {@backups.size} is made\n")
   @backups.push(Backup { file, memory: @memory(ear) })
 }
 
 fn stored_number() -> Int {
-  file = read_file(aid_file("left")) else panic("it's paired")
+  file = file_of("left")
   file.cut_text(`"number": `).1?.cut(',').0.to_int() else panic("{file}")
 }
 

@@ -1,12 +1,9 @@
 import system { FakeDisk }
-import ./pair { Pair }
-import ./settings { Settings }
+import ./samples { fitted }
 
 with Fs, Disk, FileInfo, FileControl = FakeDisk.new()
 
-fn sample() -> Record {
-  Record { pair_id: "a pair", aid: Pair.new(Settings.new(12, 8)).left }
-}
+fn sample() -> Record { Record { pair_id: "a pair", aid: fitted().left } }
 
 fn contents_of(path: Path) -> Contents {
   var device = Device.open(path)

@@ -1,10 +1,11 @@
 // What a recovery says, against what it did to the two files.
-import server/scenarios { read_file_bytes, run_command, write_file }
+import server/scenarios { run_command, write_file }
 import ./plain { Model, Reach, Wish, command, reconciled }
 import ./record { Record }
+import ./samples { fitted, staging }
 import ./scenes {
-  Stop, aid_file, bring_back, last_operation, run_losing, run_stopped, succeed, with_blank_aids,
-  with_paired_aids,
+  Stop, aid_file, bring_back, file_of, files, last_operation, restore, run_losing, run_stopped,
+  store, stored, succeed, succeed_all, with_blank_aids, with_paired_aids,
 }
 import ./settings { Choices }
 
@@ -12,18 +13,13 @@ import ./settings { Choices }
 type Holding = nothing | staged | staged_another | committed
 
 fn Holding.aid(self, side: Side) -> Aid {
-  fitted = Settings.new(12, 8)
   choices = Choices { program: if self is :staged_another { :outdoors } else { :music } }
-  staged = Pair.new(fitted).staging(fitted.changed(:set(choices)))
+  staged = staging(fitted(), :set(choices))
   match self {
-    :nothing => Pair.new(fitted).aid(side)
+    :nothing => fitted().aid(side)
     :staged | :staged_another => staged.aid(side)
     :committed => staged.settled().aid(side)
   }
-}
-
-fn stored(side: Side) -> Record {
-  record.decode(read_file_bytes(aid_file(side.name)) else panic("it's paired"))
 }
 
 test "wherever a recovery loses an aid, it says that a doubt ended just where one did"
@@ -31,9 +27,7 @@ test "wherever a recovery loses an aid, it says that a doubt ended just where on
   set_time_limit(120s)
   with_blank_aids(() => {
     found = Pair { left: each(Holding.all).aid(:left), right: each(Holding.all).aid(:right) }
-    for side in Side.all {
-      write_file(aid_file(side.name), record.encode(Record { pair_id: "a", aid: found.aid(side) }))
-    }
+    for side in Side.all { store(found.aid(side)) }
 
     lost: List<Str> = each(["left"], ["right"], ["left", "right"])
     report = run_losing(lost, each(1..=40), "status").stdout
@@ -68,10 +62,6 @@ fn is_about(line: Str, side: Side) -> Bool {
 
 const mismatch = "The aids' memories don't match, as if one had been restored from an old copy. "
 
-fn file_of(side: Side) -> List<u8> {
-  read_file_bytes(aid_file(side.name)) else panic("it's paired")
-}
-
 test "what an old copy takes away is reported as a fall" with scenarios {
   with_paired_aids(() => {
     (options, differences) = each(
@@ -85,7 +75,7 @@ test "what an old copy takes away is reported as a fall" with scenarios {
       ),
     )
 
-    backup = file_of(:left)
+    backup = file_of("left")
     _ = succeed("set {options}")
     write_file(aid_file("left"), backup)
     expect succeed("status").lines().first_items(2) == [
@@ -114,19 +104,13 @@ fn play(day: [(Reach, Wish)]) -> Model {
   model
 }
 
-fn files() -> List<List<u8>> { Side.all.map(side => file_of(side)) }
-
-fn restore(copies: [List<u8>]) {
-  for at, side in Side.all { write_file(aid_file(side.name), copies[at]) }
-}
-
 // Gives a new pair a left aid that has lived through one day, and a right aid that has lived
 // through the other.
 fn play_apart(left_day: Day, right_day: Day) -> (Model, Model) {
-  fitted = files()
+  new_pair = files()
   left = play(left_day)
-  left_file = file_of(:left)
-  restore(fitted)
+  left_file = file_of("left")
+  restore(new_pair)
   right = play(right_day)
   write_file(aid_file("left"), left_file)
   (left, right)
@@ -213,7 +197,7 @@ test "a merge that's cut off still says what was done alone" with scenarios {
 test "one with an old copy still says so, and what that took away" with scenarios {
   with_paired_aids(() => {
     (side, cut) = (each(Side.all), each(Cut.all))
-    (backup, later) = (file_of(side), side.other())
+    (backup, later) = (file_of(side.name), side.other())
     _ = succeed("set --{later}-ceiling 18")
     write_file(aid_file(side.name), backup)
     expect kill_at(cut, "status")
@@ -294,8 +278,8 @@ test "wherever a save is cut off, finishing it gives its lines, and once in each
 test "a change that's still in force isn't said to be undone" with scenarios {
   with_paired_aids(() => {
     expect kill_at(:left_done, "set --microphone front")
-    backup = file_of(:right)
-    for arguments in ["status", "louder"] { _ = succeed(arguments) }
+    backup = file_of("right")
+    succeed_all(["status", "louder"])
     write_file(aid_file("right"), backup)
     expect succeed("status") == """
       The right aid was still unsure of change 2 (microphone from surround to front), but the left aid's memory is later.
@@ -310,10 +294,10 @@ test "a change that's still in force isn't said to be undone" with scenarios {
 
 test "nor is one whose number the partner has given to another" with scenarios {
   with_paired_aids(() => {
-    fitted = files()
+    new_pair = files()
     expect kill_at(:both_staged, "set --microphone front --right-volume 7")
-    backup = file_of(:left)
-    restore(fitted)
+    backup = file_of("left")
+    restore(new_pair)
     _ = succeed("set --microphone front")
     write_file(aid_file("left"), backup)
     expect story("status") == [
@@ -336,7 +320,7 @@ test "whatever its partner has done since, a copy in doubt is told only what's k
     _ = play(earlier + [(Reach.both, Wish.look)])
     before = files()
     if not kill_at(:both_staged, command(:both, wish)) { return }
-    (backup, change) = (file_of(side), stored(side).aid.latest())
+    (backup, change) = (file_of(side.name), stored(side).aid.latest())
     if was_saved { _ = succeed("status") } else { restore(before) }
     _ = play(later)
     write_file(aid_file(side.name), backup)

@@ -1,13 +1,9 @@
 // What each command does and prints.
 import crc
-import server/scenarios { CommandResult, read_file, run_command, write_file }
+import server/scenarios { read_file, run_command, write_file }
 import ./scenes {
-  bring_back, damage, everyday, make_folder, pair_command, refusal, succeed, take_away,
-  with_blank_aids, with_paired_aids,
-}
-
-fn files() -> List<Text?> {
-  ["left", "right"].map(side => read_file("{side}/twoears.aid"))
+  aid_file, bring_back, damage, everyday, file_of, files, files_in, make_folder, pair_command,
+  pair_strangers, refusal, succeed, take_away, with_blank_aids, with_paired_aids,
 }
 
 test "pairing fits both aids" with scenarios {
@@ -55,8 +51,7 @@ test "an empty mount point is an aid that's away, and isn't written to" with sce
 
 test "aids that don't belong together, or where they are, are refused" with scenarios {
   with_paired_aids(() => {
-    for name in ["other-left", "other-right"] { make_folder("./{name}") }
-    _ = succeed("--left other-left --right other-right {pair_command}")
+    pair_strangers(12, 8)
     before = files()
     expect refusal("--right other-right status") == "these two aids belong to different pairs"
     expect refusal("--left right --right left status")
@@ -70,8 +65,7 @@ test "aids that don't belong together, or where they are, are refused" with scen
 test "no command writes to a stranger's aid or a misplaced one, even with a merge waiting"
     with scenarios {
   with_paired_aids(() => {
-    for name in ["other-left", "other-right"] { make_folder("./{name}") }
-    _ = succeed("--left other-left --right other-right {pair_command}")
+    pair_strangers(12, 8)
     _ = succeed("--left nowhere --right other-right louder")
     _ = succeed("--right nowhere quieter")
     make_folder("blank")
@@ -86,12 +80,12 @@ test "no command writes to a stranger's aid or a misplaced one, even with a merg
       "--left blank --right left",
     )
 
-    folders = ["left", "right", "other-left", "other-right", "blank"]
-    before = folders.map(name => read_file("{name}/twoears.aid"))
+    folders: List<Str> = ["left", "right", "other-left", "other-right", "blank"]
+    before = files_in(folders)
     _ = refusal(
       "{places} {each("status", "programs", "history", "louder", "reset", "set --program music", pair_command)}"
     )
-    expect folders.map(name => read_file("{name}/twoears.aid")) == before
+    expect files_in(folders) == before
   })
 }
 
@@ -185,10 +179,10 @@ test "a request that isn't safe alone is refused whole" with scenarios {
 
 test "an aid that's restored from a backup catches up" with scenarios {
   with_paired_aids(() => {
-    path = "{each("left", "right")}/twoears.aid"
-    backup = read_file(path) else panic("it's paired")
+    side = each("left", "right")
+    backup = file_of(side)
     latest = succeed("-q set --program outdoors --left-ceiling 7 --right-ceiling 5")
-    write_file(path, backup)
+    write_file(aid_file(side), backup)
     recovery = succeed("status")
     expect recovery.starts_with("The aids' memories don't match") and recovery.ends_with(latest)
   })
@@ -199,8 +193,7 @@ test "a damaged aid runs standalone at the lowest volume, until its partner rebu
   with_paired_aids(() => {
     (side, other) = each(("left", "right"), ("right", "left"))
     latest = succeed("-q set --microphone back --left-ceiling 7 --right-ceiling 5")
-    path = "{side}/twoears.aid"
-    write_file(path, (read_file(path) else panic("it's paired")).replace("back", "front"))
+    write_file(aid_file(side), file_of(side).replace("back", "front"))
 
     alone = run_command("--{other} nowhere louder")
     expect alone.exit_code == 1
@@ -214,8 +207,7 @@ test "a damaged aid runs standalone at the lowest volume, until its partner rebu
 
 test "a stranger's damaged aid isn't rebuilt with my ceiling" with scenarios {
   with_paired_aids(() => {
-    for name in ["other-left", "other-right"] { make_folder("./{name}") }
-    _ = succeed("--left other-left --right other-right pair --left-ceiling 3 --right-ceiling 2")
+    pair_strangers(3, 2)
     damage("other-right")
     expect refusal("--right other-right status")
       == "the right folder's aid is damaged, and isn't the left aid's partner. "
@@ -227,13 +219,12 @@ test "a stranger's damaged aid isn't rebuilt with my ceiling" with scenarios {
 
 test "a stranger's damaged aid joins only by pairing, with the pair's own ceilings" with scenarios {
   with_paired_aids(() => {
-    for name in ["other-left", "other-right"] { make_folder("./{name}") }
-    _ = succeed("--left other-left --right other-right pair --left-ceiling 3 --right-ceiling 2")
+    pair_strangers(3, 2)
     damage("other-right")
-    before = read_file("other-right/twoears.aid")
+    before = file_of("other-right")
     expect refusal("--right other-right pair --left-ceiling 12 --right-ceiling 2")
       .starts_with("a new aid joins with the pair's own ceilings")
-    expect read_file("other-right/twoears.aid") == before
+    expect file_of("other-right") == before
     expect succeed("--right other-right {pair_command}").starts_with("Paired a new right aid")
   })
 }

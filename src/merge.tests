@@ -1,17 +1,11 @@
+import ./samples { fitted, staging }
 import ./settings { Choices, EarChoices }
-
-// The left ear is at 6 of 12, and the right at 4 of 8.
-fn fitted() -> Pair { Pair.new(Settings.new(12, 8)) }
 
 fn apart(left: Request?, right: Request?) -> Pair {
   var pair = fitted()
   if left is some(request) { pair = Pair { ..pair, left: pair.left.adjusted(request) } }
   if right is some(request) { pair = Pair { ..pair, right: pair.right.adjusted(request) } }
   pair
-}
-
-fn staged_steps(steps: Steps) -> Pair {
-  fitted().staging(Settings.new(12, 8).changed(:step(steps)))
 }
 
 fn volumes(pair: Pair) -> (Int, Int) { (settings(pair).left.volume, settings(pair).right.volume) }
@@ -41,13 +35,14 @@ test "an ear whose tone was adjusted still follows" {
 
 test "an old copy gets the newer paired settings and the lower ceiling, and its steps are dropped" {
   choices = Choices { program: :music, left: EarChoices { ceiling: 5 } }
-  newer = fitted().staging(Settings.new(12, 8).changed(:set(choices))).settled()
+  newer = staging(fitted(), :set(choices)).settled()
   pair = Pair { left: apart(:step(3), none).left, right: newer.right }
   expect settings(pair) == newer.right.current.agreed.settings
 }
 
 test "of two memories with the same change number, the right one is turned down" {
-  (louder, quieter) = (staged_steps(2).settled(), staged_steps(-2).settled())
+  (louder, quieter) =
+    (staging(fitted(), :step(2)).settled(), staging(fitted(), :step(-2)).settled())
   expect volumes(Pair { left: quieter.left, right: louder.right }) == (4, 2)
   expect volumes(Pair { left: louder.left, right: quieter.right }) == (8, 2)
 }

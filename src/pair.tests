@@ -1,7 +1,6 @@
 import ./aid { Running }
+import ./samples { fitted, staging }
 import ./settings { Choices, Ear, EarChoices, Paired }
-
-fn fitted() -> Pair { Pair.new(Settings.new(12, 8)) }
 
 // Points the microphones forward, turns the left ear up and lowers the right ear's ceiling.
 fn staged() -> Pair {
@@ -11,7 +10,7 @@ fn staged() -> Pair {
     right: EarChoices { ceiling: 3 },
   }
 
-  fitted().staging(Settings.new(12, 8).changed(:set(choices)))
+  staging(fitted(), :set(choices))
 }
 
 test "an aid in doubt runs standalone, at the lower volume and under the lower ceiling" {
@@ -38,7 +37,7 @@ test "a change that reached only one aid is undone" {
 }
 
 test "doubt about the volume alone doesn't cost an aid its paired program" {
-  quieter = fitted().staging(Settings.new(12, 8).changed(:step(-2)))
+  quieter = staging(fitted(), :step(-2))
   expect quieter.left.running()
     == Running { mode: :paired(Paired {}), ear: Ear { ceiling: 12, volume: 4 } }
 }

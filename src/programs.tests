@@ -1,9 +1,9 @@
 // Each program comes back as it was left.
 import crc
-import server/scenarios { read_file, remove_file, run_command, write_file }
+import server/scenarios { remove_file, run_command, write_file }
 import ./scenes {
-  Stop, aid_file, damage, everyday, last_operation, refusal, run_stopped, succeed, with_blank_aids,
-  with_paired_aids,
+  Stop, aid_file, damage, everyday, file_of, last_operation, refusal, run_stopped, succeed,
+  succeed_all, with_blank_aids, with_paired_aids,
 }
 
 const restaurant = "set --program conversation --microphone front --noise-reduction strong "
@@ -25,7 +25,7 @@ test "a switch brings a program back in both ears, as one change" with scenarios
       right: {everyday}; volume 4 of 8, tone neutral
 
       """
-    for command in ["louder 2", "set --microphone back --left-tone soft"] { _ = succeed(command) }
+    succeed_all(["louder 2", "set --microphone back --left-tone soft"])
     expect succeed("-q set --program conversation") == at_table
   })
 }
@@ -56,10 +56,7 @@ test "a lowered ceiling takes a program down for good, even as it's left or brou
 test "a set names each program that it turns down, apart from the one that then runs"
     with scenarios {
   with_paired_aids(() => {
-    for command in [restaurant, "set --program music --right-volume 8", "set --program outdoors"] {
-      _ = succeed(command)
-    }
-
+    succeed_all([restaurant, "set --program music --right-volume 8", "set --program outdoors"])
     _ = succeed("louder")
     report = succeed("set --program music --left-ceiling 7 --right-ceiling 5")
     expect report.lines().first_items(3) == [
@@ -133,10 +130,7 @@ test "a new pair has used only everyday" with scenarios {
 test "a pair that was already fitted lists each program as it was left" with scenarios {
   with_blank_aids(() => {
     store_old_pair()
-    for command in [restaurant, "set --program everyday", "--right nowhere louder 2"] {
-      _ = succeed(command)
-    }
-
+    succeed_all([restaurant, "set --program everyday", "--right nowhere louder 2"])
     expect succeed("-q --right nowhere programs") == """
       everyday (running): microphone surround, noise reduction mild; left volume 8, tone neutral; right volume 4, tone neutral
       conversation: microphone front, noise reduction strong; left volume 11, tone neutral; right volume 4, tone bright
@@ -224,9 +218,9 @@ test "one on the same program keeps its tone, and its lower ceiling takes the ot
     with scenarios {
   with_paired_aids(() => {
     _ = succeed("set --left-ceiling 7 --left-tone soft")
-    backup = read_file(aid_file("left")) else panic("it's paired")
+    backup = file_of("left")
     _ = succeed("set --left-ceiling 12 --left-tone neutral")
-    for command in [restaurant, "set --program everyday"] { _ = succeed(command) }
+    succeed_all([restaurant, "set --program everyday"])
     write_file(aid_file("left"), backup)
     expect succeed("status").contains("turns the conversation program down")
     expect succeed("-q programs") == """
@@ -263,7 +257,7 @@ test "a switch whose outcome is unknown keeps the program that it left, even fro
 
 test "a rebuilt or new aid gets every program" with scenarios {
   with_paired_aids(() => {
-    for command in [restaurant, "set --program music --right-volume 1"] { _ = succeed(command) }
+    succeed_all([restaurant, "set --program music --right-volume 1"])
     before = succeed("programs")
     (mending, is_blank) =
       each(("status", false), ("pair --left-ceiling 12 --right-ceiling 8", true))

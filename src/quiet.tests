@@ -1,24 +1,18 @@
 // An aid that's damaged, stale or full leaves no ear louder than its wearer expects.
 import server/scenarios { read_file, run_command, set_disk_fault, write_file }
-import ./aid { Aid }
 import ./merge
 import ./pair { Pair }
-import ./record { Record }
+import ./samples { fitted, staging }
 import ./scenes {
-  Stop, aid_file, bring_back, run_losing, everyday, last_operation, refusal, run_stopped,
-  set_writable, succeed, with_blank_aids, with_paired_aids,
+  Stop, aid_file, bring_back, ears, file_of, last_operation, refusal, run_losing, run_stopped,
+  set_writable, store, succeed, with_blank_aids, with_paired_aids,
 }
 import ./settings { Choices, EarChoices, Request, Settings, Side }
-
-// The status of two ears on the everyday program, such as "6 of 12" and "4 of 8".
-fn ears(left: Str, right: Str) -> Text {
-  "left:  {everyday}; volume {left}, tone neutral\nright: {everyday}; volume {right}, tone neutral\n"
-}
 
 test "an old copy is turned down to the volume that its partner remembers" with scenarios {
   with_paired_aids(() => {
     _ = succeed("set --left-volume 12")
-    backup = read_file(aid_file("left")) else panic("it's paired")
+    backup = file_of("left")
     _ = succeed("set --left-volume 2")
     _ = succeed("--left nowhere louder 3")
     write_file(aid_file("left"), backup)
@@ -32,25 +26,13 @@ test "an old copy is turned down to the volume that its partner remembers" with 
 
 test "an old copy that's quieter than its partner remembers stays as it is" with scenarios {
   with_paired_aids(() => {
-    backup = read_file(aid_file("right")) else panic("it's paired")
+    backup = file_of("right")
     _ = succeed("louder 2")
     write_file(aid_file("right"), backup)
     report = succeed("status")
     expect report.ends_with(ears("8 of 12", "4 of 8")) and not report.contains("turned down")
   })
 }
-
-fn store(held: Aid) {
-  write_file(aid_file(held.side.name), record.encode(Record { pair_id: "a", aid: held }))
-}
-
-// The two aids once both have staged the request.
-fn staging(before: Pair, request: Request) -> Pair {
-  before.staging(before.left.current.agreed.settings.changed(request))
-}
-
-// The left ear is at 6 of 12, and the right at 4 of 8.
-fn fitted() -> Pair { Pair.new(Settings.new(12, 8)) }
 
 const right_to_the_top = Choices { right: EarChoices { ceiling: 20, volume: 20 } }
 

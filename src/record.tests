@@ -1,8 +1,9 @@
 import ./pair { Pair }
+import ./samples { fitted }
 import ./settings { Choices, Settings }
 
 fn sample() -> Record {
-  staged = Pair.new(Settings.new(12, 8)).staging(Settings.new(10, 8))
+  staged = fitted().staging(Settings.new(10, 8))
   Record { pair_id: "a pair", aid: staged.left.adjusted(:step(-2)) }
 }
 

@@ -1,22 +1,14 @@
 // `reset` puts the running program back to how a new pair starts.
-import server/scenarios {
-  CommandResult, check_all_or_nothing, check_concurrent, read_file, run_command,
-}
+import server/scenarios { CommandResult, check_all_or_nothing, check_concurrent, run_command }
 import ./scenes {
-  aid_file, bring_back, damage, everyday, last_operation, refusal, run_losing, set_writable,
-  succeed, with_blank_aids, with_paired_aids,
+  bring_back, damage, everyday, files, last_operation, refusal, run_losing, set_writable, succeed,
+  succeed_all, with_blank_aids, with_paired_aids,
 }
-
-fn play(commands: [Str]) {
-  for command in commands { _ = succeed(command) }
-}
-
-fn files() -> List<Text?> { ["left", "right"].map(side => read_file(aid_file(side))) }
 
 // Three programs have been used, and nothing in the running one is as it started.
 fn with_fiddled_aids(scene: fn()) {
   with_blank_aids(() => {
-    play([
+    succeed_all([
       "pair --left-ceiling 13 --right-ceiling 9",
       "set --left-volume 8 --right-volume 3 --right-tone soft",
       "set --program music --microphone back --noise-reduction off --left-volume 12 --left-tone bright",
@@ -66,7 +58,7 @@ test "`reset` is in the help, and takes no arguments" with scenarios {
 
 test "solo adjustments are merged before they're reset" with scenarios {
   with_blank_aids(() => {
-    play([
+    succeed_all([
       "pair --left-ceiling 20 --right-ceiling 1",
       "set --program outdoors",
       "set --microphone back",
@@ -155,7 +147,7 @@ test "a reset and another command at once act as if one ran after the other" wit
 
 test "a reset on one aid cancels its steps, and leaves the other ear alone" with scenarios {
   with_blank_aids(() => {
-    play([
+    succeed_all([
       "pair --left-ceiling 12 --right-ceiling 10",
       "set --left-volume 7 --right-volume 7 --right-tone soft",
       "--right nowhere louder 3",
@@ -178,7 +170,7 @@ test "a reset on one aid cancels its steps, and leaves the other ear alone" with
 
 test "it cancels steps that had brought the ear to its starting volume, too" with scenarios {
   with_paired_aids(() => {
-    play(["quieter 2", "--left nowhere louder 2"])
+    succeed_all(["quieter 2", "--left nowhere louder 2"])
     expect succeed("--left nowhere reset")
       .starts_with("The right aid stays at volume 4, tone neutral.\nleft:")
     expect succeed("-q status") == """
@@ -191,7 +183,7 @@ test "it cancels steps that had brought the ear to its starting volume, too" wit
 
 test "one aid keeps the microphone and noise reduction that its partner runs" with scenarios {
   with_fiddled_aids(() => {
-    play(["--right nowhere reset"])
+    succeed_all(["--right nowhere reset"])
     ears = """
       left:  conversation program, microphone front, noise reduction strong; volume 6 of 13, tone neutral
       right: conversation program, microphone front, noise reduction strong; volume 2 of 9, tone bright
@@ -205,7 +197,7 @@ test "one aid keeps the microphone and noise reduction that its partner runs" wi
 
 test "it says so, and not that nothing needed changing" with scenarios {
   with_paired_aids(() => {
-    play(["set --left-volume 9 {each("--microphone back", "--noise-reduction off")}"])
+    succeed_all(["set --left-volume 9 {each("--microphone back", "--noise-reduction off")}"])
     undone = "The microphone and noise reduction have to match in both ears, "
       + "so resetting them needs both aids.\n"
     expect succeed("--right nowhere reset")

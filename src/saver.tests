@@ -1,11 +1,9 @@
 // Saves that are cut off, by an aid that leaves or by a machine that fails.
 import sim
-import server/scenarios {
-  CommandResult, check_all_or_nothing, check_concurrent, run_command, set_disk_fault,
-}
+import server/scenarios { check_all_or_nothing, check_concurrent, run_command, set_disk_fault }
 import ./scenes {
-  Stop, aid_file, bring_back, damage, last_operation, pair_command, run_losing, run_stopped,
-  succeed, take_away, with_blank_aids, with_paired_aids,
+  Stop, aid_file, bring_back, damage, file_of, last_operation, pair_command, run_losing,
+  run_stopped, succeed, with_blank_aids, with_paired_aids,
 }
 
 const change = "set --microphone front --right-volume 2"
@@ -140,8 +138,8 @@ test "a kill, and then a power cut during the recovery, leave no aid sure of the
       sim.pause_at_file_operation(killed_at, 1m, () => run_command(change), _ => scenarios.kill())
 
     // Unless a change was left staged, recovery writes nothing.
-    files = ["left", "right"].filter_map(side => scenarios.read_file("{side}/twoears.aid"))
-    if kill is none or not files.any(file => file.contains(`"staged"`)) { return }
+    is_staged = ["left", "right"].any(side => file_of(side).contains(`"staged"`))
+    if kill is none or not is_staged { return }
     _ = simulate(only: [:crash, :power_loss], () => run_command("status"))
     alone = [microphone_alone("left"), microphone_alone("right")]
     is_saved = succeed("-q status").contains("microphone front")
@@ -203,7 +201,7 @@ test "wherever a save was cut off, it outlasts an old backup if the other aid co
   with_paired_aids(() => {
     (before, after) = statuses()
     (restored, survivor) = each(("left", "right"), ("right", "left"))
-    backup = scenarios.read_file(aid_file(restored)) else panic("it's paired")
+    backup = file_of(restored)
     code = cut_quiet_change()
     is_committed = microphone_alone(survivor) == "front"
     scenarios.write_file(aid_file(restored), backup)

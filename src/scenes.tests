@@ -2,11 +2,21 @@
 import file_details
 import io
 import sim
-import server/scenarios { CommandResult, main_host, run_command, start_command }
+import server/scenarios {
+  CommandResult, main_host, read_file, read_file_bytes, run_command, start_command, write_file,
+}
+import ./aid { Aid }
 import ./main as program
+import ./record { Record }
+import ./settings { Side }
 
 pub const pair_command = "pair --left-ceiling 12 --right-ceiling 8"
 pub const everyday = "everyday program, microphone surround, noise reduction mild"
+
+// The status of two ears on the everyday program, such as "6 of 12" and "4 of 8".
+pub fn ears(left: Str, right: Str) -> Text {
+  "left:  {everyday}; volume {left}, tone neutral\nright: {everyday}; volume {right}, tone neutral\n"
+}
 
 pub fn with_blank_aids(scene: fn()) {
   scenarios.run(program.main, autostart: false, () => {
@@ -31,11 +41,22 @@ pub fn succeed(arguments: Str) -> Text {
   done.stdout
 }
 
+pub fn succeed_all(commands: [Str]) {
+  for arguments in commands { _ = succeed(arguments) }
+}
+
 // Runs a command that has to be refused, and returns the message.
 pub fn refusal(arguments: Str) -> Text {
   done = run_command(arguments)
   expect done.exit_code == 1
   done.stderr.trim_prefix("twoears: ").trim()
+}
+
+// Somebody else's aids, in the folders other-left and other-right.
+pub fn pair_strangers(left_ceiling: Int, right_ceiling: Int) {
+  for name in ["other-left", "other-right"] { make_folder("./{name}") }
+  ceilings = "--left-ceiling {left_ceiling} --right-ceiling {right_ceiling}"
+  _ = succeed("--left other-left --right other-right pair {ceilings}")
 }
 
 pub fn make_folder(path: Path) {
@@ -56,11 +77,35 @@ pub fn set_writable(side: Str, is_writable: Bool) {
   main_host().run_function(() => file_details.chmod("./{side}", mode) catch e { panic("{e}") })
 }
 
-pub fn aid_file(side: Str) -> Text { "{side}/twoears.aid" }
+pub fn aid_file(folder: Str) -> Text { "{folder}/twoears.aid" }
 
-pub fn damage(side: Str) {
-  file = scenarios.read_file(aid_file(side)) else panic("there's an aid to damage")
-  scenarios.write_file(aid_file(side), file.first_bytes(file.size / 2))
+pub fn file_of(folder: Str) -> Text {
+  read_file(aid_file(folder)) else panic("there's no aid in {folder}")
+}
+
+// What each folder holds, if anything.
+pub fn files_in(folders: [Str]) -> List<List<u8>?> {
+  folders.map(folder => read_file_bytes(aid_file(folder)))
+}
+
+pub fn files() -> List<List<u8>?> { files_in(["left", "right"]) }
+
+// Puts back the two files that `files` found.
+pub fn restore(copies: [List<u8>?]) {
+  for at, side in ["left", "right"] {
+    write_file(aid_file(side), copies[at] else panic("there was no {side} aid"))
+  }
+}
+
+pub fn stored(side: Side) -> Record { record.decode(file_of(side.name)) }
+
+pub fn store(held: Aid) {
+  write_file(aid_file(held.side.name), record.encode(Record { pair_id: "a", aid: held }))
+}
+
+pub fn damage(folder: Str) {
+  file = file_of(folder)
+  write_file(aid_file(folder), file.first_bytes(file.size / 2))
 }
 
 // More file operations than any one command makes.

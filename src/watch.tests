@@ -5,7 +5,7 @@ import server/scenarios {
 import ./aid { Agreement }
 import ./record { Record }
 import ./scenes {
-  aid_file, bring_back, everyday, make_folder, move_folder, pair_command, succeed, take_away,
+  aid_file, bring_back, everyday, file_of, move_folder, pair_strangers, succeed, take_away,
   with_paired_aids,
 }
 import ./settings { Settings }
@@ -45,8 +45,7 @@ test "a watch reports each departure, adjustment and reunion once" with scenario
 
 test "a stranger's aid doesn't make a watch say that mine has left" with scenarios {
   with_paired_aids(() => {
-    for name in ["other-left", "other-right"] { make_folder("./{name}") }
-    _ = succeed("--left other-left --right other-right {pair_command}")
+    pair_strangers(12, 8)
     take_away("right")
     watch = start_command("watch")
     wait(5s)
@@ -60,8 +59,6 @@ test "a stranger's aid doesn't make a watch say that mine has left" with scenari
 
 type Holding = nothing | mine | damaged | theirs | misplaced
 
-fn file_of(folder: Str) -> Text { read_file(aid_file(folder)) else panic("it's paired") }
-
 fn is_mixup(held: [Holding]) -> Bool {
   held.has(:misplaced) or (held.has(:theirs) and (held.has(:mine) or held.has(:damaged)))
 }
@@ -70,8 +67,7 @@ test "whatever comes and goes, a watch announces just the aids that moved" (
   moves: List<(Side, Holding)>,
 ) with scenarios {
   with_paired_aids(() => {
-    for name in ["other-left", "other-right"] { make_folder("./{name}") }
-    _ = succeed("--left other-left --right other-right {pair_command}")
+    pair_strangers(12, 8)
     mine = Side.all.map(side => file_of(side.name))
     theirs = Side.all.map(side => file_of("other-{side}"))
     var held: [Holding; 2] = [:mine, :mine], announced = [true, true]
@@ -146,8 +142,7 @@ test "an aid that's copied in under a watch comes back as it was" with scenarios
 
 test "a stranger's aid that's copied in is refused" with scenarios {
   with_paired_aids(() => {
-    for name in ["other-left", "other-right"] { make_folder("./{name}") }
-    _ = succeed("--left other-left --right other-right pair --left-ceiling 3 --right-ceiling 3")
+    pair_strangers(3, 3)
     remove_file(aid_file("right"))
     watch = start_command("watch")
     wait(5s)
