@@ -2,10 +2,9 @@
 // be in. A cut run may have done its work or not, but only all of it, and only once.
 import random { Rng }
 import server/scenarios { remove_file, run_command, write_file }
+import ./cuts { Stop, last_merge_and_save_operation, last_solo_operation, run_stopped }
 import ./plain { Choice, Heard, Model, Reach, Tone, Wish, command, heard, names, reconciled }
-import ./scenes {
-  Stop, aid_file, damage, file_of, pair_command, refusal, run_stopped, succeed, with_paired_aids,
-}
+import ./scenes { aid_file, damage, file_of, pair_command, refusal, succeed, with_paired_aids }
 
 // What an aid runs and lists with the other out of reach, and the number of the change that it's
 // unsure of.
@@ -96,8 +95,8 @@ fn Day.outcomes(self, model: Model, run: Run) -> (List<Model>, List<Model>) {
 }
 
 fn Day.play(edit self, reach: Reach, wish: Wish, stop: Stop?) {
-  // A save makes about 50 file operations, and one that follows a merge about 90.
-  operation = @rng.between(1, if reach is :both { 90 } else { 25 })
+  last = if reach is :both { last_merge_and_save_operation } else { last_solo_operation }
+  operation = @rng.between(1, last)
   (code, stopped) = run_stopped(command(reach, wish), stop, operation)
   run = Run { reach, wish, stop: stopped, code }
   @log.add("{command(reach, wish)}: {[stopped]} at {operation}, exit {[code]}\n")
@@ -282,7 +281,7 @@ fn Day.suffer(edit self, mishap: Mishap, ear: Int) {
 
   // The runs that mend it are cut off too.
   for _ in 0..2 {
-    _ = run_stopped(mending, @pick(Stop.all), @rng.between(1, 90))
+    _ = run_stopped(mending, @pick(Stop.all), @rng.between(1, last_merge_and_save_operation))
   }
 
   _ = run_command(mending)

@@ -1,11 +1,12 @@
 // What a recovery says, against what it did to the two files.
 import server/scenarios { run_command, write_file }
+import ./cuts { SavePoint, Stop, kill_at, last_settling_operation, run_losing, run_stopped }
 import ./plain { Model, Reach, Wish, command, reconciled }
 import ./record { Record }
 import ./samples { fitted, staging }
 import ./scenes {
-  Stop, aid_file, bring_back, file_of, files, last_operation, restore, run_losing, run_stopped,
-  store, stored, succeed, succeed_all, with_blank_aids, with_paired_aids,
+  aid_file, bring_back, file_of, files, restore, store, stored, succeed, succeed_all,
+  with_blank_aids, with_paired_aids,
 }
 import ./settings { Choices }
 
@@ -30,7 +31,7 @@ test "wherever a recovery loses an aid, it says that a doubt ended just where on
     for side in Side.all { store(found.aid(side)) }
 
     lost: List<Str> = each(["left"], ["right"], ["left", "right"])
-    report = run_losing(lost, each(1..=40), "status").stdout
+    report = run_losing(lost, each(1..=last_settling_operation), "status").stdout
     for side in lost { bring_back(side) }
 
     ended = Side.all.filter(
@@ -136,26 +137,6 @@ test "whatever each aid remembers, a merge names just how it differs from the la
   })
 }
 
-// A save stages its change on the left and on the right, and then commits it in the same order.
-table Cut     | is_left_in_doubt: Bool | ending: Str {
-  both_staged | true                   | ", since both aids had staged it."
-  left_done   | false                  | " on the right aid, since the left aid had committed it."
-}
-
-fn is_in_doubt(side: Side) -> Bool { stored(side).aid.staged is not none }
-
-// Kills the command at that point of its first save. Returns false if it never gets there.
-fn kill_at(cut: Cut, arguments: Str) -> Bool {
-  before = files()
-  for operation in 1..=last_operation by 3 {
-    _ = run_stopped(arguments, :kill, operation)
-    if is_in_doubt(:right) and is_in_doubt(:left) == cut.is_left_in_doubt { return true }
-    restore(before)
-  }
-
-  false
-}
-
 // What a command says before the status of the two ears.
 fn story(arguments: Str) -> List<Text> {
   run_command(arguments).stdout
@@ -170,11 +151,11 @@ test "a lowered ceiling that's cut off still names the programs that it turns do
       _ = succeed("set {options}")
     }
 
-    cut = each(Cut.all)
-    expect kill_at(cut, "set --left-ceiling 4")
+    point = each(SavePoint.all)
+    expect kill_at(point, "set --left-ceiling 4")
     music = "The lower ceiling turns the music program down (left volume from 12 to 4)."
     expect story("status") == [
-      "Finished change 4 (left ceiling from 12 to 4, left volume from 6 to 4){cut.ending}",
+      "Finished change 4 (left ceiling from 12 to 4, left volume from 6 to 4){point.ending}",
       music,
     ]
     for side in Side.all { expect succeed("--{side} nowhere history").count(music) == 1 }
@@ -184,26 +165,26 @@ test "a lowered ceiling that's cut off still names the programs that it turns do
 test "a merge that's cut off still says what was done alone" with scenarios {
   with_paired_aids(() => {
     _ = succeed("--right nowhere louder 2")
-    cut = each(Cut.all)
-    expect kill_at(cut, "status")
+    point = each(SavePoint.all)
+    expect kill_at(point, "status")
     expect story("status") == [
       "While alone, the left aid's volume went to 8.",
       "The right aid follows it 2 steps up.",
-      "Finished change 2 (left volume from 6 to 8, right volume from 4 to 6){cut.ending}",
+      "Finished change 2 (left volume from 6 to 8, right volume from 4 to 6){point.ending}",
     ]
   })
 }
 
 test "one with an old copy still says so, and what that took away" with scenarios {
   with_paired_aids(() => {
-    (side, cut) = (each(Side.all), each(Cut.all))
+    (side, point) = (each(Side.all), each(SavePoint.all))
     (backup, later) = (file_of(side.name), side.other())
     _ = succeed("set --{later}-ceiling 18")
     write_file(aid_file(side.name), backup)
-    expect kill_at(cut, "status")
+    expect kill_at(point, "status")
     expect story("status") == [
       mismatch + "Using the {later} aid's paired settings, and the lower of any two ceilings.",
-      "Finished change 3 ({later} ceiling from 18 to {if later is :left { 12 } else { 8 }}){cut.ending}",
+      "Finished change 3 ({later} ceiling from 18 to {if later is :left { 12 } else { 8 }}){point.ending}",
     ]
   })
 }
@@ -214,12 +195,12 @@ fn forget_history(side: Side) {
 
 // What happens between a cut and the run that ends all doubt: the right aid is used alone, and then
 // a recovery is cut off too.
-data Meanwhile { wish: Wish, stop: Stop, operation: Operation }
-type Operation = Int where 1 <= it <= 40
+data Meanwhile { wish: Wish, stop: Stop, operation: SettlingOperation }
+type SettlingOperation = Int where 1 <= it <= last_settling_operation
 
-fn finishing(line: Str, cut: Cut) -> Text {
+fn finishing(line: Str, point: SavePoint) -> Text {
   name = line.strip_prefix("Saved ") else return line
-  "Finished {name.trim_suffix(".")}{cut.ending}"
+  "Finished {name.trim_suffix(".")}{point.ending}"
 }
 
 // The line as an uncut run has it.
@@ -236,15 +217,15 @@ fn check_finishing(arguments: Str, meanwhile: Meanwhile) {
   uncut = story(arguments)
   after = files()
   if not uncut.any(line => line.starts_with("Saved")) { return }
-  for cut in Cut.all {
+  for point in SavePoint.all {
     restore(before)
-    expect kill_at(cut, arguments)
+    expect kill_at(point, arguments)
     _ = run_command(command(:right_only, meanwhile.wish))
     is_adjusted = not stored(:right).history.is_empty()
     forget_history(:right)
 
     // An adjustment is merged afterwards, with lines of its own.
-    (in_doubt, finished) = (files(), uncut.map(line => finishing(line, cut)))
+    (in_doubt, finished) = (files(), uncut.map(line => finishing(line, point)))
     told = story("status")
     expect told.first_items(uncut.size) == finished and (is_adjusted or told.size == uncut.size)
 

@@ -1,6 +1,6 @@
 // Days in the life of a pair, played through the real main and checked against NOTES.md.
-import sim
-import server/scenarios { power_loss, run_command, start_command }
+import server/scenarios { run_command }
+import ./cuts { Stop, last_operation, run_stopped }
 import ./plain { Heard, Model, Reach, Wish, command, heard }
 import ./scenes { succeed, with_paired_aids }
 
@@ -25,42 +25,25 @@ test "the aids run what a plain model runs" (day: List<(Reach, Wish)>) with scen
 }
 
 // A run is stopped before one of its file operations. If it has fewer, it finishes.
-type Operation = Int where 1 <= it <= 120
-type Cut = kill(Operation) | power_cut(Operation)
-
-// Returns the exit code, or none if the run was cut off.
-fn run_cut(arguments: Str, cut: Cut) -> Int? {
-  operation = match cut {
-    :kill(at) | :power_cut(at) => at
-  }
-
-  (code, stopped) = sim.pause_at_file_operation(
-    operation,
-    1m,
-    () => start_command(arguments).wait_for_exit(10s),
-    _ => {
-      if cut is :kill(_) { scenarios.kill() } else { power_loss() }
-    },
-  )
-
-  if stopped is none { code } else { none }
-}
+type Operation = Int where 1 <= it <= last_operation
+type Crash = Stop where it is :kill | :power_cut
 
 // Each ear as it runs with the other out of reach.
 fn heard_apart() -> [Heard; 2] {
   [heard(succeed(command(:left_only, :look)), 0), heard(succeed(command(:right_only, :look)), 1)]
 }
 
-test "however many runs are cut off, the rules hold after each" (day: List<(Reach, Wish, Cut)>)
-    with scenarios {
+test "however many runs are cut off, the rules hold after each" (
+  day: List<(Reach, Wish, Crash, Operation)>,
+) with scenarios {
   set_time_limit(120s)
   with_paired_aids(() => {
     // The values that may be in force: the last that was saved, and any asked for since in a run
     // that was cut off.
     var chosen: List<Model> = [Model {}]
     var ceilings: [List<Int>; 2] = [[12], [8]]
-    for (reach, wish, cut) in day {
-      code = run_cut(command(reach, wish), cut)
+    for (reach, wish, crash, operation) in day {
+      (code, _) = run_stopped(command(reach, wish), crash, operation)
       if reach is :both and code != 1 {
         if wish is :choose(_) | :reset {
           granted = chosen.filter_map(model => model.together(wish))

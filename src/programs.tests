@@ -1,9 +1,10 @@
 // Each program comes back as it was left.
 import crc
 import server/scenarios { remove_file, run_command, write_file }
+import ./cuts { Stop, last_operation, run_stopped }
 import ./scenes {
-  Stop, aid_file, damage, everyday, file_of, last_operation, refusal, run_stopped, succeed,
-  succeed_all, with_blank_aids, with_paired_aids,
+  aid_file, damage, everyday, file_of, refusal, succeed, succeed_all, with_blank_aids,
+  with_paired_aids,
 }
 
 const restaurant = "set --program conversation --microphone front --noise-reduction strong "

@@ -1,11 +1,12 @@
 // An aid that's damaged, stale or full leaves no ear louder than its wearer expects.
 import server/scenarios { read_file, run_command, set_disk_fault, write_file }
+import ./cuts { Stop, last_operation, run_losing, run_stopped }
 import ./merge
 import ./pair { Pair }
 import ./samples { fitted, staging }
 import ./scenes {
-  Stop, aid_file, bring_back, ears, file_of, last_operation, refusal, run_losing, run_stopped,
-  set_writable, store, succeed, with_blank_aids, with_paired_aids,
+  aid_file, bring_back, ears, file_of, refusal, set_writable, store, succeed, with_blank_aids,
+  with_paired_aids,
 }
 import ./settings { Choices, EarChoices, Request, Settings, Side }
 

@@ -1,8 +1,9 @@
 // `reset` puts the running program back to how a new pair starts.
 import server/scenarios { CommandResult, check_all_or_nothing, check_concurrent, run_command }
+import ./cuts { last_operation, run_losing }
 import ./scenes {
-  bring_back, damage, everyday, files, last_operation, refusal, run_losing, set_writable, succeed,
-  succeed_all, with_blank_aids, with_paired_aids,
+  bring_back, damage, everyday, files, refusal, set_writable, succeed, succeed_all, with_blank_aids,
+  with_paired_aids,
 }
 
 // Three programs have been used, and nothing in the running one is as it started.

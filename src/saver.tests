@@ -1,9 +1,9 @@
 // Saves that are cut off, by an aid that leaves or by a machine that fails.
 import sim
 import server/scenarios { check_all_or_nothing, check_concurrent, run_command, set_disk_fault }
+import ./cuts { Stop, last_operation, last_save_operation, run_losing, run_stopped }
 import ./scenes {
-  Stop, aid_file, bring_back, damage, file_of, last_operation, pair_command, run_losing,
-  run_stopped, succeed, with_blank_aids, with_paired_aids,
+  aid_file, bring_back, damage, file_of, pair_command, succeed, with_blank_aids, with_paired_aids,
 }
 
 const change = "set --microphone front --right-volume 2"
@@ -146,9 +146,6 @@ test "a kill, and then a power cut during the recovery, leave no aid sure of the
     expect alone.all(heard => heard is none or (heard == "front") == is_saved)
   })
 }
-
-// More file operations than a save makes, if there's nothing to recover first.
-const last_save_operation = 60
 
 const quiet_change = "set --microphone front --left-ceiling 5 --right-ceiling 3"
 const quiet_pairing = "pair --left-ceiling 5 --right-ceiling 3"

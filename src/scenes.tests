@@ -1,9 +1,8 @@
 // Helpers for tests that run the real main on a simulated machine.
 import file_details
 import io
-import sim
 import server/scenarios {
-  CommandResult, main_host, read_file, read_file_bytes, run_command, start_command, write_file,
+  CommandResult, main_host, read_file, read_file_bytes, run_command, write_file,
 }
 import ./aid { Aid }
 import ./main as program
@@ -106,55 +105,4 @@ pub fn store(held: Aid) {
 pub fn damage(folder: Str) {
   file = file_of(folder)
   write_file(aid_file(folder), file.first_bytes(file.size / 2))
-}
-
-// More file operations than any one command makes.
-pub const last_operation = 120
-
-// Runs the command, and takes those aids away just before its nth file operation.
-pub fn run_losing(sides: [Str], operation: Int, command: Str) -> CommandResult {
-  (done, removal) = sim.pause_at_file_operation(
-    operation,
-    1m,
-    () => run_command(command),
-    _ => {
-      for side in sides { take_away(side) }
-    },
-  )
-
-  if operation == last_operation { expect removal is none }
-  if removal is none {
-    for side in sides { take_away(side) }
-  }
-
-  done
-}
-
-// The ways that a run can be cut off, and the aids that each takes away.
-pub table Stop | lost: List<Text> {
-  kill         | []
-  power_cut    | []
-  lose_left    | ["left"]
-  lose_right   | ["right"]
-  lose_both    | ["left", "right"]
-}
-
-// Runs a command, stops it just before that file operation, and then brings any aids back. Returns
-// the exit code if it lived to give one, and the stop if it got as far as that.
-pub fn run_stopped(arguments: Str, stop: Stop?, operation: Int) -> (Int?, Stop?) {
-  how = stop else return (run_command(arguments).exit_code, none)
-  (code, reached) = sim.pause_at_file_operation(
-    operation,
-    1m,
-    () => start_command(arguments).wait_for_exit(10s),
-    _ => match how {
-      :kill => scenarios.kill()
-      :power_cut => scenarios.power_loss()
-      else => for side in how.lost { take_away(side) }
-    },
-  )
-
-  if reached is none { return (code, none) }
-  for side in how.lost { bring_back(side) }
-  (if how.lost.is_empty() { none } else { code }, how)
 }
