@@ -1,6 +1,6 @@
 // Whose aid may be rebuilt, over drawn damage to its file.
 import server/scenarios { run_command, write_file }
-import ./plain { Wish, command }
+import ./model { Wish, command }
 import ./scenes {
   aid_file, file_of, files_in, make_folder, pair_strangers, succeed, with_paired_aids,
 }

@@ -1,10 +1,80 @@
-// Long days in which most runs are cut off, checked against every state that the plain model could
-// be in. A cut run may have done its work or not, but only all of it, and only once.
+// Drawn days in the life of a pair, played through the real main and compared with the plain model.
 import random { Rng }
 import server/scenarios { remove_file, run_command, write_file }
-import ./cuts { Stop, last_merge_and_save_operation, last_solo_operation, run_stopped }
-import ./plain { Choice, Heard, Model, Reach, Tone, Wish, command, heard, names, reconciled }
+import ./cuts {
+  Stop, last_merge_and_save_operation, last_operation, last_solo_operation, run_stopped,
+}
+import ./model { Choice, Heard, Model, Reach, Tone, Wish, command, heard, names, reconciled }
 import ./scenes { aid_file, damage, file_of, pair_command, refusal, succeed, with_paired_aids }
+
+test "the aids run what a plain model runs" (day: List<(Reach, Wish)>) with scenarios {
+  set_time_limit(120s)
+  with_paired_aids(() => {
+    var model = Model {}
+    for (reach, wish) in day + [(Reach.both, Wish.look)] {
+      is_granted = model.run(reach, wish)
+      done = run_command(command(reach, wish))
+      expect done.exit_code == if is_granted { 0 } else { 1 }
+      for ear in reach.ears() { expect heard(done.stdout, ear) == model.heard(ear) }
+      expect succeed("-q {reach.options} programs") == model.listing(reach.ears())
+    }
+  })
+}
+
+// A run is stopped before one of its file operations. If it has fewer, it finishes.
+type Operation = Int where 1 <= it <= last_operation
+type Crash = Stop where it is :kill | :power_cut
+
+// Each ear as it runs with the other out of reach.
+fn heard_apart() -> [Heard; 2] {
+  [heard(succeed(command(:left_only, :look)), 0), heard(succeed(command(:right_only, :look)), 1)]
+}
+
+test "however many runs are cut off, the rules hold after each" (
+  day: List<(Reach, Wish, Crash, Operation)>,
+) with scenarios {
+  set_time_limit(120s)
+  with_paired_aids(() => {
+    // The values that may be in force: the last that was saved, and any asked for since in a run
+    // that was cut off.
+    var chosen: List<Model> = [Model {}]
+    var ceilings: [List<Int>; 2] = [[12], [8]]
+    for (reach, wish, crash, operation) in day {
+      (code, _) = run_stopped(command(reach, wish), crash, operation)
+      if reach is :both and code != 1 {
+        if wish is :choose(_) | :reset {
+          granted = chosen.filter_map(model => model.together(wish))
+          if code == 0 { chosen.clear() }
+          for model in granted { chosen.push_unique(Model { ..model, number: 1 }) }
+        }
+
+        if wish is :ceiling(ear, amount) {
+          if code == 0 { ceilings[ear].clear() }
+          ceilings[ear].push(amount)
+        }
+      }
+
+      ears = heard_apart()
+      if ears[0].paired is some(left) and ears[1].paired is some(right) { expect left == right }
+
+      for ear, one in ears {
+        expect one.sound.volume <= one.sound.ceiling and ceilings[ear].has(one.sound.ceiling)
+        if one.paired is some(choices) { expect chosen.any(model => model.paired == choices) }
+      }
+    }
+
+    apart = heard_apart()
+    together = succeed("-q status")
+    expect heard(together, 0).paired is not none
+    for ear in 0..2 {
+      expect heard(together, ear).paired == heard(together, 1 - ear).paired
+      if apart[ear].paired is not none { expect heard(together, ear).paired == apart[ear].paired }
+    }
+  })
+}
+
+// The rest are long days in which most runs are cut off, checked against every state that the model
+// could be in. A cut run may have done its work or not, but only all of it, and only once.
 
 // What an aid runs and lists with the other out of reach, and the number of the change that it's
 // unsure of.

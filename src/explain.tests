@@ -1,7 +1,7 @@
 // What a recovery says, against what it did to the two files.
 import server/scenarios { run_command, write_file }
 import ./cuts { SavePoint, Stop, kill_at, last_settling_operation, run_losing, run_stopped }
-import ./plain { Model, Reach, Wish, command, reconciled }
+import ./model { Model, Reach, Wish, command, reconciled }
 import ./record { Record }
 import ./samples { fitted, staging }
 import ./scenes {
@@ -11,9 +11,9 @@ import ./scenes {
 import ./settings { Choices }
 
 // What an aid may hold of a change of program. A backup can bring any two of these together.
-type Holding = nothing | staged | staged_another | committed
+type SwitchState = nothing | staged | staged_another | committed
 
-fn Holding.aid(self, side: Side) -> Aid {
+fn SwitchState.aid(self, side: Side) -> Aid {
   choices = Choices { program: if self is :staged_another { :outdoors } else { :music } }
   staged = staging(fitted(), :set(choices))
   match self {
@@ -27,7 +27,11 @@ test "wherever a recovery loses an aid, it says that a doubt ended just where on
     with scenarios {
   set_time_limit(120s)
   with_blank_aids(() => {
-    found = Pair { left: each(Holding.all).aid(:left), right: each(Holding.all).aid(:right) }
+    found = Pair {
+      left: each(SwitchState.all).aid(:left),
+      right: each(SwitchState.all).aid(:right),
+    }
+
     for side in Side.all { store(found.aid(side)) }
 
     lost: List<Str> = each(["left"], ["right"], ["left", "right"])
@@ -86,20 +90,14 @@ test "what an old copy takes away is reported as a fall" with scenarios {
   })
 }
 
-type Day = List<(Reach, Wish)> where it.size <= 8
+type Wishes = List<(Reach, Wish)> where it.size <= 8
 
-// Plays the day on a new pair, and returns what the plain model makes of it.
-fn play(day: [(Reach, Wish)]) -> Model {
+// Runs each wish, and returns what the plain model makes of them for a new pair.
+fn run_wishes(wishes: [(Reach, Wish)]) -> Model {
   var model = Model {}
-  for (reach, wish) in day {
+  for (reach, wish) in wishes {
     _ = run_command(command(reach, wish))
-    if reach is :both { model = model.reunited() }
-    granted = match reach.ears() {
-      [ear] => model.alone(ear, model.sound(ear), wish)
-      else => model.together(wish)
-    }
-
-    model = granted else model
+    _ = model.run(reach, wish)
   }
 
   model
@@ -107,22 +105,22 @@ fn play(day: [(Reach, Wish)]) -> Model {
 
 // Gives a new pair a left aid that has lived through one day, and a right aid that has lived
 // through the other.
-fn play_apart(left_day: Day, right_day: Day) -> (Model, Model) {
+fn run_apart(left_day: Wishes, right_day: Wishes) -> (Model, Model) {
   new_pair = files()
-  left = play(left_day)
+  left = run_wishes(left_day)
   left_file = file_of("left")
   restore(new_pair)
-  right = play(right_day)
+  right = run_wishes(right_day)
   write_file(aid_file("left"), left_file)
   (left, right)
 }
 
 test "whatever each aid remembers, a merge names just how it differs from the later memory" (
-  left_day: Day,
-  right_day: Day,
+  left_day: Wishes,
+  right_day: Wishes,
 ) with scenarios {
   with_paired_aids(() => {
-    (left, right) = play_apart(left_day, right_day)
+    (left, right) = run_apart(left_day, right_day)
     (later, merged) =
       (if right.number > left.number { right } else { left }, reconciled(left, right))
     expected: List<Text> = if merged.number == later.number {
@@ -243,14 +241,14 @@ fn check_finishing(arguments: Str, meanwhile: Meanwhile) {
 }
 
 test "wherever a save is cut off, finishing it gives its lines, and once in each history" (
-  left_day: Day,
-  right_day: Day?,
+  left_day: Wishes,
+  right_day: Wishes?,
   wish: Wish,
   meanwhile: Meanwhile,
 ) with scenarios {
   set_time_limit(120s)
   with_paired_aids(() => {
-    if right_day is some(other) { _ = play_apart(left_day, other) } else { _ = play(left_day) }
+    if right_day is some(other) { _ = run_apart(left_day, other) } else { _ = run_wishes(left_day) }
     check_finishing("status", meanwhile)
     check_finishing(command(:both, wish).trim_prefix("-q"), meanwhile)
   })
@@ -290,20 +288,20 @@ test "nor is one whose number the partner has given to another" with scenarios {
 }
 
 test "whatever its partner has done since, a copy in doubt is told only what's known of its change" (
-  earlier: Day,
+  earlier: Wishes,
   wish: Wish,
-  later: Day,
+  later: Wishes,
   side: Side,
   was_saved: Bool,
 ) with scenarios {
   set_time_limit(120s)
   with_paired_aids(() => {
-    _ = play(earlier + [(Reach.both, Wish.look)])
+    _ = run_wishes(earlier + [(Reach.both, Wish.look)])
     before = files()
     if not kill_at(:both_staged, command(:both, wish)) { return }
     (backup, change) = (file_of(side.name), stored(side).aid.latest())
     if was_saved { _ = succeed("status") } else { restore(before) }
-    _ = play(later)
+    _ = run_wishes(later)
     write_file(aid_file(side.name), backup)
     forget_history(side)
 
