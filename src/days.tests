@@ -394,12 +394,15 @@ test "a damaged file, a blank aid or an old backup can come between any two cuts
   with_paired_aids(() => { _ = play_day_of_mishaps(seed) })
 }
 
-test "so can they on a day of many switches" (seed: u32) with scenarios {
+test "damage, blank aids and old backups can come between cuts on a day of many switches" (
+  seed: u32,
+) with scenarios {
   set_time_limit(120s)
   with_paired_aids(() => { _ = play_day_of_mishaps(seed, :restless) })
 }
 
-test "and on a day of many resets" (seed: u32) with scenarios {
+test "damage, blank aids and old backups can come between cuts on a day of many resets" (seed: u32)
+    with scenarios {
   set_time_limit(120s)
   with_paired_aids(() => { _ = play_day_of_mishaps(seed, :fussy) })
 }

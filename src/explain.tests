@@ -173,7 +173,8 @@ test "a merge that's cut off still says what was done alone" with scenarios {
   })
 }
 
-test "one with an old copy still says so, and what that took away" with scenarios {
+test "a merge with an old copy that's cut off still names the mismatch, and what it took away"
+    with scenarios {
   with_paired_aids(() => {
     (side, point) = (each(Side.all), each(SavePoint.all))
     (backup, later) = (file_of(side.name), side.other())
@@ -271,7 +272,8 @@ test "a change that's still in force isn't said to be undone" with scenarios {
   })
 }
 
-test "nor is one whose number the partner has given to another" with scenarios {
+test "a change whose number the partner has given to another isn't said to be undone"
+    with scenarios {
   with_paired_aids(() => {
     new_pair = files()
     expect kill_at(:both_staged, "set --microphone front --right-volume 7")

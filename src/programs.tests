@@ -154,7 +154,7 @@ test "a pair that was already fitted lists each program as it was left" with sce
   })
 }
 
-test "adjusting one such aid alone first doesn't make the memories differ" with scenarios {
+test "adjusting an aid with an older file alone doesn't make the memories differ" with scenarios {
   with_blank_aids(() => {
     store_old_pair()
     _ = succeed("--right nowhere louder 2")
@@ -215,7 +215,7 @@ test "an old copy that was on another program takes its partner's record of its 
   })
 }
 
-test "one on the same program keeps its tone, and its lower ceiling takes the others down"
+test "an old copy on the same program keeps its tone, and its lower ceiling takes the others down"
     with scenarios {
   with_paired_aids(() => {
     _ = succeed("set --left-ceiling 7 --left-tone soft")

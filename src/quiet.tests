@@ -115,7 +115,8 @@ test "what was adjusted in doubt outlasts the partner's memory" with scenarios {
 }
 
 // The right ear's two possible volumes are the one that it had, and the one that follows the left.
-test "so does what was being merged, though the other ear's rise is lost" with scenarios {
+test "a merge whose outcome is lost keeps the solo volume, but not the other ear's rise"
+    with scenarios {
   with_blank_aids(() => {
     (steps, left, right) = each((2, "8 of 12", "4 of 8"), (-2, "4 of 12", "2 of 8"))
     apart = Pair { ..fitted(), left: fitted().left.adjusted(:step(steps)) }
@@ -131,7 +132,8 @@ table Loss | command: Str {
   old_copy | "-q status"
 }
 
-test "wherever such a recovery is cut off, the next one comes to the same" with scenarios {
+test "wherever recovery from a lost outcome is cut off, the next one comes to the same"
+    with scenarios {
   set_time_limit(120s)
   with_blank_aids(() => {
     (side, loss) = (each(Side.all), each(Loss.all))
@@ -273,7 +275,8 @@ test "making up for a doubt doesn't turn the partner up when the change is undon
 }
 
 // The left ear is below its committed volume, though its steps add up to louder.
-test "steps from before an undone merge have the same limit" with scenarios {
+test "steps from before an undone merge are followed only above the committed volume"
+    with scenarios {
   with_blank_aids(() => {
     before = Pair.new(Settings.new(20, 20))
     left = before.left.adjusted(:set(Choices { left: EarChoices { volume: 2 } })).adjusted(:step(3))
@@ -310,7 +313,8 @@ test "the partner follows just the steps that went above the agreed volume" with
   })
 }
 
-test "so it does after a reset on one aid" with scenarios {
+test "after a reset on one aid, the partner follows only steps above the agreed volume"
+    with scenarios {
   with_paired_aids(() => {
     _ = succeed("set --left-volume 9")
     for command in ["reset", "louder 4"] { _ = succeed("--right nowhere {command}") }

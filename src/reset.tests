@@ -135,7 +135,7 @@ test "whatever fault hits a reset, it's all there or not at all, and its exit co
   })
 }
 
-test "so is a reset on one aid" with scenarios {
+test "whatever fault hits a reset on one aid, it's all there or not at all" with scenarios {
   with_fiddled_aids(() => check_all_or_nothing("--left nowhere reset", reads: ["-q programs"]))
 }
 
@@ -169,7 +169,8 @@ test "a reset on one aid cancels its steps, and leaves the other ear alone" with
   })
 }
 
-test "it cancels steps that had brought the ear to its starting volume, too" with scenarios {
+test "a reset on one aid cancels steps that had brought the ear to its starting volume"
+    with scenarios {
   with_paired_aids(() => {
     succeed_all(["quieter 2", "--left nowhere louder 2"])
     expect succeed("--left nowhere reset")
@@ -182,7 +183,8 @@ test "it cancels steps that had brought the ear to its starting volume, too" wit
   })
 }
 
-test "one aid keeps the microphone and noise reduction that its partner runs" with scenarios {
+test "a reset on one aid keeps the microphone and noise reduction that its partner runs"
+    with scenarios {
   with_fiddled_aids(() => {
     succeed_all(["--right nowhere reset"])
     ears = """
@@ -196,7 +198,8 @@ test "one aid keeps the microphone and noise reduction that its partner runs" wi
   })
 }
 
-test "it says so, and not that nothing needed changing" with scenarios {
+test "a reset on one aid says what needs both aids, and not that nothing needed changing"
+    with scenarios {
   with_paired_aids(() => {
     succeed_all(["set --left-volume 9 {each("--microphone back", "--noise-reduction off")}"])
     undone = "The microphone and noise reduction have to match in both ears, "

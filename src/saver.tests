@@ -88,7 +88,7 @@ test "pairing that was interrupted is finished by running it again" with scenari
 }
 
 // The first write gives the left aid a new id, while the right still shows the old one.
-test "so is pairing that starts afresh from two damaged aids" with scenarios {
+test "interrupted pairing of two damaged aids is finished by running it again" with scenarios {
   with_paired_aids(() => {
     for side in ["left", "right"] { damage(side) }
     _ = run_stopped(quiet_pairing, each(Stop.all), each(1..=last_save_operation))
