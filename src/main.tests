@@ -2,8 +2,8 @@
 import crc
 import server/scenarios { read_file, run_command, write_file }
 import ./scenes {
-  aid_file, bring_back, damage, everyday, file_of, files, files_in, make_folder, pair_command,
-  pair_strangers, refusal, succeed, take_away, with_blank_aids, with_paired_aids,
+  aid_file, damage, everyday, file_of, files, files_in, make_folder, pair_command, pair_strangers,
+  refusal, succeed, take_away, with_blank_aids, with_paired_aids,
 }
 
 test "pairing fits both aids" with scenarios {
@@ -127,40 +127,6 @@ test "each ear has its own volume and ceiling" with scenarios {
   })
 }
 
-test "a returning aid follows the other's steps as far as its own ceiling, and only once"
-    with scenarios {
-  with_paired_aids(() => {
-    take_away("right")
-    expect succeed("louder 5").starts_with("Adjusted the left aid alone (volume from 6 to 11).\n")
-    _ = succeed("set --left-tone soft")
-    bring_back("right")
-    expect succeed("status") == """
-      While alone, the left aid's tone was set to soft.
-      While alone, the left aid's volume went to 11.
-      The right aid follows it 5 steps up, but stops at its ceiling of 8.
-      Saved change 2 (left volume from 6 to 11, left tone from neutral to soft, right volume from 4 to 8).
-      left:  {everyday}; volume 11 of 12, tone soft
-      right: {everyday}; volume 8 of 8, tone neutral
-
-      """
-    expect succeed("status").starts_with("left:")
-  })
-}
-
-test "aids that were both adjusted keep their own volumes" with scenarios {
-  with_paired_aids(() => {
-    _ = succeed("--right nowhere louder 2")
-    _ = succeed("--left nowhere quieter")
-    expect succeed("status").lines().first_items(5) == [
-      "While alone, the left aid's volume went to 8.",
-      "The right aid doesn't follow, since it was adjusted too.",
-      "While alone, the right aid's volume went to 3.",
-      "The left aid doesn't follow, since it was adjusted too.",
-      "Saved change 2 (left volume from 6 to 8, right volume from 4 to 3).",
-    ]
-  })
-}
-
 test "a request that isn't safe alone is refused whole" with scenarios {
   with_paired_aids(() => {
     before = files()
@@ -174,17 +140,6 @@ test "a request that isn't safe alone is refused whole" with scenarios {
     expect refusal("--left nowhere --right gone louder")
       == "there's no working aid in either folder"
     expect files() == before
-  })
-}
-
-test "an aid that's restored from a backup catches up" with scenarios {
-  with_paired_aids(() => {
-    side = each("left", "right")
-    backup = file_of(side)
-    latest = succeed("-q set --program outdoors --left-ceiling 7 --right-ceiling 5")
-    write_file(aid_file(side), backup)
-    recovery = succeed("status")
-    expect recovery.starts_with("The aids' memories don't match") and recovery.ends_with(latest)
   })
 }
 

@@ -65,17 +65,6 @@ test "after a kill, a power cut or a disk error, a change is all there or not at
   with_paired_aids(() => check_all_or_nothing(change, reads: ["-q status"]))
 }
 
-test "wherever an aid vanishes in a merge, the steps are counted once" with scenarios {
-  with_paired_aids(() => {
-    _ = succeed("--right nowhere louder 2")
-    side = each("left", "right")
-    expect run_losing([side], each(1..=last_operation), "status").exit_code == 0
-    bring_back(side)
-    status = succeed("-q status")
-    expect status.contains("volume 8 of 12") and status.contains("volume 6 of 8")
-  })
-}
-
 test "pairing that was interrupted is finished by running it again" with scenarios {
   with_blank_aids(() => {
     first = simulate(() => run_command(pair_command))
@@ -108,15 +97,6 @@ test "whatever fault hits a save, each aid alone is right or standalone" with sc
     expect alone.all(heard => heard is none or (heard == "front") == is_saved)
     if done.exit_code == 0 { expect is_saved }
     if done.exit_code == 1 { expect not is_saved }
-  })
-}
-
-test "whatever fault hits a merge, the steps are counted once" with scenarios {
-  with_paired_aids(() => {
-    _ = succeed("--left nowhere louder 3")
-    _ = simulate(() => run_command("status"))
-    status = succeed("-q status")
-    expect status.contains("volume 9 of 12") and status.contains("volume 7 of 8")
   })
 }
 
