@@ -1,8 +1,25 @@
-// Whose aid may be rebuilt, over drawn damage to its file.
+// What a damaged aid runs, and whose may be rebuilt.
 import server/scenarios { run_command, write_file }
 import ./model { Wish, command }
 import ./scenes {
   aid_file, file_of, files_in, make_folder, pair_strangers, succeed, with_paired_aids,
+}
+
+test "a damaged aid runs standalone at the lowest volume, until its partner rebuilds it"
+    with scenarios {
+  with_paired_aids(() => {
+    (side, other) = each(("left", "right"), ("right", "left"))
+    latest = succeed("-q set --microphone back --left-ceiling 7 --right-ceiling 5")
+    write_file(aid_file(side), file_of(side).replace("back", "front"))
+
+    alone = run_command("--{other} nowhere louder")
+    expect alone.exit_code == 1
+      and alone.stdout.contains(
+        "standalone program, microphone surround, noise reduction off; volume 0,"
+      )
+    expect succeed("status")
+      == "Rebuilt the {side} aid's damaged memory from its partner. Anything adjusted on it alone is lost.\n{latest}"
+  })
 }
 
 type Harm = cut | flipped_bits(Mask) | wiped(Length) | dropped(Length)

@@ -4,7 +4,7 @@ import ./cuts { Stop, last_operation, run_stopped }
 import ./pair { Pair }
 import ./samples { fitted, staging }
 import ./scenes { aid_file, ears, refusal, store, succeed, with_blank_aids }
-import ./settings { Choices, EarChoices, Request, Settings, Side }
+import ./settings { Choices, EarChoices, Settings, Side }
 
 const right_to_the_top = Choices { right: EarChoices { ceiling: 20, volume: 20 } }
 

@@ -1,9 +1,13 @@
 // An aid that comes back from an old backup, so that the two memories don't match.
 import server/scenarios { write_file }
+import ./file_versions { old_settings, old_version, store_old }
 import ./merge
 import ./pair { Pair }
 import ./samples { fitted, merged_volumes, staging }
-import ./scenes { aid_file, ears, file_of, store, succeed, with_blank_aids, with_paired_aids }
+import ./scenes {
+  aid_file, ears, file_of, restaurant, store, succeed, succeed_all, with_blank_aids,
+  with_paired_aids,
+}
 import ./settings { Choices, EarChoices }
 
 test "an aid that's restored from a backup catches up" with scenarios {
@@ -67,5 +71,50 @@ test "a copy from just before a save looks like a change that was taken back" wi
       staging(before, :set(Choices { program: :music, right: EarChoices { ceiling: 3 } })).right
     )
     expect succeed("-q status") == ears("6 of 12", right)
+  })
+}
+
+test "an old copy that was on another program takes its partner's record of its tone"
+    with scenarios {
+  with_blank_aids(() => {
+    soft =
+      old_settings("everyday", (9, 12), (4, 8)).replace("9, 'tone': 'neutral'", "9, 'tone': 'soft'")
+    bright = old_settings("music", (11, 12), (7, 8))
+      .replace("11, 'tone': 'neutral'", "11, 'tone': 'bright'")
+      .replace("mild", "off")
+    store_old(
+      "left",
+      old_version(2, soft, each("\{'steps': 0}", "\{'steps': 0, 'tone': 'neutral'}")),
+    )
+    store_old("right", old_version(4, bright))
+    report = succeed("status")
+    expect report.contains(
+      "The left aid was on another program, so it takes tone bright, which its partner remembers.\n"
+    )
+    expect report.ends_with("""
+      left:  music program, microphone surround, noise reduction off; volume 9 of 12, tone bright
+      right: music program, microphone surround, noise reduction off; volume 7 of 8, tone neutral
+
+      """)
+    expect succeed("programs").starts_with("everyday: not used yet\n")
+  })
+}
+
+test "an old copy on the same program keeps its tone, and its lower ceiling takes the others down"
+    with scenarios {
+  with_paired_aids(() => {
+    _ = succeed("set --left-ceiling 7 --left-tone soft")
+    backup = file_of("left")
+    _ = succeed("set --left-ceiling 12 --left-tone neutral")
+    succeed_all([restaurant, "set --program everyday"])
+    write_file(aid_file("left"), backup)
+    expect succeed("status").contains("turns the conversation program down")
+    expect succeed("-q programs") == """
+      everyday (running): microphone surround, noise reduction mild; left volume 6, tone soft; right volume 4, tone neutral
+      conversation: microphone front, noise reduction strong; left volume 7, tone neutral; right volume 4, tone bright
+      music: not used yet
+      outdoors: not used yet
+
+      """
   })
 }

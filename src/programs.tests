@@ -1,14 +1,11 @@
 // Each program comes back as it was left.
-import crc
-import server/scenarios { remove_file, run_command, write_file }
+import server/scenarios { remove_file, run_command }
 import ./cuts { Stop, last_operation, run_stopped }
+import ./file_versions { old_settings, old_version, store_old }
 import ./scenes {
-  aid_file, damage, everyday, file_of, refusal, succeed, succeed_all, with_blank_aids,
-  with_paired_aids,
+  aid_file, damage, everyday, only_everyday, refusal, restaurant, succeed, succeed_all,
+  with_blank_aids, with_paired_aids,
 }
-
-const restaurant = "set --program conversation --microphone front --noise-reduction strong "
-  + "--left-volume 11 --right-tone bright"
 
 const conversation = "conversation program, microphone front, noise reduction strong"
 
@@ -85,88 +82,8 @@ test "a solo adjustment is merged before a switch, which an aid can't make alone
   })
 }
 
-// These write a file as it was before programs were kept, with ' for ". An ear is its volume and
-// its ceiling.
-fn old_settings(program: Str, left: (Int, Int), right: (Int, Int)) -> Text {
-  paired = "\{'program': '{program}', 'microphone': 'surround', 'noise_reduction': 'mild'}"
-  "\{'paired': {paired}, 'left': {old_ear(left)}, 'right': {old_ear(right)}}"
-}
-
-fn old_ear(ear: (Int, Int)) -> Text {
-  "\{'ceiling': {ear.1}, 'volume': {ear.0}, 'tone': 'neutral'}"
-}
-
-fn old_version(number: Int, settings: Str, solo: Str = "\{'steps': 0}") -> Text {
-  "\{'agreed': \{'number': {number}, 'settings': {settings}}, 'solo': {solo}}"
-}
-
-fn store_old(side: Str, current: Str, staged: Str? = none) {
-  doubt = staged.map(next => ", 'staged': {next}") else ""
-  held = "\{'side': '{side}', 'current': {current}{doubt}}"
-  body = "\{'pair_id': 'a', 'aid': {held}, 'history': []}\n".replace("'", `"`)
-  write_file(aid_file(side), "twoears crc32 {Int(crc.crc32(0, body)).hex(8)}\n{body}")
-}
-
-fn store_old_pair() {
-  for side in ["left", "right"] {
-    store_old(side, old_version(1, old_settings("everyday", (6, 12), (4, 8))))
-  }
-}
-
-// The list of a pair that has used only everyday.
-fn only_everyday(left: Int, right: Int) -> Text {
-  """
-    everyday (running): microphone surround, noise reduction mild; left volume {left}, tone neutral; right volume {right}, tone neutral
-    conversation: not used yet
-    music: not used yet
-    outdoors: not used yet
-
-    """
-}
-
 test "a new pair has used only everyday" with scenarios {
   with_paired_aids(() => { expect succeed("programs") == only_everyday(6, 4) })
-}
-
-test "a pair that was already fitted lists each program as it was left" with scenarios {
-  with_blank_aids(() => {
-    store_old_pair()
-    succeed_all([restaurant, "set --program everyday", "--right nowhere louder 2"])
-    expect succeed("-q --right nowhere programs") == """
-      everyday (running): microphone surround, noise reduction mild; left volume 8, tone neutral; right volume 4, tone neutral
-      conversation: microphone front, noise reduction strong; left volume 11, tone neutral; right volume 4, tone bright
-      music: not used yet
-      outdoors: not used yet
-
-      """
-    expect succeed("-q set --program music --noise-reduction off --left-ceiling 7") == """
-      left:  music program, microphone surround, noise reduction off; volume 7 of 7, tone neutral
-      right: music program, microphone surround, noise reduction off; volume 6 of 8, tone neutral
-
-      """
-    expect succeed("-q programs") == """
-      everyday: microphone surround, noise reduction mild; left volume 7, tone neutral; right volume 6, tone neutral
-      conversation: microphone front, noise reduction strong; left volume 7, tone neutral; right volume 4, tone bright
-      music (running): microphone surround, noise reduction off; left volume 7, tone neutral; right volume 6, tone neutral
-      outdoors: not used yet
-
-      """
-  })
-}
-
-test "adjusting an aid with an older file alone doesn't make the memories differ" with scenarios {
-  with_blank_aids(() => {
-    store_old_pair()
-    _ = succeed("--right nowhere louder 2")
-    expect succeed("programs")
-      == """
-        While alone, the left aid's volume went to 8.
-        The right aid follows it 2 steps up.
-        Saved change 2 (left volume from 6 to 8, right volume from 4 to 6).
-
-        """
-        + only_everyday(8, 6)
-  })
 }
 
 test "a standalone aid lists what it committed, and an undone switch leaves no program behind"
@@ -186,73 +103,6 @@ test "with no working aid, `programs` fails as `history` does" with scenarios {
     damage("left")
     expect refusal("--right nowhere programs") == "there's no working aid in either folder"
     expect run_command("--right nowhere programs") == run_command("--right nowhere history")
-  })
-}
-
-test "an old copy that was on another program takes its partner's record of its tone"
-    with scenarios {
-  with_blank_aids(() => {
-    soft =
-      old_settings("everyday", (9, 12), (4, 8)).replace("9, 'tone': 'neutral'", "9, 'tone': 'soft'")
-    bright = old_settings("music", (11, 12), (7, 8))
-      .replace("11, 'tone': 'neutral'", "11, 'tone': 'bright'")
-      .replace("mild", "off")
-    store_old(
-      "left",
-      old_version(2, soft, each("\{'steps': 0}", "\{'steps': 0, 'tone': 'neutral'}")),
-    )
-    store_old("right", old_version(4, bright))
-    report = succeed("status")
-    expect report.contains(
-      "The left aid was on another program, so it takes tone bright, which its partner remembers.\n"
-    )
-    expect report.ends_with("""
-      left:  music program, microphone surround, noise reduction off; volume 9 of 12, tone bright
-      right: music program, microphone surround, noise reduction off; volume 7 of 8, tone neutral
-
-      """)
-    expect succeed("programs").starts_with("everyday: not used yet\n")
-  })
-}
-
-test "an old copy on the same program keeps its tone, and its lower ceiling takes the others down"
-    with scenarios {
-  with_paired_aids(() => {
-    _ = succeed("set --left-ceiling 7 --left-tone soft")
-    backup = file_of("left")
-    _ = succeed("set --left-ceiling 12 --left-tone neutral")
-    succeed_all([restaurant, "set --program everyday"])
-    write_file(aid_file("left"), backup)
-    expect succeed("status").contains("turns the conversation program down")
-    expect succeed("-q programs") == """
-      everyday (running): microphone surround, noise reduction mild; left volume 6, tone soft; right volume 4, tone neutral
-      conversation: microphone front, noise reduction strong; left volume 7, tone neutral; right volume 4, tone bright
-      music: not used yet
-      outdoors: not used yet
-
-      """
-  })
-}
-
-test "a switch whose outcome is unknown keeps the program that it left, even from an old file"
-    with scenarios {
-  with_blank_aids(() => {
-    before = old_version(1, old_settings("everyday", (6, 12), (4, 8)))
-    store_old("right", before, old_version(2, old_settings("music", (5, 5), (7, 8))))
-    _ = succeed("quieter")
-    if each(true, false) {
-      write_file(aid_file("left"), "twoears crc")
-    } else {
-      _ = succeed("pair --left-ceiling 5 --right-ceiling 8")
-    }
-
-    expect succeed("-q programs") == """
-      everyday: microphone surround, noise reduction mild; left volume 5, tone neutral; right volume 4, tone neutral
-      conversation: not used yet
-      music (running): microphone surround, noise reduction mild; left volume 4, tone neutral; right volume 3, tone neutral
-      outdoors: not used yet
-
-      """
   })
 }
 
@@ -293,17 +143,5 @@ test "wherever a switch is cut off, a solo adjustment goes to the program that's
     after = succeed("-q programs")
     expect (after == saved and code != 1) or (after == undone and code != 0)
     for side in ["left", "right"] { expect succeed("--{side} nowhere programs") == after }
-  })
-}
-
-test "a change that an earlier version staged is still finished, with its one line" with scenarios {
-  with_blank_aids(() => {
-    before = old_version(1, old_settings("everyday", (6, 12), (4, 8)))
-    staged = old_version(2, old_settings("everyday", (4, 4), (4, 8)))
-    for side in ["left", "right"] { store_old(side, before, staged) }
-    expect succeed("status").starts_with(
-      "Finished change 2 (left ceiling from 12 to 4, left volume from 6 to 4), "
-        + "since both aids had staged it.\nleft:"
-    )
   })
 }

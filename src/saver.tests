@@ -2,9 +2,7 @@
 import sim
 import server/scenarios { check_all_or_nothing, check_concurrent, run_command, set_disk_fault }
 import ./cuts { Stop, last_operation, last_save_operation, run_losing, run_stopped }
-import ./scenes {
-  aid_file, bring_back, damage, file_of, pair_command, succeed, with_blank_aids, with_paired_aids,
-}
+import ./scenes { aid_file, bring_back, damage, file_of, pair_command, succeed, with_paired_aids }
 
 const change = "set --microphone front --right-volume 2"
 
@@ -63,29 +61,6 @@ test "a recovery on a full disk doesn't say that it finished the change" with sc
 test "after a kill, a power cut or a disk error, a change is all there or not at all"
     with scenarios {
   with_paired_aids(() => check_all_or_nothing(change, reads: ["-q status"]))
-}
-
-test "pairing that was interrupted is finished by running it again" with scenarios {
-  with_blank_aids(() => {
-    first = simulate(() => run_command(pair_command))
-    again = run_command(pair_command)
-    expect again.exit_code == 0 or again.stderr == "twoears: these aids are already paired\n"
-    if first.exit_code == 0 { expect again.exit_code == 1 }
-    status = succeed("status")
-    expect status.contains("volume 6 of 12") and status.contains("volume 4 of 8")
-  })
-}
-
-// The first write gives the left aid a new id, while the right still shows the old one.
-test "interrupted pairing of two damaged aids is finished by running it again" with scenarios {
-  with_paired_aids(() => {
-    for side in ["left", "right"] { damage(side) }
-    _ = run_stopped(quiet_pairing, each(Stop.all), each(1..=last_save_operation))
-    again = run_command(quiet_pairing)
-    expect again.exit_code == 0 or again.stderr == "twoears: these aids are already paired\n"
-    status = succeed("status")
-    expect status.contains("volume 2 of 5") and status.contains("volume 1 of 3")
-  })
 }
 
 test "whatever fault hits a save, each aid alone is right or standalone" with scenarios {

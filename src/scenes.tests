@@ -10,11 +10,26 @@ import ./record { Record }
 import ./settings { Side }
 
 pub const pair_command = "pair --left-ceiling 12 --right-ceiling 8"
+
+pub const restaurant = "set --program conversation --microphone front --noise-reduction strong "
+  + "--left-volume 11 --right-tone bright"
+
 pub const everyday = "everyday program, microphone surround, noise reduction mild"
 
 // The status of two ears on the everyday program, such as "6 of 12" and "4 of 8".
 pub fn ears(left: Str, right: Str) -> Text {
   "left:  {everyday}; volume {left}, tone neutral\nright: {everyday}; volume {right}, tone neutral\n"
+}
+
+// What `programs` prints for a pair that has used only everyday.
+pub fn only_everyday(left: Int, right: Int) -> Text {
+  """
+    everyday (running): microphone surround, noise reduction mild; left volume {left}, tone neutral; right volume {right}, tone neutral
+    conversation: not used yet
+    music: not used yet
+    outdoors: not used yet
+
+    """
 }
 
 pub fn with_blank_aids(scene: fn()) {

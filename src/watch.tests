@@ -1,3 +1,4 @@
+// What `watch` reports, and how long it waits before it rebuilds a damaged aid.
 import server/scenarios {
   becomes_true, consistently, read_file, remove_file, set_disk_fault, start_command, wait,
   write_file,
