@@ -1,8 +1,9 @@
 // What a damaged aid runs, and whose may be rebuilt.
-import server/scenarios { run_command, write_file }
+import server/scenarios { CommandResult, run_command, write_file }
 import ./model { Wish, command }
 import ./scenes {
-  aid_file, file_of, files_in, make_folder, pair_strangers, succeed, with_paired_aids,
+  aid_file, damage, file_of, files_in, make_folder, pair_strangers, succeed, succeed_all,
+  with_paired_aids,
 }
 
 test "a damaged aid runs standalone at the lowest volume, until its partner rebuilds it"
@@ -19,6 +20,32 @@ test "a damaged aid runs standalone at the lowest volume, until its partner rebu
       )
     expect succeed("status")
       == "Rebuilt the {side} aid's damaged memory from its partner. Anything adjusted on it alone is lost.\n{latest}"
+  })
+}
+
+test "a rebuilt aid follows the steps that its partner made alone" with scenarios {
+  with_paired_aids(() => {
+    succeed_all(["set --microphone back --left-volume 9", "--left nowhere quieter 2"])
+    damage("left")
+    expect run_command("--right nowhere louder") == CommandResult {
+      exit_code: 1,
+      stdout: """
+        left:  standalone program, microphone surround, noise reduction off; volume 0, since its memory is damaged
+        right: away ("nowhere": no such file or folder)
+
+        """,
+      stderr: "twoears: there's no working aid in either folder\n",
+    }
+
+    expect succeed("status") == """
+      Rebuilt the left aid's damaged memory from its partner. Anything adjusted on it alone is lost.
+      While alone, the right aid's volume went to 2.
+      The left aid follows it 2 steps down.
+      Saved change 3 (left volume from 9 to 7, right volume from 4 to 2).
+      left:  everyday program, microphone back, noise reduction mild; volume 7 of 12, tone neutral
+      right: everyday program, microphone back, noise reduction mild; volume 2 of 8, tone neutral
+
+      """
   })
 }
 

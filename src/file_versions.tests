@@ -1,9 +1,15 @@
-// Files that an earlier or a later version of this program wrote.
+// Files that an earlier or a later version of this program wrote, or that a later one must read.
 import crc
 import server/scenarios { read_file, write_file }
 import ./scenes {
   aid_file, only_everyday, pair_command, refusal, restaurant, succeed, succeed_all, with_blank_aids,
   with_paired_aids,
+}
+
+// Writes a file with a good checksum. `json` may have ' for ".
+fn store_json(side: Str, json: Str) {
+  body = "{json}\n".replace("'", `"`)
+  write_file(aid_file(side), "twoears crc32 {Int(crc.crc32(0, body)).hex(8)}\n{body}")
 }
 
 test "a file from a later version is left alone" with scenarios {
@@ -35,8 +41,7 @@ pub fn old_version(number: Int, settings: Str, solo: Str = "\{'steps': 0}") -> T
 pub fn store_old(side: Str, current: Str, staged: Str? = none) {
   doubt = staged.map(next => ", 'staged': {next}") else ""
   held = "\{'side': '{side}', 'current': {current}{doubt}}"
-  body = "\{'pair_id': 'a', 'aid': {held}, 'history': []}\n".replace("'", `"`)
-  write_file(aid_file(side), "twoears crc32 {Int(crc.crc32(0, body)).hex(8)}\n{body}")
+  store_json(side, "\{'pair_id': 'a', 'aid': {held}, 'history': []}")
 }
 
 fn store_old_pair() {
@@ -117,5 +122,41 @@ test "a change that an earlier version staged is still finished, with its one li
       "Finished change 2 (left ceiling from 12 to 4, left volume from 6 to 4), "
         + "since both aids had staged it.\nleft:"
     )
+  })
+}
+
+// Music was left with this left volume.
+fn with_music(settings: Str, volume: Int) -> Text {
+  sounds =
+    "'left': \{'volume': {volume}, 'tone': 'neutral'}, 'right': \{'volume': 4, 'tone': 'neutral'}"
+  music = "\{'microphone': 'surround', 'noise_reduction': 'mild', {sounds}}"
+  "{settings.trim_suffix("}")}, 'kept': \{'music': {music}}}"
+}
+
+// The file is spelled out, so this fails if a later version stops reading today's.
+test "a change that was stored with its explanation is finished with it" with scenarios {
+  with_blank_aids(() => {
+    before = old_version(3, with_music(old_settings("everyday", (6, 12), (4, 8)), 12))
+    lowered = old_settings("everyday", (4, 4), (4, 8)).replace("surround", "front")
+    after = old_version(4, with_music(lowered, 4))
+    name = "change 4 (microphone from surround to front, left ceiling from 12 to 4, left volume from 6 to 4)"
+    effect = "The lower ceiling turns the music program down (left volume from 12 to 4)."
+    unsure = "\{'side': 'right', 'current': {before}, 'staged': {after}}"
+    account = "\{'reasons': [], 'name': '{name}', 'effects': ['{effect}']}"
+    store_old("left", after)
+    store_json("right", "\{'pair_id': 'a', 'aid': {unsure}, 'history': [], 'account': {account}}")
+    expect succeed("--left nowhere status") == """
+      The right aid can't tell whether {name} committed, so it runs its standalone program until its partner returns.
+      left:  away ("nowhere": no such file or folder)
+      right: standalone program, microphone surround, noise reduction off; volume 4 of 8, tone neutral
+
+      """
+    expect succeed("status") == """
+      Finished {name} on the right aid, since the left aid had committed it.
+      {effect}
+      left:  everyday program, microphone front, noise reduction mild; volume 4 of 4, tone neutral
+      right: everyday program, microphone front, noise reduction mild; volume 4 of 8, tone neutral
+
+      """
   })
 }

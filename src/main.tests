@@ -1,6 +1,6 @@
 // The command line, and what an ordinary change prints and leaves in the history.
 import server/scenarios { run_command }
-import ./scenes { everyday, files, refusal, succeed, with_blank_aids, with_paired_aids }
+import ./scenes { ears, everyday, files, refusal, succeed, with_blank_aids, with_paired_aids }
 
 test "a number that's off the scale is a usage error" with scenarios {
   with_blank_aids(() => {
@@ -53,5 +53,28 @@ test "the history keeps an explanation that nobody read" with scenarios {
       "Saved change 2 (left volume from 6 to 5, right volume from 4 to 3).",
     ]
     expect succeed("history").contains("Z  Adjusted the left aid alone (volume from 6 to 5).\n")
+  })
+}
+
+test "a refused request writes nothing, and still shows each aid that's in its place"
+    with scenarios {
+  with_blank_aids(() => {
+    left = "left:  {everyday}; volume 6 of 13, tone neutral\n"
+    both = ears("6 of 13", "0 of 1")
+    expect succeed("pair --left-ceiling 13 --right-ceiling 1") == "Paired the two aids.\n{both}"
+    (arguments, reason, shown) = each(
+      (
+        "--right nowhere set --left-volume 2 --microphone front",
+        "needs both aids",
+        left + "right: away (\"nowhere\": no such file or folder)\n",
+      ),
+      ("set --program music --right-volume 2", "ceiling is 1", both),
+      ("--left right --right left louder", "holds a right aid", ""),
+    )
+
+    before = files()
+    done = run_command(arguments)
+    expect done.exit_code == 1 and done.stderr.contains(reason) and done.stdout == shown
+    expect files() == before
   })
 }
