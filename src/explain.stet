@@ -5,6 +5,16 @@ import ./pair { Pair }
 import ./record { Account }
 import ./settings { Paired, Program, Request, Settings, Side }
 
+pub const paired = "Paired the two aids."
+pub const unchanged = "Nothing needed changing."
+pub const merge_put_off = "An aid was lost during the merge, so that waits until both are back."
+
+pub fn joined(side: Side) -> Text { "Paired a new {side} aid with the {side.other()} aid." }
+
+pub fn repaired(side: Side) -> Text {
+  "Rebuilt the {side} aid's damaged memory from its partner. Anything adjusted on it alone is lost."
+}
+
 // For example, "change 3 (microphone from surround to front)".
 fn change_name(before: Settings, change: Agreement) -> Text {
   after = change.settings
@@ -216,8 +226,4 @@ fn following(pair: Pair, side: Side, steps: Int) -> Text {
 
   direction = if steps > 0 { "up" } else { "down" }
   "The {side} aid follows it {steps.abs().with_noun("step", "steps")} {direction}{limit}."
-}
-
-pub fn repaired(side: Side) -> Text {
-  "Rebuilt the {side} aid's damaged memory from its partner. Anything adjusted on it alone is lost."
 }

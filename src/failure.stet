@@ -1,5 +1,18 @@
 // Why a command didn't do its work, as a message and an exit code.
-import ./saver { Problem }
+import ./settings { Level, Side }
+
+// The ways that a request can end without being carried out.
+pub type Problem =
+  | wrong_side(Side)
+  | strangers
+  | damaged_stranger(Side)
+  | no_aid
+  | pairing_needs_both
+  | already_paired
+  | other_ceilings(left: Level, right: Level)
+  | pairing_unfinished
+  | not_saved
+  | maybe_saved
 
 pub data Failure { exit_code: u8, message: Text }
 

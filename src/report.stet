@@ -21,7 +21,7 @@ pub fn status(saver: Saver) -> Text {
 
 // A line for each program. Two aids have been reunited by now, so either can speak for both.
 pub fn programs(saver: Saver) -> Text {
-  held = (saver.left.aid() else saver.right.aid()) else return ""
+  held = saver.either_aid() else return ""
   var text = ""
   for program in Program.all {
     is_running = held.running().mode is :paired(paired) and paired.program == program

@@ -118,6 +118,9 @@ pub spec fn shows_other_owner(own: Slot, partner: Slot) -> Bool {
       or (remains.pair_id is some(id) and not record.is_alike(id, held.pair_id)))
 }
 
+// The aid that's present, or the left if both are.
+pub spec fn present_aid(saver: Saver) -> Aid? { saver.left.aid() else saver.right.aid() }
+
 // The aid that's left, if its partner's folder is damaged or blank.
 pub spec fn sole_aid(saver: Saver) -> Aid? {
   if saver.left is :here(_, :blank | :damaged(_)) { return saver.right.aid() }
@@ -195,7 +198,7 @@ pub spec fn stepped_alone(was: Settings, side: Side, steps: Steps) -> Settings {
 
 // One aid is left, at `was`. So is the one that was lost, though it may have staged those steps.
 pub spec fn is_taken_back(saver: Saver, was: Settings, steps: Steps) -> Bool {
-  kept = (saver.left.aid() else saver.right.aid()) else return false
+  kept = present_aid(saver) else return false
   saver.pair() is none
     and kept.staged is none
     and kept.current == Version { agreed: Agreement { ..kept.current.agreed, settings: was } }

@@ -2,14 +2,15 @@
 import uuid
 import ./aid { Aid }
 import ./explain
+import ./failure { Problem }
 import ./merge
 import ./pair { Pair, are_in_step, can_be_cut }
 import ./record { Account, Record }
 import ./rules {
   belong_together, can_resume_rebuilding, is_between, is_in_step, is_left_with, is_recovered,
   is_taken_back, is_whole_unless_cut, keeps_ceilings_under, keeps_step_with_blank, leads_to,
-  leads_to_either, moves_once_at_most, rebuilt, sole_aid, spares_ears, stepped, stepped_alone,
-  to_reunite,
+  leads_to_either, moves_once_at_most, present_aid, rebuilt, sole_aid, spares_ears, stepped,
+  stepped_alone, to_reunite,
 }
 import ./settings { AboveCeiling, Level, Request, Settings, Side, Steps }
 import ./slot { Places, Slot, Stored }
@@ -22,19 +23,6 @@ pub type Saver {
 }
   // From the first read to the last write, the aids belong where they are, and together.
   claim belong_together(@left, @right)
-
-// The ways that a request can end without being carried out.
-pub type Problem =
-  | wrong_side(Side)
-  | strangers
-  | damaged_stranger(Side)
-  | no_aid
-  | pairing_needs_both
-  | already_paired
-  | other_ceilings(left: Level, right: Level)
-  | pairing_unfinished
-  | not_saved
-  | maybe_saved
 
 pub fn Saver.open(places: Places) -> Saver {
   // The work begins exactly when the aids that were read belong where they are, and together.
@@ -60,8 +48,13 @@ pub fn Saver.slot(self, side: Side) -> read Slot {
 // The aids that have been read, and haven't failed since.
 fn Saver.present(self) -> List<Side> { Side.all.filter(side => @slot(side).aid() is not none) }
 
+// The record of whichever aid is here, or the left's if both are.
+fn Saver.either_record(self) -> Record? { @left.record() else @right.record() }
+
+pub fn Saver.either_aid(self) -> Aid? { @either_record()?.aid }
+
 pub fn Saver.check_any_aid(self) {
-  if @left.aid() is none and @right.aid() is none { fail Problem.no_aid }
+  if @either_aid() is none { fail Problem.no_aid }
 }
 
 // The side of a damaged aid that shows it isn't the other's partner.
@@ -87,14 +80,13 @@ pub fn Saver.fit(edit self, left_ceiling: Level, right_ceiling: Level) {
 
   if @pair() is not none { fail Problem.already_paired }
   if not (@left.can_be_paired() and @right.can_be_paired()) { fail Problem.pairing_needs_both }
-  if (@left.record() else @right.record()) is some(survivor) {
+  if @either_record() is some(survivor) {
     known = survivor.aid.settled_quietly().current.agreed.settings
     if (known.left.ceiling, known.right.ceiling) != (left_ceiling, right_ceiling) {
       fail Problem.other_ceilings(known.left.ceiling, known.right.ceiling)
     }
 
-    side = survivor.aid.side
-    @rebuild_partner(survivor, "Paired a new {side.other()} aid with the {side} aid.")
+    @rebuild_partner(survivor, explain.joined(survivor.aid.side.other()))
     @recover()
     if @pair() is none { fail Problem.pairing_unfinished }
     return
@@ -102,11 +94,10 @@ pub fn Saver.fit(edit self, left_ceiling: Level, right_ceiling: Level) {
 
   pair_id = "{uuid.v4(Random.bytes(16))}"
   fitted = Pair.new(Settings.new(left_ceiling, right_ceiling))
-  line = "Paired the two aids."
-  is_done = @write(first_record(pair_id, fitted.left, line))
-    and @write(first_record(pair_id, fitted.right, line))
+  is_done = @write(first_record(pair_id, fitted.left, explain.paired))
+    and @write(first_record(pair_id, fitted.right, explain.paired))
   if not is_done { fail Problem.pairing_unfinished }
-  @story.push(line)
+  @story.push(explain.paired)
 }
 
 // Both aids, if both are present and can be read.
@@ -185,9 +176,7 @@ fn Saver.save_merge(edit self, apart: Pair) {
   claim leads_to(self, merge.outcome(apart))
   claim is_whole_unless_cut(self)
 
-  @save(apart, merge.settings(apart)) catch _ {
-    @story.push("An aid was lost during the merge, so that waits until both are back.")
-  }
+  @save(apart, merge.settings(apart)) catch _ { @story.push(explain.merge_put_off) }
 }
 
 // Makes up for an aid that's damaged, or too old a copy. Its partner holds all that's still known.
@@ -210,7 +199,7 @@ fn Saver.repair(edit self) {
 
   if @pair()?.unwitnessed() is some(unsure) { return @settle_quietly(unsure) }
   if @damaged_stranger() is not none { return }
-  survivor = (@left.record() else @right.record()) else return
+  survivor = @either_record() else return
   side = survivor.aid.side.other()
   if @slot(side).is_damaged() { @rebuild_partner(survivor, explain.repaired(side)) }
 }
@@ -315,7 +304,7 @@ pub fn Saver.apply(edit self, request: Request) {
   claim keeps_step_with_blank(old self, self)
 
   // With one aid, an adjustment that's reported as made is stored, and one that's refused isn't.
-  claim if (old self).pair() is none and ((old @left).aid() else (old @right).aid()) is some(was) {
+  claim if (old self).pair() is none and present_aid(old self) is some(was) {
     if was.adjusted(request) returns wanted {
       if succeeds {
         @slot(was.side).aid() == wanted
@@ -333,7 +322,7 @@ pub fn Saver.apply(edit self, request: Request) {
   if not both.is_settled() { panic("recovery comes before a request") }
   before = both.left.current.agreed.settings
   after = before.changed(request)
-  if after == before { return @story.push("Nothing needed changing.") }
+  if after == before { return @story.push(explain.unchanged) }
   @save(both, after) catch :not_saved {
     :step(steps) = request else fail Problem.not_saved
     @step_alone(steps, proof_only(before))
@@ -366,8 +355,7 @@ fn Saver.step_alone(edit self, steps: Steps, was: ProofOnly<Settings>) {
 fn Saver.apply_alone(edit self, request: Request) {
   proved require @pair() is none
   claim @pair() is none
-  claim if ((old @left).aid() else (old @right).aid()) is some(was)
-      and was.adjusted(request) returns wanted {
+  claim if present_aid(old self) is some(was) and was.adjusted(request) returns wanted {
     own = @slot(was.side)
     identical(@slot(was.side.other()), (old self).slot(was.side.other()))
       and own.stored() == Stored { if_lost: if succeeds { wanted } else { was }, if_landed: wanted }
@@ -380,10 +368,10 @@ fn Saver.apply_alone(edit self, request: Request) {
 
   claim if is_in_step(old self) { is_in_step(self) }
 
-  before = (@left.aid() else @right.aid()) else fail Problem.no_aid
+  before = @either_aid() else fail Problem.no_aid
   after = before.adjusted(request)
   undone = explain.left_undone(before, request)
-  if after == before { return @story.push(undone else "Nothing needed changing.") }
+  if after == before { return @story.push(undone else explain.unchanged) }
   line = explain.adjusted(before, after)
   if not @update(after, [line]) { fail Problem.maybe_saved }
   @story.push(line)

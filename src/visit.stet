@@ -2,13 +2,13 @@
 import io
 import ./aid { NeedsPartner }
 import ./device { Damage }
-import ./failure { Failure }
+import ./failure { Failure, Problem }
 import ./report
 import ./rules {
   is_in_step, is_recovered, keeps_step_with_absent, keeps_step_with_blank, shows_other_owner,
   spares_ears, to_reunite,
 }
-import ./saver { Problem, Saver }
+import ./saver { Saver }
 import ./settings { AboveCeiling, Level, Request, Side }
 import ./slot { Places, SameFolder, Slot }
 
