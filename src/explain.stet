@@ -50,12 +50,12 @@ fn staged_name(aid: Aid) -> Text? {
 }
 
 // If the memories differ, the change is compared with the one whose paired settings it uses.
-pub fn account(before: Pair, change: Agreement) -> Account {
+pub fn account(before: Pair, change: Agreement, reasons: [Text]) -> Account {
   was = before.aid(merge.newer_side(before)).current.agreed.settings
   Account {
-    reasons: merged(before),
+    reasons,
     name: change_name(was, change),
-    effects: turned_down(was, change.settings),
+    effects: lowered_programs(was, change.settings),
   }
 }
 
@@ -66,7 +66,7 @@ fn completed(change: Account, verdict: Text) -> List<Text> {
 }
 
 // A line for each program that a change turns down, apart from the one that then runs.
-fn turned_down(before: Settings, after: Settings) -> List<Text> {
+fn lowered_programs(before: Settings, after: Settings) -> List<Text> {
   var lines = List<Text>()
   for program in Program.all {
     (some(was), some(now)) = (before.preset(program), after.kept.get(program)) else continue
@@ -166,9 +166,8 @@ pub fn left_undone(aid: Aid, request: Request) -> Text? {
   "The microphone and noise reduction have to match in both ears, so resetting them needs both aids."
 }
 
-// What each aid did while they were apart, and what the other makes of it. It's empty if there's
-// nothing to merge.
-fn merged(pair: Pair) -> List<Text> {
+// What each aid did while they were apart, and what the other makes of it.
+pub fn merged(pair: Pair) -> List<Text> {
   var lines = List<Text>()
   if not pair.is_agreed() {
     lines.push(
@@ -187,7 +186,7 @@ fn merged(pair: Pair) -> List<Text> {
       lines.push("While alone, the {side} aid's volume went to {volume}.")
     }
 
-    if merge.turned_down(pair, side) is some(volume) {
+    if merge.replaced_volume(pair, side) is some(volume) {
       was = pair.aid(side).running().ear.volume
       lines.push(
         "The {side} aid is turned down from {was} to {volume}, which its partner remembers."

@@ -47,7 +47,7 @@ pub fn steps_to_follow(own: Aid, partner: Aid) -> Steps {
 }
 
 // The volume that an old copy comes down to, if its partner remembers a lower one for that ear.
-pub fn turned_down(pair: Pair, side: Side) -> Level? {
+pub fn replaced_volume(pair: Pair, side: Side) -> Level? {
   if pair.is_agreed() or side == newer_side(pair) { return none }
   remembered = pair.aid(side.other()).current.agreed.settings.ear(side).volume
   if remembered < pair.aid(side).running().ear.volume { remembered } else { none }
@@ -64,7 +64,7 @@ fn merged_ear(pair: Pair, side: Side) -> Ear {
   (own, partner) = (pair.aid(side), pair.aid(side.other()))
   heard = own.running().ear
   ceiling = min(heard.ceiling, partner.current.ceiling(side))
-  volume = turned_down(pair, side) else heard.volume
+  volume = replaced_volume(pair, side) else heard.volume
   tone = replaced_tone(pair, side) else heard.tone
   Ear { ..heard, volume, tone }.with_ceiling(ceiling).stepped(steps_to_follow(own, partner))
 }

@@ -32,21 +32,20 @@ const max_change_number = 1 << 62
 const max_entries = 100
 
 // The lines go into the same write as the change that they describe, so a crash can't part them.
-// An account comes with the write that stages its change, and lasts until that doubt ends.
-pub fn Record.updated(
-  self,
-  next: Aid,
-  lines: [Text],
-  now: Moment,
-  account: Account? = none,
-) -> Record {
+// An account lasts for as long as its change is staged.
+pub fn Record.updated(self, next: Aid, lines: [Text], now: Moment) -> Record {
   history = @history + lines.map(text => Entry { at: now, text })
   Record {
     ..self,
     aid: next,
     history: history.last_items(max_entries),
-    account: if next.staged is none { none } else { account else @account },
+    account: if next.staged is none { none } else { @account },
   }
+}
+
+// A change is staged with its account, which only joins the history once it's committed.
+pub fn Record.staging(self, staged: Aid, account: Account) -> Record {
+  Record { ..self, aid: staged, history: @history.last_items(max_entries), account }
 }
 
 pub fn encode(record: Record) -> Text { with_checksum(json.pretty(json.encode(record)) + "\n") }

@@ -73,7 +73,7 @@ test "a whole file that keeps the running program, or one above a ceiling, is un
 
 test "an account is stored for just as long as its change is staged" {
   account = Account { reasons: ["why"], name: "change 2", effects: ["what else"] }
-  staged = sample().updated(sample().aid, [], Moment.epoch(), account)
+  staged = sample().staging(sample().aid, account)
   adjusted = staged.updated(staged.aid.adjusted(:reset), [], Moment.epoch())
   expect decode(encode(adjusted)).account == account
   settled = adjusted.updated(adjusted.aid.settled_quietly(), [], Moment.epoch())

@@ -74,7 +74,9 @@ fn Saver.save_merge(edit self, apart: Pair) {
   claim leads_to(self, merge.outcome(apart))
   claim is_whole_unless_cut(self)
 
-  @save(apart, merge.settings(apart)) catch _ { @story.push(explain.merge_put_off) }
+  @save(apart, merge.settings(apart), explain.merged(apart)) catch _ {
+    @story.push(explain.merge_put_off)
+  }
 }
 
 // Makes up for an aid that's damaged, or too old a copy. Its partner holds all that's still known.

@@ -86,7 +86,7 @@ pub fn Saver.apply(edit self, request: Request) {
   before = both.left.current.agreed.settings
   after = before.changed(request)
   if after == before { return @story.push(explain.unchanged) }
-  @save(both, after) catch :not_saved {
+  @save(both, after, reasons: []) catch :not_saved {
     :step(steps) = request else fail Problem.not_saved
     @step_alone(steps, proof_only(before))
   }

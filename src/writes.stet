@@ -2,7 +2,8 @@
 part of saver
 
 // The change is certain from the moment that `stage` returns, even if both aids then vanish.
-fn Saver.save(edit self, before: Pair, next: Settings) {
+// `reasons` say why it's made, if the wearer didn't ask for it.
+fn Saver.save(edit self, before: Pair, next: Settings, reasons: [Text]) {
   proved require @pair() == before and before.is_settled()
   proved require before.is_agreed() or next == merge.settings(before)
   claim if are_in_step(before.left, before.right) { is_in_step(self) }
@@ -26,7 +27,7 @@ fn Saver.save(edit self, before: Pair, next: Settings) {
 
   staged = before.staging(next)
   proof merge.a_half_staged_save_changes_nothing(before, staged.left.latest())
-  account = explain.account(before, staged.left.latest())
+  account = explain.account(before, staged.left.latest(), reasons)
   @stage(before, staged, account)
   lines = explain.saved(account)
   @story.extend(lines)
@@ -44,12 +45,17 @@ fn Saver.stage(edit self, before: Pair, staged: Pair, account: Account) {
   claim succeeds or fails :not_saved or fails :maybe_saved
   claim if are_in_step(before.left, before.right) { is_in_step(self) }
 
-  if not @update(staged.left, account: account) { fail Problem.not_saved }
-  if @update(staged.right, account: account) { return }
+  if not @stage_on(staged.left, account) { fail Problem.not_saved }
+  if @stage_on(staged.right, account) { return }
 
   // The right aid may have staged the change as it left, but it can't commit alone. So taking the
   // change back from the left aid decides the outcome, and spares that aid its standalone program.
   fail if @update(before.left) { Problem.not_saved } else { Problem.maybe_saved }
+}
+
+fn Saver.stage_on(edit self, staged: Aid, account: Account) -> Bool {
+  held = @slot(staged.side).record() else return false
+  @write(held.staging(staged, account))
 }
 
 // The outcome is already decided, so each aid that's still here is told, even if the other has
@@ -66,7 +72,7 @@ fn Saver.settle(edit self, before: Pair, left_lines: [Text], right_lines: [Text]
   if after.right != before.right { _ = @update(after.right, right_lines) }
 }
 
-fn Saver.update(edit self, next: Aid, lines: [Text] = [], account: Account? = none) -> Bool {
+fn Saver.update(edit self, next: Aid, lines: [Text] = []) -> Bool {
   claim @slot(next.side).aid() == if result { some(next) } else { none }
   claim if (old self).slot(next.side).aid() is some(held) {
     @slot(next.side).stored()
@@ -79,7 +85,7 @@ fn Saver.update(edit self, next: Aid, lines: [Text] = [], account: Account? = no
   claim if (old self).slot(next.side).aid() is not none { result or Slot.write returned false }
 
   held = @slot(next.side).record() else return false
-  @write(held.updated(next, lines, Clock.now(), account))
+  @write(held.updated(next, lines, Clock.now()))
 }
 
 // Every write goes through here, to the side that its record names.
