@@ -109,19 +109,6 @@ pub fn settled(pair: Pair, side: Side, stored: Account?) -> List<Text> {
   completed(finished, verdict)
 }
 
-// Both aids' lines from `settled`, once the writes are over and only those in `present` are left.
-pub fn recovery(found: Pair, present: [Side], left: [Text], right: [Text]) -> List<Text> {
-  var lines = List<Text>()
-  for side in Side.all {
-    own = if side is :left { left } else { right }
-    for line in if present.has(side) { own } else { lost(found.aid(side)) } {
-      lines.push_unique(line)
-    }
-  }
-
-  lines
-}
-
 // What becomes of a save whose outcome no partner can show. It's empty if the aid had no doubt.
 pub fn settled_quietly(aid: Aid) -> List<Text> {
   name = staged_name(aid) else return []

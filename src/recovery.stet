@@ -54,12 +54,31 @@ fn Saver.reunite(edit self, found: Pair) {
   claim leads_to(self, merge.outcome(found))
   claim is_whole_unless_cut(self)
 
-  left_lines = explain.settled(found, :left, @left.record()?.account)
-  right_lines = explain.settled(found, :right, @right.record()?.account)
-  @settle(found, left_lines, right_lines)
-  @story.extend(explain.recovery(found, @present(), left_lines, right_lines))
+  @settle(found)
   apart = @pair() else return
   if merge.is_needed(apart) { @save_merge(apart) }
+}
+
+// Ends a save that was cut off. Each aid that's still here is told, even if the other has gone.
+fn Saver.settle(edit self, before: Pair) {
+  proved require @pair() == before
+  claim if are_in_step(before.left, before.right) { is_in_step(self) }
+  claim is_left_with(self, before.settled())
+  claim is_between(self, before, before.settled())
+  claim is_whole_unless_cut(self)
+
+  @settle_one(before, :left)
+  @settle_one(before, :right)
+}
+
+fn Saver.settle_one(edit self, before: Pair, side: Side) {
+  unsure = before.aid(side)
+  if unsure.staged is none { return }
+  lines = explain.settled(before, side, @slot(side).record()?.account)
+  is_told = @update(before.settled().aid(side), lines)
+
+  // If both aids staged the change, each history gets the same lines, but they're printed once.
+  for line in if is_told { lines } else { explain.lost(unsure) } { @story.push_unique(line) }
 }
 
 fn Saver.save_merge(edit self, apart: Pair) {

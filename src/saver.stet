@@ -50,9 +50,6 @@ pub fn Saver.slot(self, side: Side) -> read Slot {
 // Both aids, if both are present and can be read.
 pub fn Saver.pair(self) -> Pair? { Pair { left: try @left.aid(), right: try @right.aid() } }
 
-// The aids that have been read, and haven't failed since.
-fn Saver.present(self) -> List<Side> { Side.all.filter(side => @slot(side).aid() is not none) }
-
 // The record of whichever aid is here, or the left's if both are.
 fn Saver.either_record(self) -> Record? { @left.record() else @right.record() }
 

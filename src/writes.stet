@@ -7,6 +7,7 @@ fn Saver.save(edit self, before: Pair, next: Settings, reasons: [Text]) {
   proved require @pair() == before and before.is_settled()
   proved require before.is_agreed() or next == merge.settings(before)
   claim if are_in_step(before.left, before.right) { is_in_step(self) }
+  claim is_recovered(self)
   claim is_whole_unless_cut(self) and (succeeds or Slot.write returned false)
   claim if succeeds { is_left_with(self, before.staging(next).settled()) } else { @pair() is none }
   claim if fails :not_saved { @left.aid() == before.left or @right.aid() == before.right }
@@ -31,7 +32,11 @@ fn Saver.save(edit self, before: Pair, next: Settings, reasons: [Text]) {
   @stage(before, staged, account)
   lines = explain.saved(account)
   @story.extend(lines)
-  @settle(staged, lines, lines)
+
+  // The outcome is decided, so each aid that's still here is told, even if the other has gone.
+  committed = staged.settled()
+  _ = @update(committed.left, lines)
+  _ = @update(committed.right, lines)
 }
 
 fn Saver.stage(edit self, before: Pair, staged: Pair, account: Account) {
@@ -56,20 +61,6 @@ fn Saver.stage(edit self, before: Pair, staged: Pair, account: Account) {
 fn Saver.stage_on(edit self, staged: Aid, account: Account) -> Bool {
   held = @slot(staged.side).record() else return false
   @write(held.staging(staged, account))
-}
-
-// The outcome is already decided, so each aid that's still here is told, even if the other has
-// gone.
-fn Saver.settle(edit self, before: Pair, left_lines: [Text], right_lines: [Text]) {
-  proved require @pair() == before
-  claim if are_in_step(before.left, before.right) { is_in_step(self) }
-  claim is_left_with(self, before.settled())
-  claim is_between(self, before, before.settled())
-  claim is_whole_unless_cut(self)
-
-  after = before.settled()
-  if after.left != before.left { _ = @update(after.left, left_lines) }
-  if after.right != before.right { _ = @update(after.right, right_lines) }
 }
 
 fn Saver.update(edit self, next: Aid, lines: [Text] = []) -> Bool {
