@@ -9,7 +9,8 @@ import ./settings {
 // Settings for the whole pair, of which each aid keeps a copy. Each change takes the next number.
 pub data Agreement { number: Int, settings: Settings }
 
-// What the wearer has adjusted on this aid alone. `steps` are for the partner to follow.
+// What the wearer has adjusted on this aid alone. `steps` is how far the buttons moved the volume,
+// and `steps_to_pass_on` says how much of that the partner may follow.
 pub data Solo { volume: Level? = none, steps: Steps = 0, tone: Tone? = none }
 
 // An agreement, and the solo adjustments that aren't part of it yet.
@@ -252,7 +253,7 @@ pub fn Aid.adjusted(self, request: Request) -> Aid {
   }
 }
 
-// The partner is to follow just the steps that moved the volume, since it was last set outright.
+// Just the steps that moved the volume are recorded, since it was last set outright.
 spec fn is_recorded(side: Side, heard: Ear, request: Request, before: Solo, after: Solo) -> Bool {
   match request {
     :step(steps) => {

@@ -107,6 +107,7 @@ pub proof fn no_ear_gets_louder_unasked(pair: Pair, side: Side) {
 }
 
 // Nor by more than the other ends above the volume that was agreed for it, whatever the aids held.
+// That goes for steps made in doubt too, whether the change is then finished or undone.
 pub proof fn no_ear_rises_further_than_its_partner(pair: Pair, side: Side) {
   claim {
     (found, after) = (without_lost_outcome(pair).settled(), outcome(pair))
@@ -188,40 +189,6 @@ pub proof fn a_reunion_changes_nothing_else(pair: Pair, side: Side) {
 
   // So an aid that was sure of its program still runs it afterwards.
   claim if pair.aid(side).running().mode is :paired(paired) { outcome(pair).paired == paired }
-}
-
-// Once a change is finished, steps that were made in doubt take the other ear no further above
-// that change than they took their own.
-pub proof fn making_up_for_a_change_counts_once(pair: Pair, side: Side) {
-  require are_in_step(pair.left, pair.right)
-
-  claim {
-    (own, partner) = (pair.aid(side), pair.aid(side.other()))
-    if own.staged_change() is some(change)
-        and partner.has_received(change)
-        and decided(partner, own).solo.volume is none {
-      (given, after) = (change.settings, outcome(pair))
-      after.ear(partner.side).volume - given.ear(partner.side).volume
-        <= max(after.ear(side).volume - given.ear(side).volume, 0)
-    }
-  }
-}
-
-// If the change is undone, they take it no further above its committed volume than their own.
-pub proof fn making_up_for_a_doubt_moves_one_ear(pair: Pair, side: Side) {
-  require are_in_step(pair.left, pair.right)
-
-  claim {
-    (own, partner) = (pair.aid(side), pair.aid(side.other()))
-    if own.staged is some(next)
-        and next.solo.steps > 0
-        and not partner.has_received(next.agreed)
-        and partner.current.solo.volume is none {
-      (committed, after) = (own.current.agreed.settings, outcome(pair))
-      after.ear(partner.side).volume - committed.ear(partner.side).volume
-        <= max(after.ear(side).volume - committed.ear(side).volume, 0)
-    }
-  }
 }
 
 // What the wearer sets on one aid is what it runs after the reunion, even if it was in doubt.
