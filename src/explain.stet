@@ -51,7 +51,7 @@ fn staged_name(aid: Aid) -> Text? {
 
 // If the memories differ, the change is compared with the one whose paired settings it uses.
 pub fn account(before: Pair, change: Agreement, reasons: [Text]) -> Account {
-  was = before.aid(merge.newer_side(before)).current.agreed.settings
+  was = before.aid(merge.later_side(before)).current.agreed.settings
   Account {
     reasons,
     name: change_name(was, change),
@@ -159,7 +159,7 @@ pub fn merged(pair: Pair) -> List<Text> {
   if not pair.is_agreed() {
     lines.push(
       "The aids' memories don't match, as if one had been restored from an old copy. "
-        + "Using the {merge.newer_side(pair)} aid's paired settings, and the lower of any two ceilings."
+        + "Using the {merge.later_side(pair)} aid's paired settings, and the lower of any two ceilings."
     )
   }
 

@@ -3,7 +3,7 @@ must only panic explicitly
 
 import ./aid { Agreement, Aid, Solo }
 import ./pair { Pair, are_in_step }
-import ./rules { decided, without_lost_outcome }
+import ./rules { decided, later_aid, without_lost_outcome }
 import ./settings {
   Ear, Level, Request, Settings, Side, Steps, Tone, has_same_program_and_ceilings,
   spares_idle_programs,
@@ -15,7 +15,7 @@ pub fn is_needed(pair: Pair) -> Bool {
 
 // Whose paired settings and kept programs to use. The copies only differ if the aids are out of
 // step.
-pub fn newer_side(pair: Pair) -> Side {
+pub fn later_side(pair: Pair) -> Side {
   if pair.right.current.agreed.number > pair.left.current.agreed.number { :right } else { :left }
 }
 
@@ -29,13 +29,10 @@ pub fn settings(pair: Pair) -> Settings {
   claim if not is_needed(pair) { result == pair.left.current.agreed.settings }
 
   // The other programs are the later memory's, and no solo adjustment reaches them.
-  claim {
-    (left, right) = (pair.left.current.agreed, pair.right.current.agreed)
-    spares_idle_programs((if right.number > left.number { right } else { left }).settings, result)
-  }
+  claim spares_idle_programs(later_aid(pair).current.agreed.settings, result)
 
-  newer = pair.aid(newer_side(pair)).current.agreed.settings
-  newer.with_ears(merged_ear(pair, :left), merged_ear(pair, :right))
+  later = pair.aid(later_side(pair)).current.agreed.settings
+  later.with_ears(merged_ear(pair, :left), merged_ear(pair, :right))
 }
 
 // An aid whose own volume was adjusted doesn't follow. The wearer probably pressed both aids for
@@ -48,16 +45,16 @@ pub fn steps_to_follow(own: Aid, partner: Aid) -> Steps {
 
 // The volume that an old copy comes down to, if its partner remembers a lower one for that ear.
 pub fn replaced_volume(pair: Pair, side: Side) -> Level? {
-  if pair.is_agreed() or side == newer_side(pair) { return none }
+  if pair.is_agreed() or side == later_side(pair) { return none }
   remembered = pair.aid(side.other()).current.agreed.settings.ear(side).volume
   if remembered < pair.aid(side).running().ear.volume { remembered } else { none }
 }
 
 // The tone that an old copy takes from its partner, if its own belongs to another program.
 pub fn replaced_tone(pair: Pair, side: Side) -> Tone? {
-  newer = pair.aid(newer_side(pair)).current.agreed.settings
+  later = pair.aid(later_side(pair)).current.agreed.settings
   own = pair.aid(side).current.agreed.settings
-  if own.paired.program == newer.paired.program { none } else { newer.ear(side).tone }
+  if own.paired.program == later.paired.program { none } else { later.ear(side).tone }
 }
 
 fn merged_ear(pair: Pair, side: Side) -> Ear {
@@ -118,13 +115,12 @@ pub proof fn no_ear_rises_further_than_its_partner(pair: Pair, side: Side) {
 }
 
 // If the memories differ, no ear is louder than the later one has it, nor than it was. Within that
-// and its ceiling, it keeps its volume. The left aid's memory is the later one on a tie.
+// and its ceiling, it keeps its volume.
 pub proof fn an_old_copy_makes_no_ear_louder(pair: Pair, side: Side) {
   require pair.is_settled() and not pair.is_agreed()
 
   claim {
-    is_right_later = pair.right.current.agreed.number > pair.left.current.agreed.number
-    later = if is_right_later { pair.right } else { pair.left }
+    later = later_aid(pair)
     remembered = if later.side == side {
       later.running().ear
     } else {
@@ -142,8 +138,7 @@ pub proof fn an_old_copy_brings_no_other_programs_tone(pair: Pair, side: Side) {
   require pair.is_settled()
 
   claim {
-    is_right_later = pair.right.current.agreed.number > pair.left.current.agreed.number
-    later = (if is_right_later { pair.right } else { pair.left }).current.agreed.settings
+    later = later_aid(pair).current.agreed.settings
     own = pair.aid(side).current
     was_on_it = own.agreed.settings.paired.program == later.paired.program
     own_tone = own.solo.tone else own.agreed.settings.ear(side).tone

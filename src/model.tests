@@ -296,16 +296,16 @@ pub fn reconciled(left: Model, right: Model) -> Model {
     return Model { ..left, apart: [left.apart[0], right.apart[1]] }.reunited()
   }
 
-  (newer, older_ear) = if right.number > left.number { (right, 0) } else { (left, 1) }
+  (later, older_ear) = if right.number > left.number { (right, 0) } else { (left, 1) }
   var agreed = [left.sound(0), right.sound(1)]
-  agreed[older_ear].volume = min(agreed[older_ear].volume, newer.agreed[older_ear].volume)
-  if left.paired[0] != right.paired[0] { agreed[older_ear].tone = newer.agreed[older_ear].tone }
+  agreed[older_ear].volume = min(agreed[older_ear].volume, later.agreed[older_ear].volume)
+  if left.paired[0] != right.paired[0] { agreed[older_ear].tone = later.agreed[older_ear].tone }
   for ear in 0..2 {
     ceiling = min(left.agreed[ear].ceiling, right.agreed[ear].ceiling)
     agreed[ear] = Sound { ..agreed[ear], ceiling }.turned(0)
   }
 
-  var next = Model { number: newer.number + 1, paired: newer.paired, agreed, shelf: newer.shelf }
+  var next = Model { number: later.number + 1, paired: later.paired, agreed, shelf: later.shelf }
   next.share_ceilings()
   next
 }

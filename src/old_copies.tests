@@ -21,11 +21,11 @@ test "an aid that's restored from a backup catches up" with scenarios {
   })
 }
 
-test "an old copy gets the newer paired settings and the lower ceiling, and its steps are dropped" {
+test "an old copy gets the later paired settings and the lower ceiling, and its steps are dropped" {
   choices = Choices { program: :music, left: EarChoices { ceiling: 5 } }
-  newer = staging(fitted(), :set(choices)).settled()
-  pair = Pair { left: fitted().left.adjusted(:step(3)), right: newer.right }
-  expect merge.settings(pair) == newer.right.current.agreed.settings
+  later = staging(fitted(), :set(choices)).settled()
+  pair = Pair { left: fitted().left.adjusted(:step(3)), right: later.right }
+  expect merge.settings(pair) == later.right.current.agreed.settings
 }
 
 test "of two memories with the same change number, the right one is turned down" {

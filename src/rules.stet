@@ -144,6 +144,12 @@ pub spec fn keeps_ceilings_under(saver: Saver, limits: Settings) -> Bool {
     })
 }
 
+// The aid with the higher change number, or the left on a tie.
+pub spec fn later_aid(pair: Pair) -> Aid {
+  is_right_later = pair.right.current.agreed.number > pair.left.current.agreed.number
+  if is_right_later { pair.right } else { pair.left }
+}
+
 // The version that an aid has to go by. A staged one only counts if the partner had it too.
 pub spec fn decided(own: Aid, partner: Aid) -> Version {
   next = own.staged else own.current
