@@ -1,7 +1,6 @@
 // One visit to the aids: lock them, recover, do one thing, and say how it went.
 import io
 import ./aid { NeedsPartner }
-import ./device { Damage }
 import ./failure { Failure, Problem }
 import ./report
 import ./rules {
@@ -18,8 +17,8 @@ pub type Action =
   | status
   | programs
   | history
-  // A status that rebuilds only these damaged files. Any other may be a copy that's still arriving.
-  | watch(steady: List<Damage>)
+  // A status with no recovery, so it writes nothing. It's not for two working aids.
+  | glance
 
 pub data Visit {
   story: Text = "",
@@ -28,12 +27,12 @@ pub data Visit {
   // This is none if the aids are mixed up, since either may be the wrong one.
   in_reach: List<Side>? = none,
   has_failing_aid: Bool = false,
-  // The damaged files as they were read, before any was rebuilt.
-  damage: List<Damage> = [],
 }
 
 // This prints nothing, so that a slow reader can't keep the aids locked.
 pub fn run(places: Places, action: Action) -> Visit {
+  proved require action is not :glance
+
   // The exit code is 0 for work that's done, 3 if its outcome isn't known, and otherwise 1.
   claim (result.failure is none) == (perform returned _)
   claim if result.failure is some(failed) {
@@ -45,14 +44,24 @@ pub fn run(places: Places, action: Action) -> Visit {
       }
   }
 
-  var saver = Saver.open(places) catch e {
-    return match e {
-      Problem(problem) => Visit { failure: failure.of_problem(problem) }
-      SameFolder(_) => Visit { failure: failure.refusal("the two aids can't share a folder") }
+  var saver = open(places) catch refused { return Visit { failure: refused } }
+  carry_out(edit saver, action)
+}
+
+// Locks and reads the aids, or fails with the reason that they're refused.
+pub fn open(places: Places) -> Saver {
+  Saver.open(places) catch e {
+    fail match e {
+      Problem(problem) => failure.of_problem(problem)
+      SameFolder(_) => failure.refusal("the two aids can't share a folder")
     }
   }
+}
 
-  damage = Side.all.filter_map(side => saver.slot(side).damage())
+pub fn carry_out(edit saver: Saver, action: Action) -> Visit {
+  proved require if action is :glance { saver.pair() is none }
+  claim (result.failure is none) == (perform returned _)
+
   var failed: Failure? = none
   perform(edit saver, action) catch e {
     failed = match e {
@@ -67,12 +76,11 @@ pub fn run(places: Places, action: Action) -> Visit {
     answer: match action {
       :programs => report.programs(saver)
       :history => report.history(saver)
-      :fit(..) | :apply(_) | :status | :watch(_) => report.status(saver)
+      :fit(..) | :apply(_) | :status | :glance => report.status(saver)
     },
     failure: failed,
     in_reach: in_reach(saver),
     has_failing_aid: saver.left.is_failing() or saver.right.is_failing(),
-    damage,
   }
 }
 
@@ -83,6 +91,8 @@ fn in_reach(saver: Saver) -> List<Side>? {
 }
 
 fn perform(edit saver: Saver, action: Action) {
+  proved require if action is :glance { saver.pair() is none }
+
   // A whole command leaves the aids in step, wherever it's cut off.
   claim if is_in_step(old saver) { is_in_step(saver) }
   claim keeps_step_with_absent(old saver, saver)
@@ -90,21 +100,12 @@ fn perform(edit saver: Saver, action: Action) {
 
   claim is_recovered(saver)
 
-  // A command that only looks, as each of `watch`'s visits does, raises no ceiling.
-  claim if action is :status | :programs | :history | :watch(_)
-      and to_reunite(old saver) is some(found) {
+  // A command that only looks raises no ceiling, and a glance writes to neither aid.
+  claim if action is :status | :programs | :history and to_reunite(old saver) is some(found) {
     spares_ears(saver, found)
-      or (action is :watch(_) and saver.pair() is none and identical(saver, old saver))
   }
 
-  // A watch writes to neither aid while one has a damaged file that it hasn't seen stay the same.
-  claim every side: Side {
-    if action is :watch(steady)
-        and (old saver).slot(side) is :here(_, :damaged(found))
-        and not steady.has(found) {
-      identical(saver, old saver) and Slot.write never called
-    }
-  }
+  claim if action is :glance { identical(saver, old saver) and Slot.write never called }
 
   // Only `pair` touches two aids if one is damaged, and shows that it isn't the other's partner.
   claim if shows_other_owner(old saver.left, old saver.right)
@@ -124,22 +125,12 @@ fn perform(edit saver: Saver, action: Action) {
     fail Problem.damaged_stranger(side)
   }
 
-  if not is_put_off(saver, action) { saver.recover() }
+  if action is not :glance { saver.recover() }
   match action {
     :fit(left_ceiling, right_ceiling) => saver.fit(left_ceiling, right_ceiling)
     :apply(request) => saver.apply(request)
-    :status | :programs | :history | :watch(_) => saver.check_any_aid()
+    :status | :programs | :history | :glance => saver.check_any_aid()
   }
-}
-
-// Whether recovery has to wait for a later visit.
-fn is_put_off(saver: Saver, action: Action) -> Bool {
-  action is :watch(steady)
-    and (may_be_arriving(saver.left, steady) or may_be_arriving(saver.right, steady))
-}
-
-fn may_be_arriving(slot: Slot, steady: [Damage]) -> Bool {
-  slot.damage() is some(found) and not steady.has(found)
 }
 
 pub fn Visit.print(self, is_quiet: Bool) {

@@ -2,7 +2,7 @@
 // open folder between visits, so other commands can run, and an aid can be unmounted.
 import tasks
 import unix { Watch }
-import ./device { Damage }
+import ./damage_wait { DamageWait }
 import ./settings { Side }
 import ./slot { Places }
 import ./visit { Visit }
@@ -13,20 +13,12 @@ const poll_interval = 1s
 // Each attempt to merge with a failing aid costs its partner two writes to flash.
 const retry_interval = 30s
 
-// Nothing shows whether a copy has finished, so a file only counts as damaged once it has stayed
-// the same for this long.
-const steady_time = 2s
-
-// A damaged file that every visit has found the same, from one that had ended by `since`.
-data Sighting { damage: Damage, since: MonotonicTime }
-
 pub fn run(places: Places, is_quiet: Bool) {
   var previous: Visit? = none
   var last_in_reach: List<Side>? = none
-  var sightings = List<Sighting>()
+  var waiting = DamageWait()
   while not tasks.is_canceled() {
-    latest = visit.run(places, :watch(steady(sightings, Clock.monotonic())))
-    sightings = sighted(sightings, latest.damage, Clock.monotonic())
+    latest = waiting.visit(places)
     if previous is some(earlier) {
       if is_news(earlier, latest) {
         if not is_quiet { print_movements(last_in_reach, latest.in_reach) }
@@ -40,18 +32,6 @@ pub fn run(places: Places, is_quiet: Bool) {
     last_in_reach = latest.in_reach else last_in_reach
     previous = latest
   }
-}
-
-fn steady(sightings: [Sighting], now: MonotonicTime) -> List<Damage> {
-  sightings.filter(seen => now - seen.since >= steady_time).map(seen => seen.damage)
-}
-
-// A file that has changed, or was out of sight, starts its time afresh.
-fn sighted(earlier: [Sighting], found: [Damage], now: MonotonicTime) -> List<Sighting> {
-  found.map(damage => Sighting {
-    damage,
-    since: earlier.first_where(seen => seen.damage == damage)?.since else now,
-  })
 }
 
 fn is_news(earlier: Visit, latest: Visit) -> Bool {
