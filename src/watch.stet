@@ -14,35 +14,31 @@ const poll_interval = 1s
 const retry_interval = 30s
 
 pub fn run(places: Places, is_quiet: Bool) {
-  var previous: Visit? = none
-  var last_in_reach: List<Side>? = none
-  var waiting = DamageWait()
+  var waiting = DamageWait(), previous: Visit? = none
   while not tasks.is_canceled() {
     latest = waiting.visit(places)
-    if previous is some(earlier) {
-      if is_news(earlier, latest) {
-        if not is_quiet { print_movements(last_in_reach, latest.in_reach) }
-        latest.print(is_quiet)
-      }
-    } else {
+    if is_news(previous, latest) {
+      if not is_quiet and previous is some(earlier) { print_movements(earlier, latest) }
       latest.print(is_quiet)
     }
 
     if latest.has_failing_aid { _ = tasks.sleep(retry_interval) } else { wait_for_change(places) }
-    last_in_reach = latest.in_reach else last_in_reach
-    previous = latest
+
+    // While the aids are mixed up, they count as being where they were last seen.
+    previous = Visit { ..latest, in_reach: latest.in_reach else previous?.in_reach }
   }
 }
 
-fn is_news(earlier: Visit, latest: Visit) -> Bool {
+fn is_news(previous: Visit?, latest: Visit) -> Bool {
+  earlier = previous else return true
   latest.answer != earlier.answer
     or latest.failure != earlier.failure
     or (latest.story != earlier.story and not latest.story.is_empty())
 }
 
-fn print_movements(earlier: List<Side>?, latest: List<Side>?) {
+fn print_movements(earlier: Visit, latest: Visit) {
   Console.print("")
-  (some(before), some(now)) = (earlier, latest) else return
+  (some(before), some(now)) = (earlier.in_reach, latest.in_reach) else return
   for side in Side.all {
     (was_here, is_here) = (before.has(side), now.has(side))
     if was_here and not is_here { Console.print("The {side} aid is out of reach.") }
