@@ -142,10 +142,11 @@ a kill and a power cut. They're numbered as in NOTES.md. The claims in src/ give
    and noise reduction, and hold the same four programs.
 2. **An aid that's unsure plays safe.** It runs its standalone program if it can't tell whether a
    change of program, microphone or noise reduction was saved. Otherwise the two ears never differ in
-   those, unless an aid has been replaced or put back from an old copy.
+   those, unless an aid has been damaged, replaced or put back from an old copy.
 3. **Ceilings hold.** No aid runs or keeps a volume above the ceiling that it has saved for that ear.
 4. **The exit code is true.** A change that's reported as saved is kept, and one that's refused or
-   reported as not saved isn't, unless an aid's memory is then lost or put back from an old copy.
+   reported as not saved isn't, unless an aid's memory is then lost or put back from an old copy. A
+   request that's allowed is carried out unless a write fails.
 5. **What you set on one aid lasts.** A reunion keeps the volume and tone that were set on each aid
    alone, unless that aid was damaged or the two memories don't match.
 6. **No write goes to the wrong aid.** Nothing is written if a readable aid is on the wrong side, or if
@@ -159,8 +160,8 @@ a kill and a power cut. They're numbered as in NOTES.md. The claims in src/ give
     ended above the volume that the two had agreed for it.
 11. **A program that isn't running stays as it was,** except that a lower ceiling turns it down. If the
     memories don't match, it stays as the later aid has it.
-12. **A reset changes no ceiling and no other program,** nor which program is chosen. With both aids,
-    it leaves nothing for a second reset to change.
+12. **A reset changes no ceiling and no other program,** nor which program is chosen, though the
+    recovery before it may. With both aids, it leaves nothing for a second reset to change.
 
 It's also proved that `watch` writes nothing while it's waiting for a damaged file to stay the same.
 Noticing that a file has changed, and timing the two seconds, are only tested.
@@ -200,6 +201,18 @@ its explanation, so the run that finishes it can give that. Solo adjustments are
 settings, and a merge is saved like any other change. So is a switch, since the agreed settings hold all
 four programs.
 
-src/settings.stet, src/aid.stet, src/pair.stet and src/merge.stet have the rules, and src/saver.stet
-makes the writes. NOTES.md has the rules that must always hold, and the finer ones that this page leaves
-out. To check a change, run `stet prove --thorough` and `stet test --thorough --scripts`.
+The code is in src/:
+
+- settings.stet, aid.stet, pair.stet and merge.stet have the rules, as functions of plain values.
+- saver.stet holds the aids for one run. Its parts are pairing.stet, recovery.stet, requests.stet and
+  writes.stet.
+- visit.stet runs one command, watch.stet keeps visiting, and damage_wait.stet has its two seconds.
+- explain.stet, report.stet and failure.stet have what the wearer is told.
+- rules.stet has the terms that the claims use, which are kept apart from the code that they check.
+
+Each .tests file is named for the rule or the module that it tests, such as following.tests or
+old_copies.tests. The random days are in days.tests, and the plain model is in model.tests. The shared
+helpers are in scenes.tests, cuts.tests and samples.tests.
+
+NOTES.md has the rules that must always hold, and the finer ones that this page leaves out. To check a
+change, run `stet prove --thorough` and then `stet test --thorough --scripts`.
